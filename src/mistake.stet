@@ -1,0 +1,16 @@
+// The ways in which a sketch can be unreadable.
+
+// Lines and columns count from 1, as an editor shows them.
+pub data Mistake { line: Int, column: Int, reason: Reason }
+
+pub table Reason   | message: Str {
+  bad_marker       | "expected a marker, such as |250 or |2+50, below a billion"
+  one_marker       | "a page needs at least two markers"
+  markers_backward | "markers have to increase from left to right"
+  markers_crowded  | "these markers are less than 0.01 apart for each column between them"
+}
+
+// `index` is the position in the line, counted from 0.
+pub fn Mistake.new(line: Int, index: Int, reason: Reason) -> Mistake {
+  Mistake { line, column: index + 1, reason }
+}
