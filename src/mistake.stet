@@ -3,11 +3,14 @@
 // Lines and columns count from 1, as an editor shows them.
 pub data Mistake { line: Int, column: Int, reason: Reason }
 
-pub table Reason   | message: Str {
-  bad_marker       | "expected a marker, such as |250 or |2+50, below a billion"
-  one_marker       | "a page needs at least two markers"
-  markers_backward | "markers have to increase from left to right"
-  markers_crowded  | "these markers are less than 0.01 apart for each column between them"
+pub table Reason    | message: Str {
+  bad_marker        | "expected a marker, such as |250 or |2+50, below a billion"
+  one_marker        | "a page needs at least two markers"
+  markers_backward  | "markers have to increase from left to right"
+  markers_crowded   | "these markers are less than 0.01 apart for each column between them"
+  unknown_character | "a drawing can't have this character"
+  outside_markers   | "this is outside the page's markers, so its distance isn't known"
+  long_dashes       | "draw a broken line with single dashes and single spaces, as in - - -"
 }
 
 // `index` is the position in the line, counted from 0.

@@ -1,0 +1,125 @@
+// Reads one row of a drawing, and works out which pattern each of its characters belongs to.
+import ./mistake { Mistake }
+import ./pattern { Pattern }
+import ./ruler { Ruler }
+
+// The spaces inside a broken line are `line` cells too. A cell's pattern is the one that runs from
+// its column to the next.
+pub type Cell = blank | line(Pattern)
+
+// A row's cells start at the line's first column, and may stop short of the last marker.
+pub data Row { cells: List<Cell> }
+
+pub fn Row.at(self, column: Int) -> Cell { @cells.get(column) else :blank }
+
+// Repeats of one of the characters that lines are drawn with.
+data Run { glyph: Char, start: Int, end: Int }
+
+fn Run.size(self) -> Int { @end - @start }
+
+pub fn read(text: Str, line: Int, ruler: Ruler) -> Row {
+  glyphs = text.char_list()
+  for column, glyph in glyphs {
+    if glyph == ' ' { continue }
+    if not is_line_glyph(glyph) { fail Mistake(line, column, :unknown_character) }
+    if not ruler.first_column <= column <= ruler.last_column() {
+      fail Mistake(line, column, :outside_markers)
+    }
+  }
+
+  runs = find_runs(glyphs)
+  if find_long_dashes(runs) is some(column) { fail Mistake(line, column, :long_dashes) }
+
+  // The extra cell is for the gap after a last dash.
+  var row = Row { cells: List.filled(glyphs.size + 1, Cell.blank) }
+  for index, run in runs {
+    pattern = pattern_of(runs, index, ruler)
+    for column in run.start..run.end { row.cells[column] = :line(pattern) }
+  }
+
+  row.fill_gaps(ruler)
+  row
+}
+
+fn is_line_glyph(glyph: Char) -> Bool { glyph is '-' | '_' | '=' }
+
+fn find_runs(glyphs: [Char]) -> List<Run> {
+  var runs = List<Run>()
+  for column, glyph in glyphs {
+    if not is_line_glyph(glyph) { continue }
+    if column > 0 and glyphs[column - 1] == glyph {
+      runs[runs.size - 1].end += 1
+    } else {
+      runs.push(Run { glyph, start: column, end: column + 1 })
+    }
+  }
+
+  runs
+}
+
+// Finds a line such as `-- -- --`. Its author surely meant a broken line, and reading it as bits of
+// solid line would give the wrong amount of paint.
+fn find_long_dashes(runs: [Run]) -> Int? {
+  for index in 2..runs.size {
+    three = runs[index - 2..index + 1]
+    first = three[0]
+    gap = three[1].start - first.end
+    is_even = three.all(run => run.size() == first.size()) and three[2].start - three[1].end == gap
+    if is_even and 2 <= first.size() <= 4 and 1 <= gap <= 3 { return first.start }
+  }
+
+  none
+}
+
+fn pattern_of(runs: [Run], index: Int, ruler: Ruler) -> Pattern {
+  run = runs[index]
+  is_double = run.glyph == '='
+  if run.size() == 1 {
+    neighbors = [index - 1, index + 1].filter_map(other => runs.get(other))
+    for other in neighbors {
+      if other.size() == 1 and spaces_between(run, other) == 0 {
+        if alternation(run.glyph, other.glyph) is some(mixed) { return mixed }
+      }
+    }
+
+    // A page's edge may hide the next dash.
+    is_near_edge = run.start == ruler.first_column + 1 or run.end == ruler.last_column()
+    is_alone = neighbors.all(other => spaces_between(run, other) > 0)
+    if neighbors.any(other => spaces_between(run, other) == 1) or (is_near_edge and is_alone) {
+      return if is_double { :double_broken } else { :broken }
+    }
+  }
+
+  if is_double { :double_solid } else { :solid }
+}
+
+fn spaces_between(a: Run, b: Run) -> Int { max(a.start - b.end, b.start - a.end) }
+
+// In `=-=-` the upper half never stops, and in `=_=_` the lower half doesn't.
+table alternation(a: Char, b: Char) -> Pattern? {
+  '=' | '-' => :solid_over_broken
+  '-' | '=' => :solid_over_broken
+  '=' | '_' => :broken_over_solid
+  '_' | '=' => :broken_over_solid
+  _   | _   => none
+}
+
+pub fn Cell.spaced_pattern(self) -> Pattern? {
+  if self is :line(pattern) and pattern.is_spaced() { pattern } else { none }
+}
+
+// Makes each space between a dash and another line, or the page's edge, part of the broken line.
+fn Row.fill_gaps(edit self, ruler: Ruler) {
+  drawn = copy self
+  for column in ruler.first_column..min(ruler.last_column() + 1, @cells.size) {
+    left = drawn.at(column - 1)
+    right = drawn.at(column + 1)
+    is_enclosed = (left is :line(_) or column == ruler.first_column)
+      and (right is :line(_) or column == ruler.last_column())
+    if drawn.at(column) != :blank or not is_enclosed { continue }
+
+    pattern = left.spaced_pattern() else right.spaced_pattern() else continue
+    @cells[column] = :line(pattern)
+    if left is :line(_) { @cells[column - 1] = :line(pattern) }
+  }
+}

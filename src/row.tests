@@ -1,0 +1,46 @@
+table letter(cell: Cell) -> Str {
+  :blank                    => " "
+  :line(:solid)             => "s"
+  :line(:broken)            => "b"
+  :line(:double_solid)      => "S"
+  :line(:double_broken)     => "B"
+  :line(:solid_over_broken) => "u"
+  :line(:broken_over_solid) => "l"
+}
+
+// Reads a row under markers at columns 1 and 15, and returns a letter for each cell.
+fn letters(text: Str) -> Text {
+  row = read(text, 2, ruler.read(" |0            |140", 1))
+  row.cells.map(cell => letter(cell)).join("").trim_end()
+}
+
+test "each pattern is recognized" {
+  expect letters(" ----____====") == " ssssssssSSSS"
+  expect letters("   - - - = = =") == "   bbbbbbBBBBB"
+  expect letters(" =-=-=-  _=_=_") == " uuuuuu  lllll"
+}
+
+test "a pattern changes where the old one was last seen" {
+  expect letters(" ----- - - ----") == " ssssbbbbbbssss"
+  expect letters(" ====-=-=-====") == " SSSSuuuuuSSSS"
+  expect letters(" =-=-=- - -") == " uuuuubbbbb"
+  expect letters(" ====- - -") == " SSSSbbbbb"
+}
+
+test "a space between two solid lines, or two spaces anywhere, is a break" {
+  expect letters(" ----- -----") == " sssss sssss"
+  expect letters(" - - -  - - -") == " bbbbb  bbbbb"
+}
+
+test "a broken line reaches the page's edge when a gap falls there" {
+  expect letters("  - - - - - - -") == " bbbbbbbbbbbbbbb"
+  expect letters("  -           =") == " bb           BB"
+  expect letters("  -------------") == "  sssssssssssss"
+}
+
+expect letters(" ---x---") fails Mistake { line: 2, column: 5, reason: :unknown_character }
+expect letters("\t-------") fails Mistake { line: 2, column: 1, reason: :unknown_character }
+expect letters("--------") fails Mistake { line: 2, column: 1, reason: :outside_markers }
+expect letters(" ----------------") fails Mistake { line: 2, column: 17, reason: :outside_markers }
+expect letters("  -- -- --") fails Mistake { line: 2, column: 3, reason: :long_dashes }
+expect letters(" ===  ===  ===") fails Mistake { line: 2, column: 2, reason: :long_dashes }
