@@ -11,6 +11,9 @@ pub table Reason    | message: Str {
   unknown_character | "a drawing can't have this character"
   outside_markers   | "this is outside the page's markers, so its distance isn't known"
   long_dashes       | "draw a broken line with single dashes and single spaces, as in - - -"
+  lone_mark         | "a mark on its own has no length. A broken line has single spaces, as in - - -"
+  no_markers        | "expected a line of markers first, such as |0+00    |1+00"
+  open_note         | "this note has no closing ]"
 }
 
 // `index` is the position in the line, counted from 0.

@@ -1,0 +1,77 @@
+// Splits a sketch into pages, and turns each page's drawing into steps.
+import unicode
+import ./distance { Distance, Notation }
+import ./mistake { Mistake }
+import ./row { Row }
+import ./ruler { Ruler }
+import ./step { Piece, Step }
+
+// `line` is the line number of the page's markers.
+pub data Page { line: Int, notation: Notation, steps: List<Step> }
+
+pub fn Page.from(self) -> Distance { @steps[0].from }
+pub fn Page.to(self) -> Distance { @steps[@steps.size - 1].to }
+
+// A page's cells. `line` is the line number of its markers, and the rows follow that line.
+data Drawing { line: Int, ruler: Ruler, rows: List<Row> = [] }
+
+pub fn read_all(sketch: Str) -> List<Page> {
+  var pages = List<Page>(), current: Drawing? = none
+  for index, written in sketch.lines() {
+    line = index + 1
+    text = without_notes(written, line)
+    if ruler.is_ruler(text) {
+      if current is some(drawing) { pages.push(drawing.to_page()) }
+      current = Drawing { line, ruler: ruler.read(text, line) }
+    } else if edit current is some(drawing) {
+      drawing.rows.push(row.read(text, line, drawing.ruler))
+    } else if not text.is_blank() {
+      fail Mistake(line, text.skip(0, " "), :no_markers)
+    }
+  }
+
+  last = current else fail Mistake(1, 0, :no_markers)
+  pages.push(last.to_page())
+  pages
+}
+
+// Drops a `#` comment, and replaces each [note] with as many spaces as it takes up on a screen.
+fn without_notes(written: Str, line: Int) -> Text {
+  var text = "", rest = written.trim_prefix("\u{c}")  // A printed page may start with a form feed.
+  loop {
+    at = rest.find_in(note_openers) else return text + rest
+    text.add(rest[..at])
+    if rest[at] == '#' { return text }
+
+    (note, some(after)) = rest[at..].cut(']') else fail Mistake(line, text.char_count(), :open_note)
+    text.add(" ".repeat(unicode.display_width(note) + 1))
+    rest = after
+  }
+}
+
+const note_openers = ascii_set("#[")
+
+fn Drawing.to_page(self) -> Page {
+  first = @ruler.first_column
+  last = @ruler.last_column()
+  var steps = List.filled_by(last - first, index => Step {
+    from: @ruler.distances[index],
+    to: @ruler.distances[index + 1],
+    column: first + index,
+  })
+
+  for index, cells in @rows {
+    line = @line + 1 + index
+    for column, cell in cells.cells {
+      :line(pattern) = cell else continue
+      if cells.at(column + 1) != :blank {
+        steps[column - first].pieces.push(Piece { row_in: line, row_out: line, pattern })
+      } else if cells.at(column - 1) == :blank and first < column < last {
+        // At the page's edge, it would be the tip of a line on the next page.
+        fail Mistake(line, column, :lone_mark)
+      }
+    }
+  }
+
+  Page { line: @line, notation: @ruler.notation, steps }
+}

@@ -1,0 +1,24 @@
+test "a line runs from its first character's column to its last one's" {
+  [page] = read_all("|0 |30\n ---\n==\n") else panic("there's one page")
+  single = Piece { row_in: 2, row_out: 2, pattern: :solid }
+  double = Piece { row_in: 3, row_out: 3, pattern: :double_solid }
+  expect page.steps == [
+    Step { from: 0, to: 1000, column: 0, pieces: [double] },
+    Step { from: 1000, to: 2000, column: 1, pieces: [single] },
+    Step { from: 2000, to: 3000, column: 2, pieces: [single] },
+  ]
+}
+
+test "each line of markers starts a page" {
+  pages = read_all("# Mill Road\r\n\r\n|0 |30\r\n----\r\n\u{c}  |30 |50 # Sheet 2\r\n  -----")
+  expect pages.map(page => (page.line, page.from(), page.to())) == [(3, 0, 3000), (5, 3000, 5000)]
+}
+
+test "a note keeps the drawing in its columns" {
+  expect without_notes("[a #1] -- [東] = # [", 1) == "       --      = "
+}
+
+expect read_all("") fails Mistake { line: 1, column: 1, reason: :no_markers }
+expect read_all("\n  ---\n|0 |30") fails Mistake { line: 2, column: 3, reason: :no_markers }
+expect read_all("|0 |30\n-- [Elm") fails Mistake { line: 2, column: 4, reason: :open_note }
+expect read_all("|0      |80\n-  -  -") fails Mistake { line: 2, column: 4, reason: :lone_mark }
