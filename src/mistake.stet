@@ -14,6 +14,8 @@ pub table Reason    | message: Str {
   lone_mark         | "a mark on its own has no length. A broken line has single spaces, as in - - -"
   no_markers        | "expected a line of markers first, such as |0+00    |1+00"
   open_note         | "this note has no closing ]"
+  no_lines          | "the sketch has no lines to paint"
+  second_page       | "pages can't be joined yet"
 }
 
 // `index` is the position in the line, counted from 0.
