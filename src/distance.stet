@@ -39,7 +39,7 @@ pub fn Notation.place(self, distance: Distance) -> Text {
   "{whole / station_size}+{(whole % station_size).zero_pad(@digits_after_plus)}{decimals(distance)}"
 }
 
-pub fn length_text(hundredths: Int) -> Text {
+pub fn amount_text(hundredths: Int) -> Text {
   "{(hundredths / 100).with_commas()}{decimals(hundredths)}"
 }
 

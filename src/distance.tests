@@ -10,7 +10,7 @@ test "anything else isn't a distance" {
 
 expect Notation.hundreds.place(505) == "0+05.05"
 expect Notation.thousands.place(125_050) == "1+250.5"
-expect length_text(123_456_700) == "1,234,567"
+expect amount_text(123_456_700) == "1,234,567"
 
 test "a place reads back as it was written" (distance: Distance, notation: Notation) {
   expect parse(notation.place(distance)) == (distance, notation)

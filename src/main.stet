@@ -4,14 +4,34 @@
 import cli
 import io
 import system
+import ./job { Job }
 import ./passes
 import ./report
 import ./road
 
-// Reads a sketch of a road's lane markings, and lists the truck's passes.
-data Options { file: cli.FileOrDash? }
+// Reads a sketch of a road's lane markings, and lists the truck's passes and the paint they take.
+data Options {
+  file: cli.FileOrDash?,
+  metric: Bool,       // use meters and liters, in place of feet and US gallons
+  dash: Length?,      // the length of a dash (10 ft or 3 m)
+  gap: Length?,       // the space between dashes (30 ft or 9 m)
+  coverage: Length?,  // the length that a gallon or a liter paints (320 ft or 26 m)
+}
 
 Options is cli.Cli { file as "FILE" }
+
+type Hundredths = Decimal(2)
+type Length = Hundredths where 0 < it < 1_000_000_000, "has to be above 0 and below a billion"
+
+fn Options.job(self) -> Job {
+  usual = job.usual(if @metric { :meters } else { :feet })
+  Job {
+    units: usual.units,
+    dash: @dash?.units else usual.dash,
+    gap: @gap?.units else usual.gap,
+    coverage: @coverage?.units else usual.coverage,
+  }
+}
 
 const exit_unreadable: u8 = 2
 const exit_output_lost: u8 = 3
@@ -31,7 +51,7 @@ fn main() -> u8 {
     return complain(exit_unreadable, "line {e.line}, column {e.column}: {e.reason.message}")
   }
 
-  sheet = report.write(plan, passes.trace(plan.steps))
+  sheet = report.write(plan, passes.trace(plan.steps), options.job())
   io.with_stdout(add => add(sheet)) catch e {
     return complain(exit_output_lost, "the output is incomplete: {e}")
   }

@@ -14,19 +14,38 @@ fn with_tool(scene: fn()) {
 test "the sheet comes from a file or from standard input" with scenarios {
   sheet = """
     From 0+00 to 5+00: 500 ft on 1 page
+    Dashes 10 ft, gaps 30 ft
+    1 gal paints 320 ft
 
     PASSES
-    Pass          At  Action  Pattern       Length
-    1 (line 2)  0+00  start   solid            500
+    Pass          At  Action  Pattern       Length  Painted
+    1 (line 2)  0+00  start   solid            500      500
                 5+00  stop
-    2 (line 3)  0+00  start   double solid      60
-                0+60  change  broken           440
+    2 (line 3)  0+00  start   double solid      60  60 + 60
+                0+60  change  broken           440      110
                 5+00  stop
+
+    PAINT
+    730 ft  2.29 gal
 
     """
   with_tool(() => {
     expect run_command("plan") == CommandResult { stdout: sheet }
     expect run_command(each("", "-"), input: sketch) == CommandResult { stdout: sheet }
+  })
+}
+
+test "the options set the units, the dashes and the coverage" with scenarios {
+  with_tool(() => {
+    expect run_command("plan --metric").stdout.contains("731 m  28.12 L")
+    expect run_command("plan --dash 2.5 --gap 7.5 --coverage 100").stdout
+      .contains("730 ft  7.3 gal")
+    expect run_command("plan --dash 20").stdout.contains("800 ft  2.5 gal")
+
+    refused = run_command(
+      "plan {each("--dash", "--gap", "--coverage")} {each("0", "-1", "0.001", "1000000000")}"
+    )
+    expect refused.exit_code == 2 and refused.stdout == ""
   })
 }
 

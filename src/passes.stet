@@ -4,7 +4,9 @@ import ./pattern { Pattern }
 import ./step { Step, predecessors }
 
 // A stretch that's painted in one pattern.
-pub data Leg { from: Distance, to: Distance, pattern: Pattern }
+pub data Leg { from: Distance, to: Distance, pattern: Pattern } where from <= to
+
+pub fn Leg.length(self) -> Distance { @to - @from }
 
 // `row` is the line of the sketch on which the pass starts.
 pub data Pass { row: Int, legs: List<Leg> = [] }

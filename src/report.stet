@@ -1,30 +1,48 @@
 // Writes the crew's sheet.
 import unicode
-import ./distance { Notation, length_text }
+import ./distance { Notation, amount_text }
+import ./job { Job }
+import ./paint
 import ./passes { Pass }
 import ./road { Road }
 
-pub fn write(road: Road, passes: [Pass]) -> Text {
-  [heading(road), passes_table(passes, road.notation)].join("\n")
+pub fn write(road: Road, passes: [Pass], job: Job) -> Text {
+  [heading(road, job), passes_table(passes, road.notation, job), paint_table(passes, job)].join(
+    "\n"
+  )
 }
 
-fn heading(road: Road) -> Text {
+fn heading(road: Road, job: Job) -> Text {
   span = "{road.notation.place(road.from())} to {road.notation.place(road.to())}"
-  length = length_text(road.to() - road.from())
-  "From {span}: {length} ft on {road.page_count.with_noun("page", "pages")}\n"
+  length = with_unit(road.to() - road.from(), job)
+  """
+    From {span}: {length} on {road.page_count.with_noun("page", "pages")}
+    Dashes {with_unit(job.dash, job)}, gaps {with_unit(job.gap, job)}
+    1 {job.units.volume} paints {with_unit(job.coverage, job)}
+
+    """
 }
 
-fn passes_table(passes: [Pass], notation: Notation) -> Text {
-  var rows: List<List<Text>> = [["Pass", "At", "Action", "Pattern", "Length"]]
+fn with_unit(length: Int, job: Job) -> Text { "{amount_text(length)} {job.units.length}" }
+
+fn passes_table(passes: [Pass], notation: Notation, job: Job) -> Text {
+  var rows: List<List<Text>> = [["Pass", "At", "Action", "Pattern", "Length", "Painted"]]
   for index, pass in passes {
     for at, leg in pass.legs {
       name = if at == 0 { "{index + 1} (line {pass.row})" } else { "" }
       action = if at == 0 { "start" } else { "change" }
-      length = length_text(leg.to - leg.from)
-      rows.push([name, notation.place(leg.from), action, leg.pattern.label, length])
+      length = amount_text(leg.length())
+      painted = paint.halves(leg, job).map(half => amount_text(half)).join(" + ")
+      rows.push([name, notation.place(leg.from), action, leg.pattern.label, length, painted])
       if at == pass.legs.size - 1 { rows.push(["", notation.place(leg.to), "stop"]) }
     }
   }
 
-  "PASSES\n" + unicode.format_table(rows, [:left, :right, :left, :left, :right])
+  "PASSES\n" + unicode.format_table(rows, [:left, :right, :left, :left, :right, :right])
+}
+
+fn paint_table(passes: [Pass], job: Job) -> Text {
+  painted = paint.total_length(passes, job)
+  volume = paint.volume(painted, job.coverage)
+  "PAINT\n{with_unit(painted, job)}  {amount_text(volume)} {job.units.volume}\n"
 }
