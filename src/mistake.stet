@@ -16,6 +16,9 @@ pub table Reason    | message: Str {
   open_note         | "this note has no closing ]"
   no_lines          | "the sketch has no lines to paint"
   second_page       | "pages can't be joined yet"
+  doubled_slash     | "draw one slash on each row, even for a double line"
+  lines_cross       | "two lines cross here"
+  loose_slashes     | "these slashes don't lead to a line, so their pattern isn't known"
 }
 
 // `index` is the position in the line, counted from 0.

@@ -1,10 +1,11 @@
 // Splits a sketch into pages, and turns each page's drawing into steps.
 import unicode
 import ./distance { Distance, Notation }
+import ./drawing { Drawing }
 import ./mistake { Mistake }
-import ./row { Row }
-import ./ruler { Ruler }
-import ./step { Piece, Step }
+import ./row
+import ./ruler
+import ./step { Step }
 
 // `line` is the line number of the page's markers.
 pub data Page { line: Int, notation: Notation, steps: List<Step> }
@@ -12,16 +13,13 @@ pub data Page { line: Int, notation: Notation, steps: List<Step> }
 pub fn Page.from(self) -> Distance { @steps[0].from }
 pub fn Page.to(self) -> Distance { @steps[@steps.size - 1].to }
 
-// A page's cells. `line` is the line number of its markers, and the rows follow that line.
-data Drawing { line: Int, ruler: Ruler, rows: List<Row> = [] }
-
 pub fn read_all(sketch: Str) -> List<Page> {
   var pages = List<Page>(), current: Drawing? = none
   for index, written in sketch.lines() {
     line = index + 1
     text = without_notes(written, line)
     if ruler.is_ruler(text) {
-      if current is some(drawing) { pages.push(drawing.to_page()) }
+      if current is some(drawing) { pages.push(finish(drawing)) }
       current = Drawing { line, ruler: ruler.read(text, line) }
     } else if edit current is some(drawing) {
       drawing.rows.push(row.read(text, line, drawing.ruler))
@@ -31,7 +29,7 @@ pub fn read_all(sketch: Str) -> List<Page> {
   }
 
   last = current else fail Mistake(1, 0, :no_markers)
-  pages.push(last.to_page())
+  pages.push(finish(last))
   pages
 }
 
@@ -51,27 +49,6 @@ fn without_notes(written: Str, line: Int) -> Text {
 
 const note_openers = ascii_set("#[")
 
-fn Drawing.to_page(self) -> Page {
-  first = @ruler.first_column
-  last = @ruler.last_column()
-  var steps = List.filled_by(last - first, index => Step {
-    from: @ruler.distances[index],
-    to: @ruler.distances[index + 1],
-    column: first + index,
-  })
-
-  for index, cells in @rows {
-    line = @line + 1 + index
-    for column, cell in cells.cells {
-      :line(pattern) = cell else continue
-      if cells.at(column + 1) != :blank {
-        steps[column - first].pieces.push(Piece { row_in: line, row_out: line, pattern })
-      } else if cells.at(column - 1) == :blank and first < column < last {
-        // At the page's edge, it would be the tip of a line on the next page.
-        fail Mistake(line, column, :lone_mark)
-      }
-    }
-  }
-
-  Page { line: @line, notation: @ruler.notation, steps }
+fn finish(take drawing: Drawing) -> Page {
+  Page { line: drawing.line, notation: drawing.ruler.notation, steps: drawing.into_steps() }
 }

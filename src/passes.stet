@@ -20,7 +20,8 @@ pub fn trace(steps: [Step]) -> List<Pass> {
     for at, piece in step.pieces {
       owner = continued[at].map(before => owners[before]) else passes.size
       if owner == passes.size { passes.push(Pass { row: piece.row_in }) }
-      passes[owner].add(Leg { from: step.from, to: step.to, pattern: piece.pattern })
+      :paint(pattern) = piece.ink else panic("every slash has been given a pattern")
+      passes[owner].add(Leg { from: step.from, to: step.to, pattern })
       next_owners.push(owner)
     }
 

@@ -1,3 +1,4 @@
+import ./mistake { Mistake }
 import ./road
 
 // Returns a line for each pass, such as "line 2: solid 0-50, broken 50-100".
@@ -16,4 +17,56 @@ test "a stripe is one pass, through its changes of pattern and of scale" {
     """
   expect passes_of(sketch)
     == ["line 3: solid 0-50, broken 50-300, double solid 300-500", "line 2: solid 50-260"]
+}
+
+test "slashes shift a stripe, whether they start on its row or beside it" {
+  sketch = [
+    `|0        |100      |200`,
+    `===\              /==`,
+    `    \=====       /`,
+    `          \     /`,
+    `           =====`,
+    `___             `,
+    `   \        /--------`,
+    `    \______/`,
+  ]
+  expect passes_of(sketch.join("\n")) == ["line 2: double solid 0-200", "line 6: solid 0-200"]
+}
+
+test "a broken line stays broken through a taper, even if a gap falls beside the slash" {
+  sketch = [`|0        |100      |200`, `- - - \         - - -`, `       \      /`, `        \ - -`]
+  expect passes_of(sketch.join("\n")) == ["line 2: broken 0-200"]
+}
+
+test "at a fork or a merge, the stripe that keeps its pattern goes on" {
+  sketch = [
+    `|0        |100      |200`,
+    `----\- - - - - -/----`,
+    `     \         /`,
+    `      \-------/`,
+  ]
+  expect passes_of(sketch.join("\n")) == ["line 2: solid 0-200", "line 2: broken 40-160"]
+}
+
+test "a branch has the pattern of the line that it leads to" {
+  sketch = [
+    `|0        |100      |200`,
+    `- - - - - - - - - - -`,
+    `    \           /`,
+    `     \=========/`,
+  ]
+  expect passes_of(sketch.join("\n")) == ["line 2: broken 0-200", "line 2: double solid 30-170"]
+}
+
+test "a slash doesn't branch to a line that's only passing" {
+  sketch = [`|0   |50`, `--\`, `   \--`, `======`]
+  expect passes_of(sketch.join("\n")) == ["line 2: solid 0-50", "line 4: double solid 0-50"]
+}
+
+expect passes_of("|0   |50\n  /\n /") fails Mistake { line: 3, column: 2, reason: :loose_slashes }
+
+expect passes_of("|0   |50\n--\\/--\n--/\\--") fails Mistake {
+  line: 3,
+  column: 3,
+  reason: :lines_cross,
 }

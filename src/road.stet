@@ -2,6 +2,7 @@
 import ./distance { Distance, Notation }
 import ./mistake { Mistake }
 import ./page
+import ./slashes
 import ./step { Step }
 
 pub data Road { page_count: Int, notation: Notation, steps: List<Step> }
@@ -12,8 +13,9 @@ pub fn Road.to(self) -> Distance { @steps[@steps.size - 1].to }
 pub fn read(sketch: Str) -> Road {
   pages = page.read_all(sketch)
   if pages.get(1) is some(second) { fail Mistake(second.line, 0, :second_page) }
-  steps = pages[0].steps
+  var steps = pages[0].steps
   if steps.all(step => step.pieces.is_empty()) { fail Mistake(pages[0].line, 0, :no_lines) }
+  slashes.give_patterns(edit steps)
 
   Road { page_count: pages.size, notation: pages[0].notation, steps }
 }

@@ -5,7 +5,13 @@ import ./ruler { Ruler }
 
 // The spaces inside a broken line are `line` cells too. A cell's pattern is the one that runs from
 // its column to the next.
-pub type Cell = blank | line(Pattern)
+pub type Cell = blank | line(Pattern) | slash(Slope)
+
+// `drop` is how many rows lower a line is after the slash.
+pub table Slope | drop: Int {
+  up            | -1
+  down          | 1
+}
 
 // A row's cells start at the line's first column, and may stop short of the last marker.
 pub data Row { cells: List<Cell> }
@@ -21,7 +27,9 @@ pub fn read(text: Str, line: Int, ruler: Ruler) -> Row {
   glyphs = text.char_list()
   for column, glyph in glyphs {
     if glyph == ' ' { continue }
-    if not is_line_glyph(glyph) { fail Mistake(line, column, :unknown_character) }
+    is_slash = slope_of(glyph) is not none
+    if not (is_line_glyph(glyph) or is_slash) { fail Mistake(line, column, :unknown_character) }
+    if is_slash and glyphs.get(column - 1) == glyph { fail Mistake(line, column, :doubled_slash) }
     if not ruler.first_column <= column <= ruler.last_column() {
       fail Mistake(line, column, :outside_markers)
     }
@@ -37,11 +45,21 @@ pub fn read(text: Str, line: Int, ruler: Ruler) -> Row {
     for column in run.start..run.end { row.cells[column] = :line(pattern) }
   }
 
+  for column, glyph in glyphs {
+    if slope_of(glyph) is some(slope) { row.cells[column] = :slash(slope) }
+  }
+
   row.fill_gaps(ruler)
   row
 }
 
 fn is_line_glyph(glyph: Char) -> Bool { glyph is '-' | '_' | '=' }
+
+table slope_of(glyph: Char) -> Slope? {
+  '/'  => :up
+  '\\' => :down
+  else => none
+}
 
 fn find_runs(glyphs: [Char]) -> List<Run> {
   var runs = List<Run>()

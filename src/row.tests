@@ -1,5 +1,6 @@
 table letter(cell: Cell) -> Str {
   :blank                    => " "
+  :slash(_)                 => "/"
   :line(:solid)             => "s"
   :line(:broken)            => "b"
   :line(:double_solid)      => "S"
@@ -44,3 +45,4 @@ expect letters("--------") fails Mistake { line: 2, column: 1, reason: :outside_
 expect letters(" ----------------") fails Mistake { line: 2, column: 17, reason: :outside_markers }
 expect letters("  -- -- --") fails Mistake { line: 2, column: 3, reason: :long_dashes }
 expect letters(" ===  ===  ===") fails Mistake { line: 2, column: 2, reason: :long_dashes }
+expect letters(" ==//==") fails Mistake { line: 2, column: 5, reason: :doubled_slash }

@@ -2,11 +2,24 @@
 import ./distance { Distance }
 import ./pattern { Pattern }
 
-// The part of one line that lies in a step. A row is a line number in the sketch.
-pub data Piece { row_in: Int, row_out: Int, pattern: Pattern }
+// A slash doesn't show its pattern, so it's unknown until the pages have been joined.
+pub type Ink = paint(Pattern) | unknown
 
-// `column` is where the step starts in its page's lines. The pieces are in order from the top.
+// The part of one line that lies in a step. A row is a line number in the sketch.
+pub data Piece { row_in: Int, row_out: Int, ink: Ink }
+
+pub fn Piece.drop(self) -> Int { @row_out - @row_in }
+
+// `column` is where the step starts in its page's lines. The pieces are in order from the top,
+// and don't cross.
 pub data Step { from: Distance, to: Distance, column: Int, pieces: List<Piece> = [] }
+
+// Returns the positions of the pieces that start on `row`.
+pub fn Step.leaving(self, row: Int) -> List<Int> {
+  start = @pieces.partition_point(piece => piece.row_in < row)
+  end = @pieces.partition_point(piece => piece.row_in <= row)
+  List.filled_by(end - start, index => start + index)
+}
 
 // Returns the positions of the pieces that end on `row`.
 pub fn Step.arriving(self, row: Int) -> List<Int> {
@@ -16,7 +29,27 @@ pub fn Step.arriving(self, row: Int) -> List<Int> {
 }
 
 // For each piece of `steps[index]`, returns the position of the piece that it continues in the step
-// before.
+// before. Where lines fork or merge, a stripe keeps its pattern if it can, and then its direction.
 pub fn predecessors(steps: [Step], index: Int) -> List<Int?> {
-  steps[index].pieces.map(piece => steps.get(index - 1)?.arriving(piece.row_in).first())
+  step = steps[index]
+  var continued = List.filled<Int?>(step.pieces.size, none)
+  before = steps.get(index - 1) else return continued
+
+  var pairs = List<(Int, Int)>()
+  for later, piece in step.pieces {
+    for earlier in before.arriving(piece.row_in) { pairs.push((earlier, later)) }
+  }
+
+  pairs.sort_by(((earlier, later)) => difference(before.pieces[earlier], step.pieces[later]))
+
+  var is_taken = List.filled(before.pieces.size, false)
+  for (earlier, later) in pairs {
+    if is_taken[earlier] or continued[later] is not none { continue }
+    is_taken[earlier] = true
+    continued[later] = earlier
+  }
+
+  continued
 }
+
+fn difference(a: Piece, b: Piece) -> (Bool, Bool) { (a.ink != b.ink, a.drop() != b.drop()) }

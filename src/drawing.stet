@@ -1,0 +1,104 @@
+// Connects the cells of a page's drawing, to make its steps.
+import ./mistake { Mistake }
+import ./row { Cell, Row, Slope }
+import ./ruler { Ruler }
+import ./step { Ink, Piece, Step }
+
+// `line` is the line number of the markers, and the rows follow that line.
+pub data Drawing { line: Int, ruler: Ruler, rows: List<Row> = [] }
+
+fn Drawing.row_index(self, line: Int) -> Int { line - @line - 1 }
+
+fn Drawing.at(self, line: Int, column: Int) -> Cell {
+  @rows.get(@row_index(line))?.at(column) else :blank
+}
+
+pub fn Drawing.into_steps(take self) -> List<Step> {
+  @extend_dashes_to_slashes()
+
+  first = @ruler.first_column
+  last = @ruler.last_column()
+  var steps = List.filled_by(last - first, index => Step {
+    from: @ruler.distances[index],
+    to: @ruler.distances[index + 1],
+    column: first + index,
+  })
+
+  for (line, column) in @places_where(cell => cell != :blank) {
+    // A lone mark at the page's edge is the tip of a line on the next page.
+    if first < column < last and @is_alone(line, column) { fail Mistake(line, column, :lone_mark) }
+
+    for drop in -1..=1 {
+      ink = @link(line, column, drop) else continue
+      edit pieces = steps[column - first].pieces
+      if pieces.last() is some(above) and above.row_out > line + drop {
+        fail Mistake(line, column, :lines_cross)
+      }
+
+      pieces.push(Piece { row_in: line, row_out: line + drop, ink })
+    }
+  }
+
+  steps
+}
+
+// Returns the line and column of each such cell, from the top.
+fn Drawing.places_where(self, is_wanted: fn(Cell) -> Bool) -> List<(Int, Int)> {
+  var places = List<(Int, Int)>()
+  for index, row in @rows {
+    for column, cell in row.cells {
+      if is_wanted(cell) { places.push((@line + 1 + index, column)) }
+    }
+  }
+
+  places
+}
+
+// Returns the ink of the line from a cell to the one that's `drop` rows lower in the next column,
+// or none if there's no line between them.
+fn Drawing.link(self, line: Int, column: Int, drop: Int) -> Ink? {
+  ends = (@at(line, column), @at(line + drop, column + 1))
+  if drop == 0 {
+    return match ends {
+      (:blank, _) | (_, :blank) => none
+      (:line(pattern), _) | (_, :line(pattern)) => :paint(pattern)
+      (:slash(_), :slash(_)) => :unknown
+    }
+  }
+
+  // A slash prefers a line on its own row to one at its corner, which may just be passing.
+  is_linked = match ends {
+    (:slash(left), :slash(right)) => left == right and left.drop == drop
+    (:slash(slope), :line(_)) => slope.drop == drop and @at(line, column + 1) == :blank
+    (:line(_), :slash(slope)) => slope.drop == drop and @at(line + drop, column) == :blank
+    else => false
+  }
+
+  if is_linked { :unknown } else { none }
+}
+
+fn Drawing.is_alone(self, line: Int, column: Int) -> Bool {
+  [0, -1, 1].all(
+    drop => @link(line, column, drop) is none and @link(line - drop, column - 1, drop) is none
+  )
+}
+
+// A broken line's gap may fall just where the line meets a slash.
+fn Drawing.extend_dashes_to_slashes(edit self) {
+  for (line, column) in @places_where(cell => cell is :slash(_)) {
+    :slash(slope) = @at(line, column) else panic("only blank cells are filled")
+    for side in [-1, 1] { @extend_dash(line, column, slope, side) }
+  }
+}
+
+fn Drawing.extend_dash(edit self, line: Int, column: Int, slope: Slope, side: Int) {
+  lines = [line, line + slope.drop * side]
+  if lines.any(near => @at(near, column + side) != :blank) { return }
+
+  for near in lines {
+    pattern = @at(near, column + 2 * side).spaced_pattern() else continue
+    index = @row_index(near)
+    @rows[index].cells[column + side] = :line(pattern)
+    return
+  }
+}
