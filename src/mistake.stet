@@ -15,10 +15,11 @@ pub table Reason    | message: Str {
   no_markers        | "expected a line of markers first, such as |0+00    |1+00"
   open_note         | "this note has no closing ]"
   no_lines          | "the sketch has no lines to paint"
-  second_page       | "pages can't be joined yet"
   doubled_slash     | "draw one slash on each row, even for a double line"
   lines_cross       | "two lines cross here"
   loose_slashes     | "these slashes don't lead to a line, so their pattern isn't known"
+  page_missing      | "this page starts after the one before it ends, so a stretch is missing"
+  page_out_of_order | "this page starts before the one before it does"
 }
 
 // `index` is the position in the line, counted from 0.

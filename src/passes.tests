@@ -1,13 +1,5 @@
+import ./helpers { passes_of }
 import ./mistake { Mistake }
-import ./road
-
-// Returns a line for each pass, such as "line 2: solid 0-50, broken 50-100".
-fn passes_of(sketch: Str) -> List<Text> {
-  trace(road.read(sketch).steps).map(pass => {
-    legs = pass.legs.map(leg => "{leg.pattern.label} {leg.from / 100}-{leg.to / 100}")
-    "line {pass.row}: {legs.join(", ")}"
-  })
-}
 
 test "a stripe is one pass, through its changes of pattern and of scale" {
   sketch = """

@@ -1,5 +1,6 @@
 // Turns a sketch into one road.
 import ./distance { Distance, Notation }
+import ./joins
 import ./mistake { Mistake }
 import ./page
 import ./slashes
@@ -12,8 +13,7 @@ pub fn Road.to(self) -> Distance { @steps[@steps.size - 1].to }
 
 pub fn read(sketch: Str) -> Road {
   pages = page.read_all(sketch)
-  if pages.get(1) is some(second) { fail Mistake(second.line, 0, :second_page) }
-  var steps = pages[0].steps
+  var steps = joins.join(pages)
   if steps.all(step => step.pieces.is_empty()) { fail Mistake(pages[0].line, 0, :no_lines) }
   slashes.give_patterns(edit steps)
 

@@ -12,7 +12,16 @@ pub fn Piece.drop(self) -> Int { @row_out - @row_in }
 
 // `column` is where the step starts in its page's lines. The pieces are in order from the top,
 // and don't cross.
-pub data Step { from: Distance, to: Distance, column: Int, pieces: List<Piece> = [] }
+//
+// A step of no length joins two pages. Its `page_offset` is the number of lines from one page's
+// markers to the other's.
+pub data Step {
+  from: Distance,
+  to: Distance,
+  column: Int,
+  page_offset: Int = 0,
+  pieces: List<Piece> = [],
+}
 
 // Returns the positions of the pieces that start on `row`.
 pub fn Step.leaving(self, row: Int) -> List<Int> {

@@ -1,0 +1,99 @@
+// Joins pages into one list of steps, in which each stretch of road appears once.
+import ./mistake { Mistake }
+import ./page { Page }
+import ./step { Ink, Piece, Step }
+
+// Where pages repeat a stretch, the earlier page's drawing of it is kept.
+pub fn join(pages: [Page]) -> List<Step> {
+  require not pages.is_empty()
+
+  var steps = pages[0].steps, furthest = 0
+  for index in 1..pages.size {
+    earlier = pages[furthest]
+    later = pages[index]
+    if later.from() < earlier.from() {
+      fail Mistake(later.line, later.steps[0].column, :page_out_of_order)
+    }
+
+    if later.from() > earlier.to() {
+      fail Mistake(later.line, later.steps[0].column, :page_missing)
+    }
+
+    if later.to() <= earlier.to() { continue }
+
+    steps.append(continuation(earlier, later))
+    furthest = index
+  }
+
+  steps
+}
+
+// Returns a step of no length that leads from one page to the other, and then the later page's new
+// steps.
+fn continuation(earlier: Page, later: Page) -> List<Step> {
+  seam = earlier.to()
+  first_new =
+    later.steps.find_where(step => step.to > seam) else panic("the later page goes further")
+  var rest = copy later.steps[first_new..]
+
+  // If both pages draw the stretch just before the seam, they have the same lines there, even when
+  // one of those stops at the seam.
+  entering = if first_new > 0 and rest[0].from == seam {
+    ends_out(later.steps[first_new - 1])
+  } else {
+    ends_in(rest[0])
+  }
+
+  last = earlier.steps[earlier.steps.size - 1]
+  page_offset = later.line - earlier.line
+  pieces = match_rows(ends_out(last), entering, page_offset)
+    .map(((row_in, row_out)) => Piece { row_in, row_out, ink: :unknown })
+
+  rest[0].from = seam
+  rest.insert(0, Step { from: seam, to: seam, column: last.column + 1, page_offset, pieces })
+  rest
+}
+
+// Where a line meets the seam. Lines that fork or merge there have one end between them.
+data End { row: Int, ink: Ink }
+
+fn ends_in(step: Step) -> List<End> {
+  var ends = step.pieces.map(piece => End { row: piece.row_in, ink: piece.ink })
+  ends.dedup_by(end => end.row)
+  ends
+}
+
+fn ends_out(step: Step) -> List<End> {
+  var ends = step.pieces.map(piece => End { row: piece.row_out, ink: piece.ink })
+  ends.dedup_by(end => end.row)
+  ends
+}
+
+// Pairs the rows of two pages. If they have as many lines as each other, the pages' spacing doesn't
+// matter. If not, the later page is slid up or down to where it fits best.
+fn match_rows(left: [End], right: [End], page_offset: Int) -> List<(Int, Int)> {
+  if left.size == right.size {
+    return List.filled_by(left.size, at => (left[at].row, right[at].row))
+  }
+
+  offset = best_offset(left, right, page_offset) else return []
+  right_rows = Set.of(right.map(end => end.row))
+  left.filter(end => right_rows.has(end.row + offset)).map(end => (end.row, end.row + offset))
+}
+
+data Fit { lines: Int = 0, patterns: Int = 0 }
+
+// The best fit joins the most lines, then keeps the most patterns, and then slides the least.
+fn best_offset(left: [End], right: [End], page_offset: Int) -> Int? {
+  var fits = Map<Int, Fit>()
+  for a in left {
+    for b in right {
+      edit fit = fits.get_or_insert(b.row - a.row, Fit {})
+      fit.lines += 1
+      if a.ink == b.ink { fit.patterns += 1 }
+    }
+  }
+
+  entries = fits.entry_list()
+  entries.max_by(fit => (fit.value.lines, fit.value.patterns, -(fit.key - page_offset).abs()))?.key
+}

@@ -1,0 +1,80 @@
+import ./helpers { passes_of }
+
+test "a stripe is one pass across a join, however the next page is spaced" {
+  sketch = """
+    |0        |100
+    -----------
+    - - - - - -
+
+        |100      |300
+
+        -----------
+
+
+         - - ======
+    """
+  expect passes_of(sketch) == ["line 2: solid 0-300", "line 3: broken 0-200, double solid 200-300"]
+}
+
+test "a repeated stretch is counted once, even if the seam falls between two columns" {
+  sketch = """
+    |0        |100
+    -----------
+    |70  |220
+    ------
+    |200 |220
+    ------
+    |220 |230
+    ------
+    """
+  expect passes_of(sketch) == ["line 2: solid 0-230"]
+}
+
+test "a taper is followed across a join" {
+  sketch = [`|0 |30`, `==\`, `   \`, `|30  |80`, `\`, ` \`, `  ====`]
+  expect passes_of(sketch.join("\n")) == ["line 2: double solid 0-80"]
+}
+
+test "when a line stops at the join, the others are matched by their spacing" {
+  sketch = """
+    |0  |40
+    -----
+
+    =====
+    -----
+    |40 |80
+    =====
+    -----
+    """
+  expect passes_of(sketch)
+    == ["line 2: solid 0-40", "line 4: double solid 0-80", "line 5: solid 0-80"]
+}
+
+test "when the spacing fits in two ways, the pages are aligned by their markers" {
+  sketch = """
+    |0  |40
+    -----
+    -----
+    |40 |80
+
+    -----
+    """
+  expect passes_of(sketch) == ["line 2: solid 0-40", "line 3: solid 0-80"]
+}
+
+test "two lines may merge exactly at the join" {
+  sketch = [`|0    |60`, `- - - -`, `     /`, `----/`, `|60 |100`, `-----`]
+  expect passes_of(sketch.join("\n")) == ["line 2: broken 0-60", "line 4: solid 0-100"]
+}
+
+expect passes_of("|0 |30\n----\n |31 |40\n ----") fails Mistake {
+  line: 3,
+  column: 2,
+  reason: :page_missing,
+}
+
+expect passes_of("|30 |60\n----\n|0 |30\n----") fails Mistake {
+  line: 3,
+  column: 1,
+  reason: :page_out_of_order,
+}
