@@ -1,13 +1,16 @@
 // Joins pages into one list of steps, in which each stretch of road appears once.
 import ./mistake { Mistake }
 import ./page { Page }
+import ./repeats { Disagreement }
 import ./step { Ink, Piece, Step }
 
+pub data Joined { steps: List<Step>, disagreements: List<Disagreement> }
+
 // Where pages repeat a stretch, the earlier page's drawing of it is kept.
-pub fn join(pages: [Page]) -> List<Step> {
+pub fn join(pages: [Page]) -> Joined {
   require not pages.is_empty()
 
-  var steps = pages[0].steps, furthest = 0
+  var steps = pages[0].steps, disagreements = List<Disagreement>(), furthest = 0
   for index in 1..pages.size {
     earlier = pages[furthest]
     later = pages[index]
@@ -19,13 +22,17 @@ pub fn join(pages: [Page]) -> List<Step> {
       fail Mistake(later.line, later.steps[0].column, :page_missing)
     }
 
+    if repeats.first_difference(earlier, later) is some(at) {
+      disagreements.push(Disagreement { at, earlier_page: furthest + 1, later_page: index + 1 })
+    }
+
     if later.to() <= earlier.to() { continue }
 
     steps.append(continuation(earlier, later))
     furthest = index
   }
 
-  steps
+  Joined { steps, disagreements }
 }
 
 // Returns a step of no length that leads from one page to the other, and then the later page's new

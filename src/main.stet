@@ -33,6 +33,7 @@ fn Options.job(self) -> Job {
   }
 }
 
+const exit_flagged: u8 = 1
 const exit_unreadable: u8 = 2
 const exit_output_lost: u8 = 3
 
@@ -56,5 +57,5 @@ fn main() -> u8 {
     return complain(exit_output_lost, "the output is incomplete: {e}")
   }
 
-  0
+  if plan.disagreements.is_empty() { 0 } else { exit_flagged }
 }

@@ -28,6 +28,9 @@ test "the sheet comes from a file or from standard input" with scenarios {
     PAINT
     730 ft  2.29 gal
 
+    FLAGS
+    none
+
     """
   with_tool(() => {
     expect run_command("plan") == CommandResult { stdout: sheet }
@@ -46,6 +49,14 @@ test "the options set the units, the dashes and the coverage" with scenarios {
       "plan {each("--dash", "--gap", "--coverage")} {each("0", "-1", "0.001", "1000000000")}"
     )
     expect refused.exit_code == 2 and refused.stdout == ""
+  })
+}
+
+test "pages that disagree are flagged, and the earlier one is counted" with scenarios {
+  with_tool(() => {
+    run = run_command("", input: "|0  |40\n-----\n|20 |60\n=====")
+    expect run.exit_code == 1 and run.stdout.contains("80 ft  0.25 gal")
+    expect run.stdout.ends_with("FLAGS\nPages 1 and 2 disagree at 20. Page 1 was counted.\n")
   })
 }
 

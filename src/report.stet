@@ -4,12 +4,16 @@ import ./distance { Notation, amount_text }
 import ./job { Job }
 import ./paint
 import ./passes { Pass }
+import ./repeats { Disagreement }
 import ./road { Road }
 
 pub fn write(road: Road, passes: [Pass], job: Job) -> Text {
-  [heading(road, job), passes_table(passes, road.notation, job), paint_table(passes, job)].join(
-    "\n"
-  )
+  [
+    heading(road, job),
+    passes_table(passes, road.notation, job),
+    paint_table(passes, job),
+    flags(road),
+  ].join("\n")
 }
 
 fn heading(road: Road, job: Job) -> Text {
@@ -45,4 +49,14 @@ fn paint_table(passes: [Pass], job: Job) -> Text {
   painted = paint.total_length(passes, job)
   volume = paint.volume(painted, job.coverage)
   "PAINT\n{with_unit(painted, job)}  {amount_text(volume)} {job.units.volume}\n"
+}
+
+fn flags(road: Road) -> Text {
+  lines = road.disagreements.map(found => disagreement_text(found, road.notation))
+  "FLAGS\n{if lines.is_empty() { "none" } else { lines.join("\n") }}\n"
+}
+
+fn disagreement_text(found: Disagreement, notation: Notation) -> Text {
+  pages = "Pages {found.earlier_page} and {found.later_page}"
+  "{pages} disagree at {notation.place(found.at)}. Page {found.earlier_page} was counted."
 }

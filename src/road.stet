@@ -3,19 +3,31 @@ import ./distance { Distance, Notation }
 import ./joins
 import ./mistake { Mistake }
 import ./page
+import ./repeats { Disagreement }
 import ./slashes
 import ./step { Step }
 
-pub data Road { page_count: Int, notation: Notation, steps: List<Step> }
+pub data Road {
+  page_count: Int,
+  notation: Notation,
+  steps: List<Step>,
+  disagreements: List<Disagreement>,
+}
 
 pub fn Road.from(self) -> Distance { @steps[0].from }
 pub fn Road.to(self) -> Distance { @steps[@steps.size - 1].to }
 
 pub fn read(sketch: Str) -> Road {
   pages = page.read_all(sketch)
-  var steps = joins.join(pages)
+  var joined = joins.join(pages)
+  edit steps = joined.steps
   if steps.all(step => step.pieces.is_empty()) { fail Mistake(pages[0].line, 0, :no_lines) }
   slashes.give_patterns(edit steps)
 
-  Road { page_count: pages.size, notation: pages[0].notation, steps }
+  Road {
+    page_count: pages.size,
+    notation: pages[0].notation,
+    steps: joined.steps,
+    disagreements: joined.disagreements,
+  }
 }

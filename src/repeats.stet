@@ -1,0 +1,35 @@
+// Checks that two pages agree about the stretch that they both draw.
+import ./distance { Distance }
+import ./page { Page }
+import ./step { Ink, Step }
+
+// The pages are numbered from 1.
+pub data Disagreement { at: Distance, earlier_page: Int, later_page: Int }
+
+// Returns the first place where the pages have different lines, or the same ones in another order.
+//
+// Pages at different scales can't put a change at just the same distance, so a place is only
+// compared if neither page has a change or a slash within a column of it.
+pub fn first_difference(earlier: Page, later: Page) -> Distance? {
+  var a = earlier.steps.partition_point(step => step.to <= later.from()), b = 0
+  while a < earlier.steps.size and b < later.steps.size {
+    left = earlier.steps[a]
+    right = later.steps[b]
+    if is_steady(earlier.steps, a) and is_steady(later.steps, b) and inks(left) != inks(right) {
+      return max(left.from, right.from)
+    }
+
+    if left.to <= right.to { a += 1 }
+    if right.to <= left.to { b += 1 }
+  }
+
+  none
+}
+
+fn inks(step: Step) -> List<Ink> { step.pieces.map(piece => piece.ink) }
+
+fn is_steady(steps: [Step], index: Int) -> Bool {
+  here = inks(steps[index])
+  nearby = steps[max(index - 1, 0)..min(index + 2, steps.size)]
+  not here.has(:unknown) and nearby.all(step => inks(step) == here)
+}

@@ -1,0 +1,26 @@
+fn compare(later: Str) -> Distance? {
+  earlier = """
+    |0        |100      |200
+    ---------------------
+    ============ - - - -
+
+    """
+  pages = page.read_all(earlier + later)
+  first_difference(pages[0], pages[1])
+}
+
+test "the same lines agree at another scale" {
+  expect compare("|50    |300\n--------\n=== - -") is none
+}
+
+test "pages that only touch have nothing to compare" { expect compare("|200 |300\n======") is none }
+
+test "a changed, missing or reordered line is found" {
+  expect compare("|150 |200\n------\n------") == 150_00
+  expect compare("|150 |200\n------") == 150_00
+  expect compare("|150 |200\n- - -\n------") == 150_00
+}
+
+test "a change that has moved is found" {
+  expect compare("|100      |200\n-----------\n======= - -") == 120_00
+}
