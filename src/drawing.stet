@@ -28,6 +28,7 @@ pub fn Drawing.into_steps(take self) -> List<Step> {
     // A lone mark at the page's edge is the tip of a line on the next page.
     if first < column < last and @is_alone(line, column) { fail Mistake(line, column, :lone_mark) }
 
+    tag = @rows[@row_index(line)].tags.get(column)
     for drop in -1..=1 {
       ink = @link(line, column, drop) else continue
       edit pieces = steps[column - first].pieces
@@ -35,7 +36,7 @@ pub fn Drawing.into_steps(take self) -> List<Step> {
         fail Mistake(line, column, :lines_cross)
       }
 
-      pieces.push(Piece { row_in: line, row_out: line + drop, ink })
+      pieces.push(Piece { row_in: line, row_out: line + drop, ink, tag })
     }
   }
 

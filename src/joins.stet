@@ -2,7 +2,7 @@
 import ./mistake { Mistake }
 import ./page { Page }
 import ./repeats { Disagreement }
-import ./step { Ink, Piece, Step }
+import ./step { Ink, Piece, Step, predecessors }
 
 pub data Joined { steps: List<Step>, disagreements: List<Disagreement> }
 
@@ -41,7 +41,7 @@ fn continuation(earlier: Page, later: Page) -> List<Step> {
   seam = earlier.to()
   first_new =
     later.steps.find_where(step => step.to > seam) else panic("the later page goes further")
-  var rest = copy later.steps[first_new..]
+  var rest = copy with_tags_carried(later.steps, first_new)[first_new..]
 
   // If both pages draw the stretch just before the seam, they have the same lines there, even when
   // one of those stops at the seam.
@@ -59,6 +59,20 @@ fn continuation(earlier: Page, later: Page) -> List<Step> {
   rest[0].from = seam
   rest.insert(0, Step { from: seam, to: seam, column: last.column + 1, page_offset, pieces })
   rest
+}
+
+// A tag in the margin is in the repeated stretch, so it has to be moved along before that's
+// dropped.
+fn with_tags_carried(take steps: List<Step>, up_to: Int) -> List<Step> {
+  for index in 1..=up_to {
+    for at, continued in predecessors(steps, index) {
+      earlier = continued else continue
+      steps[index].pieces[at].tag =
+        steps[index].pieces[at].tag else steps[index - 1].pieces[earlier].tag
+    }
+  }
+
+  steps
 }
 
 // Where a line meets the seam. Lines that fork or merge there have one end between them.

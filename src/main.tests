@@ -18,15 +18,16 @@ test "the sheet comes from a file or from standard input" with scenarios {
     1 gal paints 320 ft
 
     PASSES
-    Pass          At  Action  Pattern       Length  Painted
-    1 (line 2)  0+00  start   solid            500      500
-                5+00  stop
-    2 (line 3)  0+00  start   double solid      60  60 + 60
-                0+60  change  broken           440      110
-                5+00  stop
+    Pass                 At  Action  Pattern       Length  Painted
+    1 white (line 2)   0+00  start   solid            500      500
+                       5+00  stop
+    2 yellow (line 3)  0+00  start   double solid      60  60 + 60
+                       0+60  change  broken           440      110
+                       5+00  stop
 
     PAINT
-    730 ft  2.29 gal
+    white   500 ft  1.57 gal
+    yellow  230 ft  0.72 gal
 
     FLAGS
     none
@@ -40,10 +41,10 @@ test "the sheet comes from a file or from standard input" with scenarios {
 
 test "the options set the units, the dashes and the coverage" with scenarios {
   with_tool(() => {
-    expect run_command("plan --metric").stdout.contains("731 m  28.12 L")
+    expect run_command("plan --metric").stdout.contains("yellow  231 m   8.89 L")
     expect run_command("plan --dash 2.5 --gap 7.5 --coverage 100").stdout
-      .contains("730 ft  7.3 gal")
-    expect run_command("plan --dash 20").stdout.contains("800 ft  2.5 gal")
+      .contains("yellow  230 ft  2.3 gal")
+    expect run_command("plan --dash 20").stdout.contains("yellow  300 ft  0.94 gal")
 
     refused = run_command(
       "plan {each("--dash", "--gap", "--coverage")} {each("0", "-1", "0.001", "1000000000")}"

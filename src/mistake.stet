@@ -20,6 +20,8 @@ pub table Reason    | message: Str {
   loose_slashes     | "these slashes don't lead to a line, so their pattern isn't known"
   page_missing      | "this page starts after the one before it ends, so a stretch is missing"
   page_out_of_order | "this page starts before the one before it does"
+  tag_in_line       | "put Y or W in the margin, or before a line starts, and not in place of part of it"
+  tag_without_line  | "Y or W needs a line of its own to its right"
 }
 
 // `index` is the position in the line, counted from 0.

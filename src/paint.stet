@@ -2,7 +2,7 @@
 import ./distance { Distance }
 import ./job { Job, Length }
 import ./passes { Leg, Pass }
-import ./pattern { Stroke }
+import ./pattern { Color, Stroke }
 
 // Returns the length that one gun paints, over `length` of road. A broken line starts with a dash.
 pub fn stroke_length(stroke: Stroke, length: Distance, job: Job) -> Distance {
@@ -24,8 +24,13 @@ pub fn halves(leg: Leg, job: Job) -> List<Distance> {
   }
 }
 
-pub fn total_length(passes: [Pass], job: Job) -> Int {
-  passes.sum(pass => pass.legs.sum(leg => halves(leg, job).sum()))
+pub fn total_length(passes: [Pass], color: Color, job: Job) -> Int {
+  var total = 0
+  for pass in passes {
+    if pass.color() == color { total += pass.legs.sum(leg => halves(leg, job).sum()) }
+  }
+
+  total
 }
 
 // Rounds up, so that the paint doesn't run out.

@@ -1,5 +1,6 @@
 import ./helpers { passes_of }
 import ./mistake { Mistake }
+import ./road
 
 test "a stripe is one pass, through its changes of pattern and of scale" {
   sketch = """
@@ -61,4 +62,32 @@ expect passes_of("|0   |50\n--\\/--\n--/\\--") fails Mistake {
   line: 3,
   column: 3,
   reason: :lines_cross,
+}
+
+fn colors_of(sketch: Str) -> List<Color> {
+  trace(road.read(sketch).steps).map(pass => pass.color())
+}
+
+test "a stripe is yellow if it's tagged so, or doubled anywhere and not tagged white" {
+  sketch = """
+      |0       |90
+      ----------
+    Y - - - - -
+      - - - ====
+    W ==========
+    """
+  expect colors_of(sketch) == [:white, :yellow, :yellow, :white]
+}
+
+test "a tag in a repeated stretch colors the whole stripe, and a different one starts a new pass" {
+  sketch = """
+      |0  |40
+      -----
+      |20 |60
+    Y -----
+      |60 |100
+    W -----
+    """
+  expect colors_of(sketch) == [:yellow, :white]
+  expect passes_of(sketch) == ["line 2: solid 0-60", "line 6: solid 60-100"]
 }

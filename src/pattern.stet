@@ -1,4 +1,6 @@
-// The patterns that the truck can paint.
+// The patterns and colors that the truck can paint.
+
+pub type Color = white | yellow
 
 // What one paint gun does.
 pub type Stroke = solid | broken
@@ -15,3 +17,5 @@ pub table Pattern   | label: Str          | upper: Stroke | lower: Stroke? {
 
 // Returns true if the pattern is drawn with spaces in it.
 pub fn Pattern.is_spaced(self) -> Bool { self is :broken | :double_broken }
+
+pub fn Pattern.is_double(self) -> Bool { @lower is not none }

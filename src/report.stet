@@ -4,6 +4,7 @@ import ./distance { Notation, amount_text }
 import ./job { Job }
 import ./paint
 import ./passes { Pass }
+import ./pattern { Color }
 import ./repeats { Disagreement }
 import ./road { Road }
 
@@ -33,7 +34,7 @@ fn passes_table(passes: [Pass], notation: Notation, job: Job) -> Text {
   var rows: List<List<Text>> = [["Pass", "At", "Action", "Pattern", "Length", "Painted"]]
   for index, pass in passes {
     for at, leg in pass.legs {
-      name = if at == 0 { "{index + 1} (line {pass.row})" } else { "" }
+      name = if at == 0 { "{index + 1} {pass.color().name} (line {pass.row})" } else { "" }
       action = if at == 0 { "start" } else { "change" }
       length = amount_text(leg.length())
       painted = paint.halves(leg, job).map(half => amount_text(half)).join(" + ")
@@ -46,9 +47,14 @@ fn passes_table(passes: [Pass], notation: Notation, job: Job) -> Text {
 }
 
 fn paint_table(passes: [Pass], job: Job) -> Text {
-  painted = paint.total_length(passes, job)
-  volume = paint.volume(painted, job.coverage)
-  "PAINT\n{with_unit(painted, job)}  {amount_text(volume)} {job.units.volume}\n"
+  var rows = List<List<Text>>()
+  for color in Color.all {
+    painted = paint.total_length(passes, color, job)
+    volume = paint.volume(painted, job.coverage)
+    rows.push([color.name, with_unit(painted, job), "{amount_text(volume)} {job.units.volume}"])
+  }
+
+  "PAINT\n" + unicode.format_table(rows, [:left, :right, :right])
 }
 
 fn flags(road: Road) -> Text {

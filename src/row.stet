@@ -1,6 +1,6 @@
 // Reads one row of a drawing, and works out which pattern each of its characters belongs to.
 import ./mistake { Mistake }
-import ./pattern { Pattern }
+import ./pattern { Color, Pattern }
 import ./ruler { Ruler }
 
 // The spaces inside a broken line are `line` cells too. A cell's pattern is the one that runs from
@@ -14,7 +14,8 @@ pub table Slope | drop: Int {
 }
 
 // A row's cells start at the line's first column, and may stop short of the last marker.
-pub data Row { cells: List<Cell> }
+// `tags` has the color that a Y or a W gives to the cell in a column.
+pub data Row { cells: List<Cell>, tags: Map<Int, Color> }
 
 pub fn Row.at(self, column: Int) -> Cell { @cells.get(column) else :blank }
 
@@ -26,10 +27,12 @@ fn Run.size(self) -> Int { @end - @start }
 pub fn read(text: Str, line: Int, ruler: Ruler) -> Row {
   glyphs = text.char_list()
   for column, glyph in glyphs {
-    if glyph == ' ' { continue }
-    is_slash = slope_of(glyph) is not none
-    if not (is_line_glyph(glyph) or is_slash) { fail Mistake(line, column, :unknown_character) }
-    if is_slash and glyphs.get(column - 1) == glyph { fail Mistake(line, column, :doubled_slash) }
+    if glyph == ' ' or color_of(glyph) is not none { continue }
+    if not is_mark(glyph) { fail Mistake(line, column, :unknown_character) }
+    if slope_of(glyph) is not none and glyphs.get(column - 1) == glyph {
+      fail Mistake(line, column, :doubled_slash)
+    }
+
     if not ruler.first_column <= column <= ruler.last_column() {
       fail Mistake(line, column, :outside_markers)
     }
@@ -39,7 +42,11 @@ pub fn read(text: Str, line: Int, ruler: Ruler) -> Row {
   if find_long_dashes(runs) is some(column) { fail Mistake(line, column, :long_dashes) }
 
   // The extra cell is for the gap after a last dash.
-  var row = Row { cells: List.filled(glyphs.size + 1, Cell.blank) }
+  var row = Row {
+    cells: List.filled(glyphs.size + 1, Cell.blank),
+    tags: read_tags(glyphs, line, ruler),
+  }
+
   for index, run in runs {
     pattern = pattern_of(runs, index, ruler)
     for column in run.start..run.end { row.cells[column] = :line(pattern) }
@@ -59,6 +66,36 @@ table slope_of(glyph: Char) -> Slope? {
   '/'  => :up
   '\\' => :down
   else => none
+}
+
+table color_of(glyph: Char) -> Color? {
+  'W'  => :white
+  'Y'  => :yellow
+  else => none
+}
+
+fn is_mark(glyph: Char) -> Bool { is_line_glyph(glyph) or slope_of(glyph) is not none }
+
+fn read_tags(glyphs: [Char], line: Int, ruler: Ruler) -> Map<Int, Color> {
+  var tags = Map<Int, Color>()
+  for column, glyph in glyphs {
+    color = color_of(glyph) else continue
+
+    // A tag isn't paint, so one that stood in a line, or at a page's edge, would leave a hole.
+    is_at_edge = ruler.first_column <= column <= ruler.first_column + 1
+    if is_at_edge or glyphs[..column].last_items(2).any(before => is_mark(before)) {
+      fail Mistake(line, column, :tag_in_line)
+    }
+
+    after = glyphs[column + 1..]
+    if after.find_where(next => next != ' ') is some(offset) and is_mark(after[offset]) {
+      tags[column + 1 + offset] = color
+    } else {
+      fail Mistake(line, column, :tag_without_line)
+    }
+  }
+
+  tags
 }
 
 fn find_runs(glyphs: [Char]) -> List<Run> {

@@ -46,3 +46,12 @@ expect letters(" ----------------") fails Mistake { line: 2, column: 17, reason:
 expect letters("  -- -- --") fails Mistake { line: 2, column: 3, reason: :long_dashes }
 expect letters(" ===  ===  ===") fails Mistake { line: 2, column: 2, reason: :long_dashes }
 expect letters(" ==//==") fails Mistake { line: 2, column: 5, reason: :doubled_slash }
+
+test "a tag has to stand clear of the line that it colors" {
+  expect letters("Y-----  W ---") == " sssss    sss"
+  expect letters(" ---Y---") fails Mistake { column: 5, reason: :tag_in_line, .. }
+  expect letters(" - - Y - -") fails Mistake { column: 6, reason: :tag_in_line, .. }
+  expect letters(" Y------") fails Mistake { column: 2, reason: :tag_in_line, .. }
+  expect letters(" ---   Y") fails Mistake { column: 8, reason: :tag_without_line, .. }
+  expect letters("    Y W ---") fails Mistake { column: 5, reason: :tag_without_line, .. }
+}

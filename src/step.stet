@@ -1,12 +1,12 @@
 // A road is held as a list of steps. Each is the stretch between two neighboring columns of a page.
 import ./distance { Distance }
-import ./pattern { Pattern }
+import ./pattern { Color, Pattern }
 
 // A slash doesn't show its pattern, so it's unknown until the pages have been joined.
 pub type Ink = paint(Pattern) | unknown
 
 // The part of one line that lies in a step. A row is a line number in the sketch.
-pub data Piece { row_in: Int, row_out: Int, ink: Ink }
+pub data Piece { row_in: Int, row_out: Int, ink: Ink, tag: Color? = none }
 
 pub fn Piece.drop(self) -> Int { @row_out - @row_in }
 
