@@ -16,6 +16,7 @@ data Options {
   dash: Length?,      // the length of a dash (10 ft or 3 m)
   gap: Length?,       // the space between dashes (30 ft or 9 m)
   coverage: Length?,  // the length that a gallon or a liter paints (320 ft or 26 m)
+  reach: Length?,     // how far to follow a lane where its line is missing (500 ft or 150 m)
 }
 
 Options is cli.Cli { file as "FILE" }
@@ -30,6 +31,7 @@ fn Options.job(self) -> Job {
     dash: @dash?.units else usual.dash,
     gap: @gap?.units else usual.gap,
     coverage: @coverage?.units else usual.coverage,
+    reach: @reach?.units else usual.reach,
   }
 }
 
@@ -43,16 +45,17 @@ fn complain(exit_code: u8, message: Str) -> u8 {
 
 fn main() -> u8 {
   options = cli.read<Options>("stripes") catch e { return cli.report(e) }
+  settings = options.job()
   bytes = io.reader_or_stdin(options.file?.path()).read_all() catch e {
     return complain(exit_unreadable, "{e}")
   }
 
   // A byte that isn't UTF-8 is harmless in a comment, and is refused with its place in a drawing.
-  plan = road.read(bytes.utf8_lossy()) catch e {
+  plan = road.read(bytes.utf8_lossy(), settings.reach) catch e {
     return complain(exit_unreadable, "line {e.line}, column {e.column}: {e.reason.message}")
   }
 
-  sheet = report.write(plan, passes.trace(plan.steps), options.job())
+  sheet = report.write(plan, passes.trace(plan.steps), settings)
   io.with_stdout(add => add(sheet)) catch e {
     return complain(exit_output_lost, "the output is incomplete: {e}")
   }

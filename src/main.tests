@@ -61,6 +61,15 @@ test "pages that disagree are flagged, and the earlier one is counted" with scen
   })
 }
 
+test "the truck stops for a side road, and starts again in the same pass" with scenarios {
+  with_tool(() => {
+    input = "|0       |90\n---    ---"
+    restart = "20  stop\n                  70  start"
+    expect run_command("", input: input).stdout.contains(restart)
+    expect run_command("--reach 49.99", input: input).stdout.contains("2 white (line 2)  70  start")
+  })
+}
+
 fn refusal(message: Str) -> CommandResult {
   CommandResult { exit_code: 2, stderr: "stripes: {message}\n" }
 }

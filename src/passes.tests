@@ -65,7 +65,7 @@ expect passes_of("|0   |50\n--\\/--\n--/\\--") fails Mistake {
 }
 
 fn colors_of(sketch: Str) -> List<Color> {
-  trace(road.read(sketch).steps).map(pass => pass.color())
+  trace(road.read(sketch, 100_00).steps).map(pass => pass.color())
 }
 
 test "a stripe is yellow if it's tagged so, or doubled anywhere and not tagged white" {
@@ -90,4 +90,16 @@ test "a tag in a repeated stretch colors the whole stripe, and a different one s
     """
   expect colors_of(sketch) == [:yellow, :white]
   expect passes_of(sketch) == ["line 2: solid 0-60", "line 6: solid 60-100"]
+}
+
+test "a pass goes on across a gap, if its pattern and its color do" {
+  sketch = """
+      |0       |90
+    Y - -    - -
+      ===    ---
+      ---  Y ---
+      ---  --===
+    """
+  expect passes_of(sketch).first() == "line 2: broken 0-20, broken 70-90"
+  expect colors_of(sketch) == [:yellow, :yellow, :white, :white, :yellow, :white, :yellow]
 }

@@ -35,11 +35,11 @@ fn passes_table(passes: [Pass], notation: Notation, job: Job) -> Text {
   for index, pass in passes {
     for at, leg in pass.legs {
       name = if at == 0 { "{index + 1} {pass.color().name} (line {pass.row})" } else { "" }
-      action = if at == 0 { "start" } else { "change" }
+      action = if pass.legs.get(at - 1)?.to != leg.from { "start" } else { "change" }
       length = amount_text(leg.length())
       painted = paint.halves(leg, job).map(half => amount_text(half)).join(" + ")
       rows.push([name, notation.place(leg.from), action, leg.pattern.label, length, painted])
-      if at == pass.legs.size - 1 { rows.push(["", notation.place(leg.to), "stop"]) }
+      if pass.legs.get(at + 1)?.from != leg.to { rows.push(["", notation.place(leg.to), "stop"]) }
     }
   }
 

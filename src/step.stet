@@ -2,8 +2,9 @@
 import ./distance { Distance }
 import ./pattern { Color, Pattern }
 
-// A slash doesn't show its pattern, so it's unknown until the pages have been joined.
-pub type Ink = paint(Pattern) | unknown
+// A slash doesn't show its pattern, so it's unknown until the pages have been joined. A bare piece
+// is part of a guide, which bounds a lane but isn't painted.
+pub type Ink = paint(Pattern) | unknown | bare
 
 // The part of one line that lies in a step. A row is a line number in the sketch.
 pub data Piece { row_in: Int, row_out: Int, ink: Ink, tag: Color? = none }
@@ -23,9 +24,16 @@ pub data Step {
   pieces: List<Piece> = [],
 }
 
+pub fn Step.is_join(self) -> Bool { @from == @to }
+
+// Returns the number of pieces that start above `row`.
+pub fn Step.count_above(self, row: Int) -> Int {
+  @pieces.partition_point(piece => piece.row_in < row)
+}
+
 // Returns the positions of the pieces that start on `row`.
 pub fn Step.leaving(self, row: Int) -> List<Int> {
-  start = @pieces.partition_point(piece => piece.row_in < row)
+  start = @count_above(row)
   end = @pieces.partition_point(piece => piece.row_in <= row)
   List.filled_by(end - start, index => start + index)
 }
@@ -61,4 +69,6 @@ pub fn predecessors(steps: [Step], index: Int) -> List<Int?> {
   continued
 }
 
-fn difference(a: Piece, b: Piece) -> (Bool, Bool) { (a.ink != b.ink, a.drop() != b.drop()) }
+fn difference(a: Piece, b: Piece) -> (Bool, Bool, Bool) {
+  (a.ink == :bare or b.ink == :bare, a.ink != b.ink, a.drop() != b.drop())
+}

@@ -1,0 +1,90 @@
+// Adds the unpainted lines that a driver imagines: across a side road, and between the end of a
+// lane line and its taper. With them in place, a lane is simply the space between two lines.
+import ./distance { max_distance }
+import ./job { Length }
+import ./step { Piece, Step }
+
+// What a line's loose end may be extended to.
+type Goal = same_line | taper
+
+pub fn add(edit steps: List<Step>, reach: Length) {
+  // Gaps come first, since a line that's across a gap still counts as the side of a tapering lane.
+  extend_loose_ends(edit steps, :same_line, reach)
+  extend_loose_ends(edit steps, :taper, reach)
+
+  // Seen from the other end of the road, a taper that opens a lane is one that closes it.
+  mirror(edit steps)
+  extend_loose_ends(edit steps, :taper, reach)
+  mirror(edit steps)
+}
+
+fn mirror(edit steps: List<Step>) {
+  steps.reverse()
+  for edit step in steps {
+    from = step.from
+    step.from = max_distance - step.to
+    step.to = max_distance - from
+    step.page_offset = -step.page_offset
+    for edit piece in step.pieces { swap(edit piece.row_in, edit piece.row_out) }
+  }
+}
+
+fn extend_loose_ends(edit steps: [Step], goal: Goal, reach: Length) {
+  for start in 1..steps.size {
+    rows = steps[start - 1].pieces.filter(piece => piece.ink != :bare).map(piece => piece.row_out)
+    for row in rows {
+      if not steps[start].leaving(row).is_empty() { continue }
+
+      for offset, piece in find_guide(steps[start..], row, goal, reach) {
+        edit step = steps[start + offset]
+        step.pieces.insert(step.count_above(piece.row_in), piece)
+      }
+    }
+  }
+}
+
+// Returns a piece for each step from the first to the goal, or nothing if the goal isn't in reach.
+fn find_guide(steps: [Step], start_row: Int, goal: Goal, reach: Length) -> List<Piece> {
+  var guide = List<Piece>(), row = start_row, size_when_touched = 0
+  for index, step in steps {
+    if step.to - steps[0].from > reach { break }
+
+    // The road's outer edge has no lane beyond it to close.
+    can_taper = goal == :taper and 0 < step.count_above(row) < step.pieces.size
+    row_out = straight_on(step, row) else break
+    guide.push(Piece { row_in: row, row_out, ink: :bare })
+    row = row_out
+
+    if not step.arriving(row).is_empty() {
+      if can_taper { return guide }
+      break
+    }
+
+    if steps.get(index + 1) is some(next) and not next.leaving(row).is_empty() { return guide }
+    if can_taper and size_when_touched == 0 and comes_alongside(step, row) {
+      size_when_touched = guide.size
+    }
+  }
+
+  // A taper that stops on the next row has still closed the lane.
+  guide.truncate(size_when_touched)
+  guide
+}
+
+fn comes_alongside(step: Step, row: Int) -> Bool {
+  not step.is_join()
+    and [-1, 1].any(side => step.arriving(row + side).any(at => step.pieces[at].drop() == -side))
+}
+
+// Returns the row that an empty row leads to. Across a page join it keeps its distance from the
+// line above, as far as there's room.
+fn straight_on(step: Step, row: Int) -> Int? {
+  if not step.is_join() { return row }
+
+  position = step.count_above(row)
+  above = step.pieces.get(position - 1)
+  below = step.pieces.get(position)
+  var row_out = row + (above?.drop() else below?.drop() else step.page_offset)
+  if below is some(piece) { row_out = min(row_out, piece.row_out - 1) }
+  if above is some(piece) and row_out <= piece.row_out { none } else { row_out }
+}

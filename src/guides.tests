@@ -1,0 +1,55 @@
+import ./road
+
+// Returns each unpainted stretch as its row and its ends, with a reach of 100.
+fn guides_of(lines: [Str]) -> List<(Int, Int, Int)> {
+  var found = List<(Int, Int, Int)>()
+  for step in road.read(lines.join("\n"), 100_00).steps {
+    for piece in step.pieces {
+      if piece.ink != :bare or step.is_join() { continue }
+      match found.find_where(((row, _, to)) => row == piece.row_in and to == step.from / 100) {
+        some(at) => found[at].2 = step.to / 100
+        none => found.push((piece.row_in, step.from / 100, step.to / 100))
+      }
+    }
+  }
+
+  found
+}
+
+test "a gap is bridged if it's within reach" {
+  sketch = [`|0        |100      |200`, `------         ------`, `------          -----`]
+  expect guides_of(sketch) == [(2, 50, 150)]
+}
+
+test "a lane line is extended to the tapers at both its ends" {
+  sketch = [
+    `|0        |100      |200`,
+    `---------------------`,
+    `--\    - - - -    /--`,
+    `   \             /`,
+    `    \-----------/`,
+  ]
+  expect guides_of(sketch) == [(3, 20, 70), (3, 130, 180)]
+}
+
+test "a taper may stop on the row beside the lane line's" {
+  sketch = [
+    `|0        |100      |200`,
+    `---------------------`,
+    `- - -`,
+    `        /------------`,
+    `-------/`,
+  ]
+  expect guides_of(sketch) == [(3, 40, 80)]
+}
+
+test "an outer edge isn't extended to the next lane's taper" {
+  sketch = [`|0        |100      |200`, `-----------\`, `            \`, `--------     \-------`]
+  expect guides_of(sketch) == []
+}
+
+test "a gap is bridged across a page join" {
+  expect guides_of([`|0   |50`, `----`, `======`, `|50  |100`, "", `  ----`, `======`])
+    == [(2, 30, 50), (6, 50, 70)]
+  expect guides_of([`|0   |50`, `----`, `|50  |100`, `  ----`]) == [(2, 30, 50), (4, 50, 70)]
+}
