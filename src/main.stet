@@ -5,9 +5,8 @@ import cli
 import io
 import system
 import ./job { Job }
-import ./passes
 import ./report
-import ./road
+import ./takeoff
 
 // Reads a sketch of a road's lane markings, and lists the truck's passes and the paint they take.
 data Options {
@@ -45,20 +44,19 @@ fn complain(exit_code: u8, message: Str) -> u8 {
 
 fn main() -> u8 {
   options = cli.read<Options>("stripes") catch e { return cli.report(e) }
-  settings = options.job()
   bytes = io.reader_or_stdin(options.file?.path()).read_all() catch e {
     return complain(exit_unreadable, "{e}")
   }
 
   // A byte that isn't UTF-8 is harmless in a comment, and is refused with its place in a drawing.
-  plan = road.read(bytes.utf8_lossy(), settings.reach) catch e {
+  found = takeoff.read(bytes.utf8_lossy(), options.job()) catch e {
     return complain(exit_unreadable, "line {e.line}, column {e.column}: {e.reason.message}")
   }
 
-  sheet = report.write(plan, passes.trace(plan.steps), settings)
+  sheet = report.write(found)
   io.with_stdout(add => add(sheet)) catch e {
     return complain(exit_output_lost, "the output is incomplete: {e}")
   }
 
-  if plan.disagreements.is_empty() { 0 } else { exit_flagged }
+  if found.has_flags() { exit_flagged } else { 0 }
 }

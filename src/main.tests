@@ -4,6 +4,7 @@ import server/scenarios { CommandResult, run_command, start_command }
 const sketch = """
   |0+00     |1+00     |5+00
   ---------------------
+
   ======- - - - - - - -
   """
 
@@ -21,9 +22,13 @@ test "the sheet comes from a file or from standard input" with scenarios {
     Pass                 At  Action  Pattern       Length  Painted
     1 white (line 2)   0+00  start   solid            500      500
                        5+00  stop
-    2 yellow (line 3)  0+00  start   double solid      60  60 + 60
+    2 yellow (line 4)  0+00  start   double solid      60  60 + 60
                        0+60  change  broken           440      110
                        5+00  stop
+
+    LANES
+    Lane  From  Start        To  End        Between passes
+    1     0+00  plan edge  5+00  plan edge  1 and 2
 
     PAINT
     white   500 ft  1.57 gal
@@ -67,6 +72,14 @@ test "the truck stops for a side road, and starts again in the same pass" with s
     restart = "20  stop\n                  70  start"
     expect run_command("", input: input).stdout.contains(restart)
     expect run_command("--reach 49.99", input: input).stdout.contains("2 white (line 2)  70  start")
+  })
+}
+
+test "a lane that vanishes is flagged" with scenarios {
+  with_tool(() => {
+    run = run_command("", input: "|0       |90\n----------\n\n-----")
+    expect run.exit_code == 1
+    expect run.stdout.ends_with("FLAGS\nLane 1 vanishes without a taper at 40 (line 3).\n")
   })
 }
 

@@ -16,10 +16,15 @@ pub fn Pass.color(self) -> Color {
   @tag else if @legs.any(leg => leg.pattern.is_double()) { :yellow } else { :white }
 }
 
-// Returns the passes in the order that they start, and from the top where several start together.
-pub fn trace(steps: [Step]) -> List<Pass> {
+// The passes are in the order that they start, and from the top where several start together.
+// `owners` has the position of the pass that each piece of each step belongs to, or follows on
+// from.
+pub data Tracing { passes: List<Pass>, owners: List<List<Int?>> }
+
+pub fn trace(steps: [Step]) -> Tracing {
+  (stripes, owners) = follow_stripes(steps)
   var passes = List<Pass>(), pass_of_stripe = List<Int>()
-  for stripe in follow_stripes(steps) {
+  for stripe in stripes {
     earlier = stripe.resumes.map(before => pass_of_stripe[before])
     if earlier is some(index) and passes[index].can_resume(stripe.pass) {
       passes[index].legs.extend(stripe.pass.legs)
@@ -30,7 +35,10 @@ pub fn trace(steps: [Step]) -> List<Pass> {
     }
   }
 
-  passes
+  Tracing {
+    passes,
+    owners: owners.map(ids => ids.map(id => id.map(stripe => pass_of_stripe[stripe]))),
+  }
 }
 
 // After a gap, the same pass goes on if the pattern is the same and nothing shows another color.
@@ -46,13 +54,14 @@ fn Pass.can_resume(self, next: Pass) -> Bool {
 // A line with no gap in it. `resumes` is the stripe on the other side of a gap before it.
 data Stripe { pass: Pass, resumes: Int? }
 
-fn follow_stripes(steps: [Step]) -> List<Stripe> {
-  var stripes = List<Stripe>(), owners = List<Int?>()
+// Returns the stripes, and the position of the one that owns each piece of each step.
+fn follow_stripes(steps: [Step]) -> (List<Stripe>, List<List<Int?>>) {
+  var stripes = List<Stripe>(), owners = List<List<Int?>>()
   for index, step in steps {
     var next_owners = List<Int?>()
     for at, continued in predecessors(steps, index) {
       piece = step.pieces[at]
-      var owner: Int? = if continued is some(before) { owners[before] } else { none }
+      var owner: Int? = if continued is some(before) { owners[index - 1][before] } else { none }
       if piece.ink != :bare {
         is_after_gap = continued is some(before) and steps[index - 1].pieces[before].ink == :bare
         owner = add_piece(edit stripes, owner, is_after_gap, step, piece)
@@ -61,10 +70,10 @@ fn follow_stripes(steps: [Step]) -> List<Stripe> {
       next_owners.push(owner)
     }
 
-    owners = next_owners
+    owners.push(next_owners)
   }
 
-  stripes
+  (stripes, owners)
 }
 
 // Adds a piece to the stripe that leads to it, or else to a new one, and returns which it was.

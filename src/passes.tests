@@ -1,6 +1,5 @@
-import ./helpers { passes_of }
+import ./helpers { passes_of, read_sketch }
 import ./mistake { Mistake }
-import ./road
 
 test "a stripe is one pass, through its changes of pattern and of scale" {
   sketch = """
@@ -64,9 +63,7 @@ expect passes_of("|0   |50\n--\\/--\n--/\\--") fails Mistake {
   reason: :lines_cross,
 }
 
-fn colors_of(sketch: Str) -> List<Color> {
-  trace(road.read(sketch, 100_00).steps).map(pass => pass.color())
-}
+fn colors_of(sketch: Str) -> List<Color> { read_sketch(sketch).passes.map(pass => pass.color()) }
 
 test "a stripe is yellow if it's tagged so, or doubled anywhere and not tagged white" {
   sketch = """

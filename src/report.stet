@@ -2,19 +2,24 @@
 import unicode
 import ./distance { Notation, amount_text }
 import ./job { Job }
+import ./lanes { End, Lane }
 import ./paint
 import ./passes { Pass }
 import ./pattern { Color }
 import ./repeats { Disagreement }
 import ./road { Road }
+import ./takeoff { Takeoff }
 
-pub fn write(road: Road, passes: [Pass], job: Job) -> Text {
-  [
-    heading(road, job),
-    passes_table(passes, road.notation, job),
-    paint_table(passes, job),
-    flags(road),
-  ].join("\n")
+pub fn write(takeoff: Takeoff) -> Text {
+  notation = takeoff.road.notation
+  sections = [
+    heading(takeoff.road, takeoff.job),
+    passes_table(takeoff.passes, notation, takeoff.job),
+    lanes_table(takeoff.lanes, notation),
+    paint_table(takeoff.passes, takeoff.job),
+    flags(takeoff),
+  ]
+  sections.join("\n")
 }
 
 fn heading(road: Road, job: Job) -> Text {
@@ -46,6 +51,28 @@ fn passes_table(passes: [Pass], notation: Notation, job: Job) -> Text {
   "PASSES\n" + unicode.format_table(rows, [:left, :right, :left, :left, :right, :right])
 }
 
+fn lanes_table(lanes: [Lane], notation: Notation) -> Text {
+  if lanes.is_empty() { return "LANES\nnone\n" }
+
+  var rows: List<List<Text>> = [["Lane", "From", "Start", "To", "End", "Between passes"]]
+  for index, lane in lanes {
+    rows.push([
+      "{index + 1}",
+      notation.place(lane.start.at),
+      lane.start.ending.label,
+      notation.place(lane.end.at),
+      lane.end.ending.label,
+      "{pass_numbers(lane.above)} and {pass_numbers(lane.below)}",
+    ])
+  }
+
+  "LANES\n" + unicode.format_table(rows, [:left, :right, :left, :right])
+}
+
+fn pass_numbers(positions: [Int]) -> Text {
+  if positions.is_empty() { "no line" } else { positions.map(at => "{at + 1}").join("/") }
+}
+
 fn paint_table(passes: [Pass], job: Job) -> Text {
   var rows = List<List<Text>>()
   for color in Color.all {
@@ -57,12 +84,21 @@ fn paint_table(passes: [Pass], job: Job) -> Text {
   "PAINT\n" + unicode.format_table(rows, [:left, :right, :right])
 }
 
-fn flags(road: Road) -> Text {
-  lines = road.disagreements.map(found => disagreement_text(found, road.notation))
+fn flags(takeoff: Takeoff) -> Text {
+  notation = takeoff.road.notation
+  var lines = takeoff.road.disagreements.map(found => disagreement_text(found, notation))
+  for index, lane in takeoff.lanes {
+    for end in lane.vanishing_ends() { lines.push(vanishing_text(index + 1, end, notation)) }
+  }
+
   "FLAGS\n{if lines.is_empty() { "none" } else { lines.join("\n") }}\n"
 }
 
 fn disagreement_text(found: Disagreement, notation: Notation) -> Text {
   pages = "Pages {found.earlier_page} and {found.later_page}"
   "{pages} disagree at {notation.place(found.at)}. Page {found.earlier_page} was counted."
+}
+
+fn vanishing_text(lane_number: Int, end: End, notation: Notation) -> Text {
+  "Lane {lane_number} vanishes without a taper at {notation.place(end.at)} (line {end.row})."
 }

@@ -1,5 +1,6 @@
 // A road is held as a list of steps. Each is the stretch between two neighboring columns of a page.
 import ./distance { Distance }
+import ./matching
 import ./pattern { Color, Pattern }
 
 // A slash doesn't show its pattern, so it's unknown until the pages have been joined. A bare piece
@@ -49,8 +50,7 @@ pub fn Step.arriving(self, row: Int) -> List<Int> {
 // before. Where lines fork or merge, a stripe keeps its pattern if it can, and then its direction.
 pub fn predecessors(steps: [Step], index: Int) -> List<Int?> {
   step = steps[index]
-  var continued = List.filled<Int?>(step.pieces.size, none)
-  before = steps.get(index - 1) else return continued
+  before = steps.get(index - 1) else return List.filled<Int?>(step.pieces.size, none)
 
   var pairs = List<(Int, Int)>()
   for later, piece in step.pieces {
@@ -58,15 +58,7 @@ pub fn predecessors(steps: [Step], index: Int) -> List<Int?> {
   }
 
   pairs.sort_by(((earlier, later)) => difference(before.pieces[earlier], step.pieces[later]))
-
-  var is_taken = List.filled(before.pieces.size, false)
-  for (earlier, later) in pairs {
-    if is_taken[earlier] or continued[later] is not none { continue }
-    is_taken[earlier] = true
-    continued[later] = earlier
-  }
-
-  continued
+  matching.greedy(pairs, step.pieces.size)
 }
 
 fn difference(a: Piece, b: Piece) -> (Bool, Bool, Bool) {

@@ -1,0 +1,105 @@
+import ./helpers { read_sketch }
+
+// Returns a line for each lane, such as "plan edge 0-150 taper".
+fn lanes_of(lines: [Str]) -> List<Text> {
+  read_sketch(lines.join("\n")).lanes.map(
+    lane => "{lane.start.ending.label} {lane.start.at / 100}-{lane.end.at / 100} {lane.end.ending.label}"
+  )
+}
+
+const whole_lane = "plan edge 0-200 plan edge"
+
+test "a lane lies between lines that have a row between them, and may shift with them" {
+  sketch = [
+    `|0        |100      |200`,
+    `-----\`,
+    `      \--------------`,
+    `- - -\`,
+    `      \ - - - - - - -`,
+  ]
+  expect lanes_of(sketch) == [whole_lane]
+  expect lanes_of([sketch[0], `---------------------`, `- - - - - - - - - - -`]) == []
+}
+
+test "a lane opens and closes by tapers, even where its lane line falls short" {
+  sketch = [
+    `|0        |100      |200`,
+    `---------------------`,
+    "",
+    `--\    - - - -    /--`,
+    `   \             /`,
+    `    \-----------/`,
+  ]
+  expect lanes_of(sketch) == [whole_lane, "taper 20-180 taper"]
+
+  [through, extra] = read_sketch(sketch.join("\n")).lanes else panic("there are two")
+  expect (through.above, through.below, extra.below) == ([0], [1, 2], [1])
+}
+
+test "a lane vanishes when its outer line stops" {
+  sketch = [
+    `|0        |100      |200`,
+    `---------------------`,
+    "",
+    `- - - - - -----------`,
+    "",
+    `-----------`,
+  ]
+  expect lanes_of(sketch) == [whole_lane, "plan edge 0-100 NO TAPER"]
+}
+
+test "a lane vanishes when its lane line stops, and no taper is within reach" {
+  sketch = [
+    `|0        |100      |200`,
+    `---------------------`,
+    "",
+    `- - -             /--`,
+    `                 /`,
+    `----------------/`,
+  ]
+  expect lanes_of(sketch) == [whole_lane, "plan edge 0-40 NO TAPER"]
+}
+
+test "a lane vanishes when a taper only narrows it" {
+  sketch = [
+    `|0        |100      |200`,
+    `---------------------`,
+    "",
+    `---------------------`,
+    "",
+    `        /-----`,
+    `-------/`,
+  ]
+  expect lanes_of(sketch) == [whole_lane, "plan edge 0-130 NO TAPER"]
+}
+
+test "a lane that appears at full width vanishes for traffic going the other way" {
+  sketch = [
+    `|0        |100      |200`,
+    `---------------------`,
+    "",
+    `          - - - - - -`,
+    "",
+    `---------------------`,
+  ]
+  expect lanes_of(sketch) == [whole_lane, "NO TAPER 100-200 plan edge"]
+}
+
+test "lanes go on across an intersection, and their lines needn't end evenly" {
+  sketch = [
+    `|0        |100      |200   |300`,
+    `--------     --------`,
+    "",
+    ` - - -         - - - `,
+    "",
+    `-------       -------`,
+  ]
+  expect lanes_of(sketch) == [whole_lane, "plan edge 0-190 plan edge"]
+}
+
+test "a lane vanishes if the next page has no room for it, or leaves out its line" {
+  first_page = "|0   |100\n------\n\n------\n\n------\n|100 |200"
+  expected: List<Text> = [whole_lane, "plan edge 0-100 NO TAPER"]
+  expect lanes_of([first_page, "------\n\n------\n------"]) == expected
+  expect lanes_of([first_page, "------\n\n------"]) == expected
+}

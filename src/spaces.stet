@@ -1,0 +1,76 @@
+// Finds the spaces between neighboring lines. A space lasts until it closes, loses one of its
+// lines, or is split by a new one.
+import ./passes { Tracing }
+import ./step { Step }
+
+// The rows of the lines on the two sides of a space.
+pub data Span { top: Int, bottom: Int }
+
+// Lines on neighboring rows have no lane between them.
+pub fn Span.has_room(self) -> Bool { @bottom - @top >= 2 }
+
+pub fn Span.overlap(self, other: Span) -> Int { min(@bottom, other.bottom) - max(@top, other.top) }
+
+// It covers the steps from `first` to `last`. `above` and `below` are the passes beside it.
+pub data Space {
+  first: Int,
+  last: Int,
+  opening: Span,
+  closing: Span,
+  ever_has_room: Bool,
+  above: Set<Int> = Set(),
+  below: Set<Int> = Set(),
+}
+
+// Returns the spaces in the order that they open, and from the top where several open together.
+pub fn find(steps: [Step], tracing: Tracing) -> List<Space> {
+  var spaces = List<Space>(), open = Map<(Int, Int), Int>()
+  for index, step in steps {
+    var still_open = Map<(Int, Int), Int>()
+    for lower in 1..step.pieces.size {
+      upper = lower - 1
+      opening = Span { top: step.pieces[upper].row_in, bottom: step.pieces[lower].row_in }
+      closing = Span { top: step.pieces[upper].row_out, bottom: step.pieces[lower].row_out }
+      if not is_space(step, opening, closing) { continue }
+
+      id = open.get((opening.top, opening.bottom)) else spaces.size
+      if id == spaces.size {
+        spaces.push(Space {
+          first: index,
+          last: index,
+          opening,
+          closing,
+          ever_has_room: opening.has_room(),
+        })
+      }
+
+      edit space = spaces[id]
+      space.last = index
+      space.closing = closing
+      if closing.has_room() { space.ever_has_room = true }
+      if tracing.owners[index][upper] is some(pass) { space.above.add(pass) }
+      if tracing.owners[index][lower] is some(pass) { space.below.add(pass) }
+      if closing.top < closing.bottom { still_open[(closing.top, closing.bottom)] = id }
+    }
+
+    open = still_open
+  }
+
+  spaces.retain(space => space.ever_has_room)
+  spaces
+}
+
+fn is_space(step: Step, opening: Span, closing: Span) -> Bool {
+  // A page that's drawn more tightly than the last one isn't a taper.
+  if step.is_join() { return opening.has_room() == closing.has_room() }
+
+  // The thin end of a taper belongs to its lane.
+  opening.has_room() or opening.bottom - opening.top != closing.bottom - closing.top
+}
+
+pub fn Space.append(edit self, next: Space) {
+  @last = next.last
+  @closing = next.closing
+  @above.add_all(next.above)
+  @below.add_all(next.below)
+}
