@@ -40,6 +40,13 @@ pub fn Drawing.into_steps(take self) -> List<Step> {
     }
   }
 
+  for index, row in @rows {
+    for column, arrow in row.arrows {
+      // No step starts at the last column, so its arrows go in the step that ends there.
+      steps[min(column, last - 1) - first].arrows.push((@line + 1 + index, arrow))
+    }
+  }
+
   steps
 }
 

@@ -1,13 +1,17 @@
 // Strings the spaces between lines into lanes, and judges how each lane starts and ends.
+import ./arrows { Arrow }
 import ./distance { Distance }
+import ./job { Length }
 import ./matching
 import ./passes { Tracing }
-import ./spaces { Space, Span }
+import ./spaces { Space }
 import ./step { Step }
 
 pub table Ending | label: Str {
   plan_edge      | "plan edge"
   taper          | "taper"
+  entry          | "entry"
+  turn           | "turn"
   vanishes       | "NO TAPER"
 }
 
@@ -15,43 +19,64 @@ pub table Ending | label: Str {
 pub data End { at: Distance, row: Int, ending: Ending }
 
 // `above` and `below` are the positions of the passes along its sides.
-pub data Lane { start: End, end: End, above: List<Int>, below: List<Int> }
+pub data Lane { start: End, end: End, arrows: List<Arrow>, above: List<Int>, below: List<Int> }
 
 pub fn Lane.vanishing_ends(self) -> List<End> {
   [@start, @end].filter(end => end.ending == :vanishes)
 }
 
-table ending(is_plan_edge: Bool, is_closed: Bool) -> Ending {
-  _    | true => :taper
-  true | _    => :plan_edge
-  _    | _    => :vanishes
+type Side = start | end
+
+// Traffic may leave a lane at either end, unless its arrows say that it only goes one way.
+fn is_only_entered(lane: Space, side: Side) -> Bool {
+  match side {
+    :start => lane.has(:forward) and not lane.has(:backward)
+    :end => lane.has(:backward) and not lane.has(:forward)
+  }
+}
+
+table ending(is_closed: Bool, is_plan_edge: Bool, is_entry: Bool, has_turn: Bool) -> Ending {
+  true | _    | _    | _    => :taper
+  _    | true | _    | _    => :plan_edge
+  _    | _    | true | _    => :entry
+  _    | _    | _    | true => :turn
+  _    | _    | _    | _    => :vanishes
 }
 
 // Returns the lanes in the order that they start, and from the top where several start together.
-pub fn find(steps: [Step], tracing: Tracing) -> List<Lane> {
+pub fn find(steps: [Step], tracing: Tracing, reach: Length) -> List<Lane> {
   first_drawn = steps.find_where(step => not step.pieces.is_empty()) else return []
   last_drawn = steps.find_last_where(step => not step.pieces.is_empty()) else return []
 
   // Lines needn't end evenly at the plan's edges, since a broken one may have a gap there.
-  chain(spaces.find(steps, tracing)).map(space => Lane {
-    start: judge(steps[space.first].from, space.opening, space.first <= first_drawn + 1),
-    end: judge(steps[space.last].to, space.closing, space.last >= last_drawn - 1),
-    above: space.above.keys(),
-    below: space.below.keys(),
+  chain(steps, spaces.find(steps, tracing), reach).map(lane => Lane {
+    start: judge(lane, :start, steps[lane.first].from, lane.first <= first_drawn + 1, reach),
+    end: judge(lane, :end, steps[lane.last].to, lane.last >= last_drawn - 1, reach),
+    arrows: Arrow.all.filter(arrow => lane.has(arrow)),
+    above: lane.above.keys(),
+    below: lane.below.keys(),
   })
 }
 
-fn judge(at: Distance, span: Span, is_plan_edge: Bool) -> End {
-  End { at, row: span.top + 1, ending: ending(is_plan_edge, not span.has_room()) }
+fn judge(lane: Space, side: Side, at: Distance, is_plan_edge: Bool, reach: Length) -> End {
+  span = if side == :start { lane.opening } else { lane.closing }
+  is_entry = is_only_entered(lane, side)
+  has_turn = lane.turns_near(at, reach)
+  End {
+    at,
+    row: span.top + 1,
+    ending: ending(not span.has_room(), is_plan_edge, is_entry, has_turn),
+  }
 }
 
 // Where a line starts or stops, the spaces beside it are replaced. This returns each chain of
 // spaces that replace one another as a single space.
-fn chain(spaces: [Space]) -> List<Space> {
+fn chain(steps: [Step], spaces: [Space], reach: Length) -> List<Space> {
   var chains = List<Space>(), closed_after = Map<Int, List<Int>>()
   for opened in spaces.chunks_by(space => space.first) {
-    closed = closed_after.get(opened[0].first - 1) else []
-    for at, continued in match_spaces(chains, closed, opened) {
+    first = opened[0].first
+    closed = closed_after.get(first - 1) else []
+    for at, continued in match_spaces(chains, closed, opened, steps[first].from, reach) {
       id = continued else chains.size
       if continued is none { chains.push(opened[at]) } else { chains[id].append(opened[at]) }
       closed_after.get_or_insert(opened[at].last, []).push(id)
@@ -61,8 +86,15 @@ fn chain(spaces: [Space]) -> List<Space> {
   chains
 }
 
-// For each space that has opened, returns the chain that goes on into it: the one most in line.
-fn match_spaces(chains: [Space], closed: [Int], opened: [Space]) -> List<Int?> {
+// For each space that has opened at `place`, returns the chain that goes on into it. A lane with no
+// turn arrow nearby goes on before one that has, and then the one that's most in line.
+fn match_spaces(
+  chains: [Space],
+  closed: [Int],
+  opened: [Space],
+  place: Distance,
+  reach: Length,
+) -> List<Int?> {
   var pairs = List<(Int, Int)>()
   for id in closed {
     for at, space in opened {
@@ -73,8 +105,12 @@ fn match_spaces(chains: [Space], closed: [Int], opened: [Space]) -> List<Int?> {
     }
   }
 
-  pairs.sort_by(
-    ((id, at)) => (-chains[id].closing.overlap(opened[at].opening), chains[id].closing.top)
-  )
+  pairs.sort_by(((id, at)) => {
+    before = chains[id]
+    after = opened[at]
+    turns = Int(before.turns_near(place, reach)) + Int(after.turns_near(place, reach))
+    (turns, -before.closing.overlap(after.opening), before.closing.top)
+  })
+
   matching.greedy(pairs, opened.size)
 }

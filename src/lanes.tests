@@ -103,3 +103,48 @@ test "a lane vanishes if the next page has no room for it, or leaves out its lin
   expect lanes_of([first_page, "------\n\n------\n------"]) == expected
   expect lanes_of([first_page, "------\n\n------"]) == expected
 }
+
+// The lower lane stops at 150.
+fn dropped_lane_ending(arrows: Str) -> Ending {
+  sketch = [
+    "|0        |100      |200",
+    "---------------------",
+    "",
+    "- - - - - - - -------",
+    arrows,
+    "----------------",
+  ]
+  read_sketch(sketch.join("\n")).lanes[1].end.ending
+}
+
+test "a lane may stop if its traffic turns off nearby, or only enters there" {
+  expect dropped_lane_ending("     v") == :turn
+  expect dropped_lane_ending("-->        ↑") == :turn
+  expect dropped_lane_ending("<--") == :entry
+}
+
+test "other arrows don't excuse it" {
+  expect dropped_lane_ending(each("    v", "-->", "<  >", "                 v")) == :vanishes
+}
+
+test "it's the turn lane that ends when its lane line does, on whichever side it is" {
+  edge = "---------------------"
+  ruler = "|0        |100      |200"
+  expected: List<Text> = ["plan edge 0-100 turn", whole_lane]
+  expect lanes_of([ruler, edge, "       ^", "-----------", "", edge]) == expected
+  expect lanes_of([ruler, edge, "", "-----------", "       v", edge]) == expected.reversed()
+  expect lanes_of([ruler, edge, "            ^", "          -----------", "", edge])
+    == [whole_lane, "turn 100-200 plan edge"]
+}
+
+test "a turn bay opens by a taper and ends at a side road" {
+  sketch = [
+    `|0        |100      |200`,
+    `=====================`,
+    `  >`,
+    `--\   -----    ------`,
+    `   \  >  v`,
+    `    \------`,
+  ]
+  expect lanes_of(sketch) == [whole_lane, "taper 20-100 turn"]
+}

@@ -27,8 +27,8 @@ test "the sheet comes from a file or from standard input" with scenarios {
                        5+00  stop
 
     LANES
-    Lane  From  Start        To  End        Between passes
-    1     0+00  plan edge  5+00  plan edge  1 and 2
+    Lane  Arrows  From  Start        To  End        Between passes
+    1             0+00  plan edge  5+00  plan edge  1 and 2
 
     PAINT
     white   500 ft  1.57 gal

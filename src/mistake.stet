@@ -22,6 +22,7 @@ pub table Reason    | message: Str {
   page_out_of_order | "this page starts before the one before it does"
   tag_in_line       | "put Y or W in the margin, or before a line starts, and not in place of part of it"
   tag_without_line  | "Y or W needs a line of its own to its right"
+  arrow_in_line     | "an arrow goes between lines, and has at most two dashes, as in -->"
 }
 
 // `index` is the position in the line, counted from 0.

@@ -54,10 +54,11 @@ fn passes_table(passes: [Pass], notation: Notation, job: Job) -> Text {
 fn lanes_table(lanes: [Lane], notation: Notation) -> Text {
   if lanes.is_empty() { return "LANES\nnone\n" }
 
-  var rows: List<List<Text>> = [["Lane", "From", "Start", "To", "End", "Between passes"]]
+  var rows: List<List<Text>> = [["Lane", "Arrows", "From", "Start", "To", "End", "Between passes"]]
   for index, lane in lanes {
     rows.push([
       "{index + 1}",
+      lane.arrows.map(arrow => arrow.label).join(" "),
       notation.place(lane.start.at),
       lane.start.ending.label,
       notation.place(lane.end.at),
@@ -66,7 +67,7 @@ fn lanes_table(lanes: [Lane], notation: Notation) -> Text {
     ])
   }
 
-  "LANES\n" + unicode.format_table(rows, [:left, :right, :left, :right])
+  "LANES\n" + unicode.format_table(rows, [:left, :left, :right, :left, :right])
 }
 
 fn pass_numbers(positions: [Int]) -> Text {

@@ -1,4 +1,5 @@
 // Reads one row of a drawing, and works out which pattern each of its characters belongs to.
+import ./arrows { Arrow }
 import ./mistake { Mistake }
 import ./pattern { Color, Pattern }
 import ./ruler { Ruler }
@@ -15,7 +16,7 @@ pub table Slope | drop: Int {
 
 // A row's cells start at the line's first column, and may stop short of the last marker.
 // `tags` has the color that a Y or a W gives to the cell in a column.
-pub data Row { cells: List<Cell>, tags: Map<Int, Color> }
+pub data Row { cells: List<Cell>, tags: Map<Int, Color>, arrows: Map<Int, Arrow> = Map() }
 
 pub fn Row.at(self, column: Int) -> Cell { @cells.get(column) else :blank }
 
@@ -25,10 +26,14 @@ data Run { glyph: Char, start: Int, end: Int }
 fn Run.size(self) -> Int { @end - @start }
 
 pub fn read(text: Str, line: Int, ruler: Ruler) -> Row {
-  glyphs = text.char_list()
+  var glyphs = text.char_list()
+  arrows.remove_shafts(edit glyphs, line)
   for column, glyph in glyphs {
     if glyph == ' ' or color_of(glyph) is not none { continue }
-    if not is_mark(glyph) { fail Mistake(line, column, :unknown_character) }
+    if not is_mark(glyph) and arrows.of(glyph) is none {
+      fail Mistake(line, column, :unknown_character)
+    }
+
     if slope_of(glyph) is not none and glyphs.get(column - 1) == glyph {
       fail Mistake(line, column, :doubled_slash)
     }
@@ -54,6 +59,7 @@ pub fn read(text: Str, line: Int, ruler: Ruler) -> Row {
 
   for column, glyph in glyphs {
     if slope_of(glyph) is some(slope) { row.cells[column] = :slash(slope) }
+    if arrows.of(glyph) is some(arrow) { row.arrows[column] = arrow }
   }
 
   row.fill_gaps(ruler)

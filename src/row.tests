@@ -55,3 +55,9 @@ test "a tag has to stand clear of the line that it colors" {
   expect letters(" ---   Y") fails Mistake { column: 8, reason: :tag_without_line, .. }
   expect letters("    Y W ---") fails Mistake { column: 5, reason: :tag_without_line, .. }
 }
+
+test "an arrow's shaft isn't a line" {
+  expect letters(" --> <- -^ v \\→") == "             /"
+  expect letters(" ----->") fails Mistake { column: 7, reason: :arrow_in_line, .. }
+  expect letters(" ==v==") fails Mistake { column: 4, reason: :arrow_in_line, .. }
+}

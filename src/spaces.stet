@@ -1,5 +1,7 @@
 // Finds the spaces between neighboring lines. A space lasts until it closes, loses one of its
 // lines, or is split by a new one.
+import ./arrows { Arrow }
+import ./distance { Distance }
 import ./passes { Tracing }
 import ./step { Step }
 
@@ -20,6 +22,7 @@ pub data Space {
   ever_has_room: Bool,
   above: Set<Int> = Set(),
   below: Set<Int> = Set(),
+  arrows: List<(Distance, Arrow)> = [],
 }
 
 // Returns the spaces in the order that they open, and from the top where several open together.
@@ -50,6 +53,7 @@ pub fn find(steps: [Step], tracing: Tracing) -> List<Space> {
       if closing.has_room() { space.ever_has_room = true }
       if tracing.owners[index][upper] is some(pass) { space.above.add(pass) }
       if tracing.owners[index][lower] is some(pass) { space.below.add(pass) }
+      for arrow in arrows_within(step, opening) { space.arrows.push((step.from, arrow)) }
       if closing.top < closing.bottom { still_open[(closing.top, closing.bottom)] = id }
     }
 
@@ -58,6 +62,13 @@ pub fn find(steps: [Step], tracing: Tracing) -> List<Space> {
 
   spaces.retain(space => space.ever_has_room)
   spaces
+}
+
+// An arrow can be on the row of an unpainted line, and then it goes to the space above.
+fn arrows_within(step: Step, span: Span) -> List<Arrow> {
+  start = step.arrows.partition_point(((row, _)) => row <= span.top)
+  end = step.arrows.partition_point(((row, _)) => row <= span.bottom)
+  step.arrows[start..end].map(((_, arrow)) => arrow)
 }
 
 fn is_space(step: Step, opening: Span, closing: Span) -> Bool {
@@ -73,4 +84,11 @@ pub fn Space.append(edit self, next: Space) {
   @closing = next.closing
   @above.add_all(next.above)
   @below.add_all(next.below)
+  @arrows.extend(next.arrows)
+}
+
+pub fn Space.has(self, wanted: Arrow) -> Bool { @arrows.any(((_, arrow)) => arrow == wanted) }
+
+pub fn Space.turns_near(self, place: Distance, reach: Int) -> Bool {
+  @arrows.any(((at, arrow)) => arrow == :turn and (at - place).abs() <= reach)
 }

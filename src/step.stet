@@ -1,4 +1,5 @@
 // A road is held as a list of steps. Each is the stretch between two neighboring columns of a page.
+import ./arrows { Arrow }
 import ./distance { Distance }
 import ./matching
 import ./pattern { Color, Pattern }
@@ -23,6 +24,7 @@ pub data Step {
   column: Int,
   page_offset: Int = 0,
   pieces: List<Piece> = [],
+  arrows: List<(Int, Arrow)> = [],  // Each has its row, and they're in order from the top.
 }
 
 pub fn Step.is_join(self) -> Bool { @from == @to }

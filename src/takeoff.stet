@@ -9,7 +9,7 @@ pub data Takeoff { job: Job, road: Road, passes: List<Pass>, lanes: List<Lane> }
 pub fn read(sketch: Str, job: Job) -> Takeoff {
   plan = road.read(sketch, job.reach)
   tracing = passes.trace(plan.steps)
-  found = lanes.find(plan.steps, tracing)
+  found = lanes.find(plan.steps, tracing, job.reach)
   Takeoff { job, road: plan, passes: tracing.passes, lanes: found }
 }
 
