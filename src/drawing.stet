@@ -1,6 +1,7 @@
 // Connects the cells of a page's drawing, to make its steps.
 import ./mistake { Mistake }
-import ./row { Cell, Row, Slope }
+import ./pattern { Pattern }
+import ./row { Cell, Row }
 import ./ruler { Ruler }
 import ./step { Ink, Piece, Step }
 
@@ -93,20 +94,28 @@ fn Drawing.is_alone(self, line: Int, column: Int) -> Bool {
 
 // A broken line's gap may fall just where the line meets a slash.
 fn Drawing.extend_dashes_to_slashes(edit self) {
+  // They're all found before any is filled, so that a filled gap isn't taken for a dash.
+  var gaps = List<(Int, Int, Pattern)>()
   for (line, column) in @places_where(cell => cell is :slash(_)) {
-    :slash(slope) = @at(line, column) else panic("only blank cells are filled")
-    for side in [-1, 1] { @extend_dash(line, column, slope, side) }
+    gaps.extend([-1, 1].filter_map(side => @gap_beside_slash(line, column, side)))
+  }
+
+  for (line, column, pattern) in gaps {
+    index = @row_index(line)
+    @rows[index].cells[column] = :line(pattern)
   }
 }
 
-fn Drawing.extend_dash(edit self, line: Int, column: Int, slope: Slope, side: Int) {
+// Returns the line, column and pattern of a gap between a slash's loose end and a dash.
+fn Drawing.gap_beside_slash(self, line: Int, column: Int, side: Int) -> (Int, Int, Pattern)? {
+  :slash(slope) = @at(line, column) else return none
   lines = [line, line + slope.drop * side]
-  if lines.any(near => @at(near, column + side) != :blank) { return }
+  if lines.any(near => @at(near, column + side) != :blank) { return none }
 
   for near in lines {
     pattern = @at(near, column + 2 * side).spaced_pattern() else continue
-    index = @row_index(near)
-    @rows[index].cells[column + side] = :line(pattern)
-    return
+    return (near, column + side, pattern)
   }
+
+  none
 }

@@ -100,3 +100,8 @@ test "a pass goes on across a gap, if its pattern and its color do" {
   expect passes_of(sketch).first() == "line 2: broken 0-20, broken 70-90"
   expect colors_of(sketch) == [:yellow, :yellow, :white, :white, :yellow, :white, :yellow]
 }
+
+test "a dash is extended to one slash, and not on to the next" {
+  sketch = [`|0      |80`, `    /`, `- -`, `     \`]
+  expect passes_of(sketch.join("\n")) fails Mistake { line: 4, column: 6, reason: :lone_mark }
+}
