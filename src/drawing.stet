@@ -14,9 +14,7 @@ fn Drawing.at(self, line: Int, column: Int) -> Cell {
   @rows.get(@row_index(line))?.at(column) else :blank
 }
 
-pub fn Drawing.into_steps(take self) -> List<Step> {
-  @extend_dashes_to_slashes()
-
+pub fn Drawing.steps(self) -> List<Step> {
   first = @ruler.first_column
   last = @ruler.last_column()
   var steps = List.filled_by(last - first, index => Step {
@@ -93,7 +91,7 @@ fn Drawing.is_alone(self, line: Int, column: Int) -> Bool {
 }
 
 // A broken line's gap may fall just where the line meets a slash.
-fn Drawing.extend_dashes_to_slashes(edit self) {
+pub fn Drawing.extend_dashes_to_slashes(edit self) {
   // They're all found before any is filled, so that a filled gap isn't taken for a dash.
   var gaps = List<(Int, Int, Pattern)>()
   for (line, column) in @places_where(cell => cell is :slash(_)) {
@@ -118,4 +116,10 @@ fn Drawing.gap_beside_slash(self, line: Int, column: Int, side: Int) -> (Int, In
   }
 
   none
+}
+
+// Returns the lines that have a mark in this column, which nothing else on the page connects to.
+pub fn Drawing.lone_marks(self, column: Int) -> List<Int> {
+  lines = List.filled_by(@rows.size, index => @line + 1 + index)
+  lines.filter(line => @at(line, column) != :blank and @is_alone(line, column))
 }

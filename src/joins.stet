@@ -43,22 +43,35 @@ fn continuation(earlier: Page, later: Page) -> List<Step> {
     later.steps.find_where(step => step.to > seam) else panic("the later page goes further")
   var rest = copy with_tags_carried(later.steps, first_new)[first_new..]
 
-  // If both pages draw the stretch just before the seam, they have the same lines there, even when
-  // one of those stops at the seam.
-  entering = if first_new > 0 and rest[0].from == seam {
-    ends_out(later.steps[first_new - 1])
-  } else {
-    ends_in(rest[0])
+  page_offset = later.line - earlier.line
+  pieces = links(earlier, later, first_new)
+    .map(((row_in, row_out)) => Piece { row_in, row_out, ink: :unknown })
+  rest[0].from = seam
+  rest.insert(0, Step {
+    from: seam,
+    to: seam,
+    column: earlier.last_step().column + 1,
+    page_offset,
+    pieces,
+  })
+
+  rest
+}
+
+// Returns the row on each page of every line that reaches the seam on both.
+fn links(earlier: Page, later: Page, first_new: Int) -> List<(Int, Int)> {
+  var left = ends_out(earlier.last_step()), right = ends_in(later.steps[first_new])
+  if later.from() == earlier.to() {
+    // Tips show which lines start or stop at the seam, so they help to line up the rest.
+    left = with_tips(left, earlier.last_tips)
+    right = with_tips(right, later.first_tips)
+  } else if later.steps[first_new].from == earlier.to() {
+    // Both pages draw the step before the seam, so they have the same lines there.
+    right = ends_out(later.steps[first_new - 1])
   }
 
-  last = earlier.steps[earlier.steps.size - 1]
-  page_offset = later.line - earlier.line
-  pieces = match_rows(ends_out(last), entering, page_offset)
-    .map(((row_in, row_out)) => Piece { row_in, row_out, ink: :unknown })
-
-  rest[0].from = seam
-  rest.insert(0, Step { from: seam, to: seam, column: last.column + 1, page_offset, pieces })
-  rest
+  pairs = match_ends(left, right, later.line - earlier.line)
+  pairs.filter(((a, b)) => a.ink != :bare and b.ink != :bare).map(((a, b)) => (a.row, b.row))
 }
 
 // A tag in the margin is in the repeated stretch, so it has to be moved along before that's
@@ -90,16 +103,20 @@ fn ends_out(step: Step) -> List<End> {
   ends
 }
 
-// Pairs the rows of two pages. If they have as many lines as each other, the pages' spacing doesn't
+fn with_tips(ends: [End], tips: [Int]) -> List<End> {
+  (ends + tips.map(row => End { row, ink: :bare })).sorted_by(end => end.row)
+}
+
+// Pairs the lines of two pages. If they have as many as each other, the pages' spacing doesn't
 // matter. If not, the later page is slid up or down to where it fits best.
-fn match_rows(left: [End], right: [End], page_offset: Int) -> List<(Int, Int)> {
+fn match_ends(left: [End], right: [End], page_offset: Int) -> List<(End, End)> {
   if left.size == right.size {
-    return List.filled_by(left.size, at => (left[at].row, right[at].row))
+    return List.filled_by(left.size, at => (left[at], right[at]))
   }
 
   offset = best_offset(left, right, page_offset) else return []
-  right_rows = Set.of(right.map(end => end.row))
-  left.filter(end => right_rows.has(end.row + offset)).map(end => (end.row, end.row + offset))
+  by_row = Map.of(right, end => (end.row, end))
+  left.filter_map(end => by_row.get(end.row + offset).map(partner => (end, partner)))
 }
 
 data Fit { lines: Int = 0, patterns: Int = 0 }

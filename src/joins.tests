@@ -62,6 +62,13 @@ test "when the spacing fits in two ways, the pages are aligned by their markers"
   expect passes_of(sketch) == ["line 2: solid 0-40", "line 3: solid 0-80"]
 }
 
+test "a line's tip on the other page shows that it starts or stops at the join" {
+  expect passes_of("|0  |40\n-----\n-----\n|40 |80\n\n-----\n-")
+    == ["line 2: solid 0-80", "line 3: solid 0-40"]
+  expect passes_of("|0  |40\n    -\n-----\n|40 |80\n-----\n-")
+    == ["line 3: solid 0-40", "line 5: solid 40-80"]
+}
+
 test "two lines may merge exactly at the join" {
   sketch = [`|0    |60`, `- - - -`, `     /`, `----/`, `|60 |100`, `-----`]
   expect passes_of(sketch.join("\n")) == ["line 2: broken 0-60", "line 4: solid 0-100"]

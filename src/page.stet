@@ -8,10 +8,18 @@ import ./ruler
 import ./step { Step }
 
 // `line` is the line number of the page's markers.
-pub data Page { line: Int, notation: Notation, steps: List<Step> }
+// A tip is the row of a line that only touches the page's first or last column.
+pub data Page {
+  line: Int,
+  notation: Notation,
+  steps: List<Step>,
+  first_tips: List<Int>,
+  last_tips: List<Int>,
+}
 
 pub fn Page.from(self) -> Distance { @steps[0].from }
-pub fn Page.to(self) -> Distance { @steps[@steps.size - 1].to }
+pub fn Page.to(self) -> Distance { @last_step().to }
+pub fn Page.last_step(self) -> read Step { @steps[@steps.size - 1] }
 
 pub fn read_all(sketch: Str) -> List<Page> {
   var pages = List<Page>(), current: Drawing? = none
@@ -50,5 +58,12 @@ fn without_notes(written: Str, line: Int) -> Text {
 const note_openers = ascii_set("#[")
 
 fn finish(take drawing: Drawing) -> Page {
-  Page { line: drawing.line, notation: drawing.ruler.notation, steps: drawing.into_steps() }
+  drawing.extend_dashes_to_slashes()
+  Page {
+    line: drawing.line,
+    notation: drawing.ruler.notation,
+    steps: drawing.steps(),
+    first_tips: drawing.lone_marks(drawing.ruler.first_column),
+    last_tips: drawing.lone_marks(drawing.ruler.last_column()),
+  }
 }
