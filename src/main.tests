@@ -60,7 +60,7 @@ test "the options set the units, the dashes and the coverage" with scenarios {
 
 test "pages that disagree are flagged, and the earlier one is counted" with scenarios {
   with_tool(() => {
-    run = run_command("", input: "|0  |40\n-----\n|20 |60\n=====")
+    run = run_command("", input: "|0  |40\n-----\n|10  |60\n======")
     expect run.exit_code == 1 and run.stdout.contains("80 ft  0.25 gal")
     expect run.stdout.ends_with("FLAGS\nPages 1 and 2 disagree at 20. Page 1 was counted.\n")
   })

@@ -9,7 +9,8 @@ pub data Disagreement { at: Distance, earlier_page: Int, later_page: Int }
 // Returns the first place where the pages have different lines, or the same ones in another order.
 //
 // Pages at different scales can't put a change at just the same distance, so a place is only
-// compared if neither page has a change or a slash within a column of it.
+// compared if neither page has a change or a slash within a column of it. A page's edge counts as a
+// change, since a broken line can be read as reaching it or not.
 pub fn first_difference(earlier: Page, later: Page) -> Distance? {
   var a = earlier.steps.partition_point(step => step.to <= later.from()), b = 0
   while a < earlier.steps.size and b < later.steps.size {
@@ -29,7 +30,8 @@ pub fn first_difference(earlier: Page, later: Page) -> Distance? {
 fn inks(step: Step) -> List<Ink> { step.pieces.map(piece => piece.ink) }
 
 fn is_steady(steps: [Step], index: Int) -> Bool {
+  if index == 0 or index == steps.size - 1 { return false }
+
   here = inks(steps[index])
-  nearby = steps[max(index - 1, 0)..min(index + 2, steps.size)]
-  not here.has(:unknown) and nearby.all(step => inks(step) == here)
+  not here.has(:unknown) and inks(steps[index - 1]) == here and inks(steps[index + 1]) == here
 }
