@@ -1,0 +1,229 @@
+// These tests make up a road, draw it on pages, and expect to read the same road back.
+import tasks
+import ./helpers { read_sketch }
+import ./lanes { Ending }
+import ./paint
+import ./pattern { Pattern }
+import ./report
+
+// What the model knows of each pattern: how it's drawn, and how many lines of each kind it has.
+table Marking       | pattern: Pattern   | glyphs: Str | solids: Int | brokens: Int {
+  solid             | :solid             | "--"        | 1           | 0
+  broken            | :broken            | "- "        | 0           | 1
+  double_solid      | :double_solid      | "=="        | 2           | 0
+  double_broken     | :double_broken     | "= "        | 0           | 2
+  solid_over_broken | :solid_over_broken | "=-"        | 1           | 1
+  broken_over_solid | :broken_over_solid | "=_"        | 1           | 1
+}
+
+type Feet = Int where 1 <= it <= 200
+type Few = Int where 0 <= it <= 3
+
+// The road between two markers. `new_page` starts a page here, or some sections earlier.
+data Section { feet: Feet, upper: Plain, lower: Plain, new_page: Layout? }
+type Plain = Marking where it.solids == 0 or it.brokens == 0
+
+data Layout {
+  repeats: Few = 0,
+  margin: Few = 0,
+  padding: Few = 0,
+  spacing: Few = 0,
+  stretch: Few = 0,
+}
+
+fn draw_page(sections: [Section], from: Int, middle: Marking, layout: Layout) -> Text {
+  pairs = 4 + layout.stretch
+  margin = " ".repeat(layout.margin)
+  var ruler = margin + "", at = from
+  for section in sections {
+    ruler.add("|{at}".pad_end(2 * pairs))
+    at += section.feet
+  }
+
+  stripes: List<List<Marking>> = [
+    sections.map(s => s.upper),
+    sections.map(_ => middle),
+    sections.map(s => s.lower),
+  ]
+  rows = stripes.map(markings => {
+    body = markings.map(marking => marking.glyphs.repeat(pairs)).join("")
+    "{margin}{body}{markings[markings.size - 1].glyphs[..1]}\n"
+  })
+
+  "{ruler}|{at}\n" + "\n".repeat(layout.padding) + rows.join("\n".repeat(layout.spacing + 1))
+}
+
+fn draw_pages(sections: [Section], middle: Marking) -> Text {
+  var sketch = "", first = 0, layout = Layout {}
+  for index in 1..=sections.size {
+    next = if index == sections.size { Layout {} } else { sections[index].new_page else continue }
+    sketch.add(
+      draw_page(sections[first..index], sections[..first].sum(s => s.feet), middle, layout)
+    )
+    first = max(first, index - next.repeats)
+    layout = next
+  }
+
+  sketch
+}
+
+// Walks a stripe a foot at a time, with 10 ft dashes that start again at each change of pattern.
+fn painted_feet(feet: [Marking]) -> Int {
+  var painted = 0, since_change = 0
+  for at, marking in feet {
+    if at > 0 and feet[at - 1] != marking { since_change = 0 }
+    painted += marking.solids + if since_change % 40 < 10 { marking.brokens } else { 0 }
+    since_change += 1
+  }
+
+  painted
+}
+
+test "passes and paint match a model, however the pages are cut, repeated and scaled" (
+  first: Section,
+  rest: List<Section>,
+  middle: Marking,
+) {
+  sections: List<Section> = [first] + rest
+  stripes = [
+    sections.flat_map(s => List.filled<Marking>(s.feet, s.upper)),
+    sections.flat_map(s => List.filled<Marking>(s.feet, middle)),
+    sections.flat_map(s => List.filled<Marking>(s.feet, s.lower)),
+  ]
+
+  found = read_sketch(draw_pages(sections, middle))
+  expect found.passes.size == 3 and found.lanes.size == 2 and not found.has_flags()
+
+  var white = 0, yellow = 0
+  for index, feet in stripes {
+    var expected = List<(Int, Int, Pattern)>(), at = 0
+    for run in feet.chunks_by(marking => marking) {
+      expected.push((at * 100, (at + run.size) * 100, run[0].pattern))
+      at += run.size
+    }
+
+    expect found.passes[index].legs.map(leg => (Int(leg.from), Int(leg.to), leg.pattern))
+      == expected
+    is_doubled = feet.any(marking => marking.solids + marking.brokens == 2)
+    if is_doubled { yellow += painted_feet(feet) } else { white += painted_feet(feet) }
+  }
+
+  expect paint.total_length(found.passes, :white, found.job) == white * 100
+  expect paint.total_length(found.passes, :yellow, found.job) == yellow * 100
+}
+
+// What happens to an extra lane beside a through lane. `column` is where it happens in its tile.
+table Event | ending: Ending? | column: Int {
+  nothing   | none            | 0
+  taper     | :taper          | 6
+  late_line | :taper          | 4
+  abrupt    | :vanishes       | 8
+}
+
+const tile_columns = 16
+
+// The rows from the lane line down to the extra lane's outer edge.
+table tile(has_extra_lane: Bool, event: Event) -> [Str; 3] {
+  false | :nothing   => [`----------------`, ` `, ` `]
+  false | :taper     => [`------\ - - - - `, `       \`, `        \-------`]
+  false | :late_line => [`----\       - - `, `     \`, `      \---------`]
+  false | :abrupt    => [`--------- - - - `, ` `, `        --------`]
+  true  | :nothing   => [`- - - - - - - - `, ` `, `----------------`]
+  true  | :taper     => [`- - - /---------`, `     /`, `----/`]
+  true  | :late_line => [`-   /-----------`, `   /`, `--/`]
+  true  | :abrupt    => [`- - - - --------`, ` `, `---------`]
+}
+
+type PageColumns = Int where 8 <= it <= 40
+data Cut { columns: PageColumns, repeats: Few, padding: Few }
+
+// Cuts rows of equal length into pages, at 10 ft a column.
+fn cut_into_pages(rows: [Text], cuts: [Cut]) -> Text {
+  last = rows[0].size - 1
+  var sketch = "", from = 0, reached = 0, padding = 0
+  for cut in cuts {
+    if reached + cut.columns > last - 8 { break }
+    reached += cut.columns
+    sketch.add(page_of(rows, from, reached, padding))
+    from = reached - cut.repeats
+    padding = cut.padding
+  }
+
+  sketch + page_of(rows, from, last, padding)
+}
+
+fn page_of(rows: [Text], from: Int, to: Int, padding: Int) -> Text {
+  ruler = "|{from * 10}".pad_end(to - from) + "|{to * 10}\n"
+  ruler + "\n".repeat(padding) + rows.map(row => "{row[from..to + 1]}\n").join("")
+}
+
+test "every lane is found, and flagged just if it has no taper, wherever the pages are cut" (
+  events: List<Event>,
+  cuts: List<Cut>,
+  is_upside_down: Bool,
+) {
+  var rows: List<Text> = ["", "", "", "", ""]
+  var expected = List<(Int, Ending)>()
+  var has_extra_lane = false
+  for event in [Event.nothing] + events + [Event.nothing] {
+    if event.ending is some(ending) {
+      expected.push(((rows[0].size + event.column) * 10_00, ending))
+    }
+
+    rows[0].add("-".repeat(tile_columns))
+    rows[1].add(" ".repeat(tile_columns))
+    for at, part in tile(has_extra_lane, event) { rows[2 + at].add(part.pad_end(tile_columns)) }
+    if event != :nothing { has_extra_lane = not has_extra_lane }
+  }
+
+  road_end = (rows[0].size - 1) * 10_00
+  if has_extra_lane { expected.push((road_end, :plan_edge)) }
+  if is_upside_down {
+    rows = rows.reversed().map(row => row.replace("/", "x").replace(`\`, "/").replace("x", `\`))
+  }
+
+  found = read_sketch(cut_into_pages(rows, cuts))
+  ends = found.lanes.flat_map(lane => [lane.start, lane.end].map(end => (Int(end.at), end.ending)))
+  expect ends[..2] == [(0, :plan_edge), (road_end, :plan_edge)]
+  expect ends[2..] == expected
+  expect found.has_flags() == events.has(:abrupt)
+}
+
+table Scrawl | text: Str {
+  solid      | "---"
+  dash       | "- "
+  double     | "=="
+  mixed      | "=_"
+  space      | "  "
+  up         | "-/"
+  down       | `\-`
+  slope_up   | " /"
+  slope_down | `\ `
+  arrow      | " v "
+}
+
+test "any scrawl is either refused or reported on" (pages: List<List<List<Scrawl>>>, overlap: Few) {
+  var sketch = ""
+  for index, rows in pages.first_items(3) {
+    sketch.add("|{index * 100}".pad_end(11) + "|{index * 100 + 100 + overlap * 7}\n")
+    for row in rows.first_items(5) {
+      sketch.add("{row.map(part => part.text).join("").first_bytes(12)}\n")
+    }
+  }
+
+  found = read_sketch(sketch) catch _ { return }
+  expect report.write(found).contains("FLAGS")
+  for pass in found.passes {
+    for at in 1..pass.legs.size { expect pass.legs[at - 1].to <= pass.legs[at].from }
+  }
+}
+
+test "damaged input doesn't hang the program" (position: u16, new_byte: u8?) {
+  var input = copy "  |0+00 |60 # a\nY ==\\\n [b] \\---\n  -> v\n|50 |90\n-----\n\n- - -".bytes
+  index = Int(position) % input.size
+  if new_byte is some(byte) { input[index] = byte } else { input.truncate(index) }
+  _ = tasks.isolated(
+    limits: tasks.Limits { cpu: :total(1s), memory: 1 << 28 },
+    () => report.write(read_sketch(input.utf8_lossy())).size catch _ { 0 },
+  )
+}
