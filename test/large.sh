@@ -1,0 +1,29 @@
+#!/bin/sh
+# Runs a road of 20,000 pages, and one page of 200,000 columns, and checks their totals.
+set -eu
+
+# Each page repeats 100 ft, adds 400 ft, and has a turn bay whose lane line starts abruptly.
+awk 'BEGIN {
+  for (page = 0; page < 20000; page++) {
+    at = page * 400
+    printf "  |%-9d|%-39d|%d\n", at, at + 100, at + 500
+    print "  ---------------------------------------------------"
+    print "                   ^"
+    print "                 -----------"
+    print "             >       ^"
+    print "Y - - - - - - - - - - - - - - - - - - - - - - - - - -"
+  }
+}' > long
+"$PROGRAM" long > out
+grep -E '^white +10,000,100 ft' out
+grep -E '^yellow +2,000,030 ft' out
+
+awk 'function row(text, count) { while (count--) printf "%s", text }
+BEGIN {
+  printf "|0"; row(" ", 199998); print "|800000"
+  row("-", 200001); print "\n"
+  row("=-", 100000); print "="
+}' > wide
+"$PROGRAM" wide > out
+grep -E '^white +800,000 ft' out
+grep -E '^yellow +1,000,000 ft' out
