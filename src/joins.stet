@@ -2,7 +2,7 @@
 import ./mistake { Mistake }
 import ./page { Page }
 import ./repeats { Disagreement }
-import ./step { Ink, Piece, Step, predecessors }
+import ./step { Ink, Piece, Step, is_unbroken, predecessors }
 
 pub data Joined { steps: List<Step>, disagreements: List<Disagreement> }
 
@@ -10,8 +10,32 @@ pub data Joined { steps: List<Step>, disagreements: List<Disagreement> }
 pub fn join(pages: [Page]) -> Joined {
   require not pages.is_empty()
 
+  // The steps run from the first page's start to the furthest end, with no hole and no overlap.
+  claim if succeeds {
+    result.steps.size > 0 and is_unbroken(result.steps) and result.steps[0].from == pages[0].from()
+  }
+
+  claim if succeeds {
+    every page in pages { page.to() <= result.steps[result.steps.size - 1].to }
+  }
+
+  claim if succeeds {
+    any page in pages { page.to() == result.steps[result.steps.size - 1].to }
+  }
+
+  // Pages are accepted if each starts on the one before it, and goes further.
+  claim if every i in 1..pages.size {
+    pages[i - 1].from() <= pages[i].from() <= pages[i - 1].to() < pages[i].to()
+  } {
+    succeeds
+  }
+
   var steps = pages[0].steps, disagreements = List<Disagreement>(), furthest = 0
   for index in 1..pages.size {
+    invariant 0 <= furthest < index and steps.size > 0 and is_unbroken(steps)
+    invariant steps[0].from == pages[0].from() and steps[steps.size - 1].to == pages[furthest].to()
+    invariant every page in pages[..index] { page.to() <= pages[furthest].to() }
+
     earlier = pages[furthest]
     later = pages[index]
     if later.from() < earlier.from() {
@@ -38,6 +62,10 @@ pub fn join(pages: [Page]) -> Joined {
 // Returns a step of no length that leads from one page to the other, and then the later page's new
 // steps.
 fn continuation(earlier: Page, later: Page) -> List<Step> {
+  require later.from() <= earlier.to() < later.to()
+  claim result.size > 0 and is_unbroken(result)
+  claim result[0].from == earlier.to() and result[result.size - 1].to == later.to()
+
   seam = earlier.to()
   first_new =
     later.steps.find_where(step => step.to > seam) else panic("the later page goes further")
@@ -77,6 +105,11 @@ fn links(earlier: Page, later: Page, first_new: Int) -> List<(Int, Int)> {
 // A tag in the margin is in the repeated stretch, so it has to be moved along before that's
 // dropped.
 fn with_tags_carried(take steps: List<Step>, up_to: Int) -> List<Step> {
+  claim result.size == (old steps).size
+  claim every i in 0..result.size {
+    result[i].from == (old steps)[i].from and result[i].to == (old steps)[i].to
+  }
+
   for index in 1..=up_to {
     for at, continued in predecessors(steps, index) {
       earlier = continued else continue

@@ -59,6 +59,23 @@ pub fn find(steps: [Step], tracing: Tracing, reach: Length) -> List<Lane> {
 }
 
 fn judge(lane: Space, side: Side, at: Distance, is_plan_edge: Bool, reach: Length) -> End {
+  // An end is flagged just when it's open, inside the plan, has no turn arrow within reach, and may
+  // have traffic driving toward it.
+  spec is_open = if side == :start {
+    lane.opening.bottom - lane.opening.top > 1
+  } else {
+    lane.closing.bottom - lane.closing.top > 1
+  }
+
+  spec toward = if side == :start { Arrow.backward } else { Arrow.forward }
+  spec away = if side == :start { Arrow.forward } else { Arrow.backward }
+  spec has_traffic =
+    lane.arrows.any(found => found.1 == toward) or lane.arrows.all(found => found.1 != away)
+  spec has_no_turn =
+    lane.arrows.all(found => found.1 != :turn or found.0 < at - reach or found.0 > at + reach)
+  claim (result.ending == :vanishes)
+    == (is_open and not is_plan_edge and has_no_turn and has_traffic)
+
   span = if side == :start { lane.opening } else { lane.closing }
   is_entry = is_only_entered(lane, side)
   has_turn = lane.turns_near(at, reach)

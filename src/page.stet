@@ -5,7 +5,7 @@ import ./drawing { Drawing }
 import ./mistake { Mistake }
 import ./row
 import ./ruler
-import ./step { Step }
+import ./step { Step, is_unbroken }
 
 // `line` is the line number of the page's markers.
 // A tip is the row of a line that only touches the page's first or last column.
@@ -15,7 +15,7 @@ pub data Page {
   steps: List<Step>,
   first_tips: List<Int>,
   last_tips: List<Int>,
-}
+} where steps.size > 0 and is_unbroken(steps)
 
 pub fn Page.from(self) -> Distance { @steps[0].from }
 pub fn Page.to(self) -> Distance { @last_step().to }

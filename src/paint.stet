@@ -4,8 +4,28 @@ import ./job { Job, Length }
 import ./passes { Leg, Pass }
 import ./pattern { Color, Stroke }
 
+// Counts the hundredths of `length` that are under a dash, one at a time.
+spec fn under_dashes(length: Int, dash: Length, gap: Length) -> Int {
+  if length <= 0 { return 0 }
+  under_dashes(length - 1, dash, gap) + if (length - 1) % (dash + gap) < dash { 1 } else { 0 }
+}
+
+proof fn whole_cycles_and_a_part(length: Int, dash: Length, gap: Length) {
+  require length >= 0
+  claim under_dashes(length, dash, gap)
+    == length / (dash + gap) * dash + min(length % (dash + gap), dash)
+
+  if length > 0 { whole_cycles_and_a_part(length - 1, dash, gap) }
+}
+
 // Returns the length that one gun paints, over `length` of road. A broken line starts with a dash.
 pub fn stroke_length(stroke: Stroke, length: Distance, job: Job) -> Distance {
+  claim result == if stroke == :solid { length } else { under_dashes(length, job.dash, job.gap) }
+
+  // A line is never free, and never takes more than its length.
+  claim result <= length and (result > 0) == (length > 0)
+
+  proof whole_cycles_and_a_part(length, job.dash, job.gap)
   match stroke {
     :solid => length
     :broken => {
@@ -17,6 +37,17 @@ pub fn stroke_length(stroke: Stroke, length: Distance, job: Job) -> Distance {
 
 // Returns the painted length of a single line, or of each half of a double one, from the top.
 pub fn halves(leg: Leg, job: Job) -> List<Distance> {
+  spec whole = leg.to - leg.from
+  spec dashes = under_dashes(whole, job.dash, job.gap)
+  claim match leg.pattern {
+    :solid => result == [whole]
+    :broken => result == [dashes]
+    :double_solid => result == [whole, whole]
+    :double_broken => result == [dashes, dashes]
+    :solid_over_broken => result == [whole, dashes]
+    :broken_over_solid => result == [dashes, whole]
+  }
+
   upper = stroke_length(leg.pattern.upper, leg.length(), job)
   match leg.pattern.lower {
     none => [upper]
@@ -34,4 +65,9 @@ pub fn total_length(passes: [Pass], color: Color, job: Job) -> Int {
 }
 
 // Rounds up, so that the paint doesn't run out.
-pub fn volume(painted: Int, coverage: Length) -> Int { (painted * 100).ceil_div(coverage) }
+pub fn volume(painted: Int, coverage: Length) -> Int {
+  // There's enough, and a hundredth less wouldn't be.
+  claim (result - 1) * coverage < painted * 100 <= result * coverage
+
+  (painted * 100).ceil_div(coverage)
+}

@@ -16,8 +16,34 @@ pub fn read(text: Str, line: Int) -> Ruler {
   markers = read_markers(text, line)
   [first, _, ..] = markers else fail Mistake(line, text.find_or_end('|'), :one_marker)
 
-  var distances: List<Distance> = [first.distance]
+  Ruler { first_column: first.column, distances: spread(markers, line), notation: first.notation }
+}
+
+// Returns the distance of each column from the first marker's to the last one's.
+fn spread(markers: [Marker], line: Int) -> List<Distance> {
+  require markers.size > 0
+  require every i in 1..markers.size { markers[i - 1].column < markers[i].column }
+
+  // Each marker's column has that marker's distance, and distances rise from column to column.
+  claim if succeeds {
+    every marker in markers {
+      result.get(marker.column - markers[0].column) == marker.distance
+    }
+  }
+
+  claim if succeeds {
+    every i in 1..result.size { result[i - 1] < result[i] }
+  }
+
+  var distances: List<Distance> = [markers[0].distance]
   for index in 1..markers.size {
+    invariant distances.size == markers[index - 1].column - markers[0].column + 1
+    invariant every done in markers[..index] {
+      distances.get(done.column - markers[0].column) == done.distance
+    }
+
+    invariant every i in 1..distances.size { distances[i - 1] < distances[i] }
+
     left = markers[index - 1]
     right = markers[index]
     columns = right.column - left.column
@@ -26,12 +52,10 @@ pub fn read(text: Str, line: Int) -> Ruler {
       fail Mistake(line, right.column, :markers_crowded)
     }
 
-    for offset in 1..=columns {
-      distances.push(interpolate(left.distance, right.distance, offset, columns))
-    }
+    distances.append(columns_after(left.distance, right.distance, columns))
   }
 
-  Ruler { first_column: first.column, distances, notation: first.notation }
+  distances
 }
 
 fn read_markers(text: Str, line: Int) -> List<Marker> {
@@ -44,6 +68,15 @@ fn read_markers(text: Str, line: Int) -> List<Marker> {
   }
 
   markers
+}
+
+// Returns the distances of the columns after a marker, up to and including the next marker's.
+fn columns_after(left: Distance, right: Distance, columns: Size) -> List<Distance> {
+  require 0 < columns <= right - left
+  claim result.size == columns and left < result[0] and result[columns - 1] == right
+  claim every i in 1..columns { result[i - 1] < result[i] }
+
+  List.filled_by(columns, index => interpolate(left, right, index + 1, columns))
 }
 
 // Returns the distance `offset` columns past a marker, when the next one is `columns` past it.

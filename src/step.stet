@@ -27,6 +27,13 @@ pub data Step {
   arrows: List<(Int, Arrow)> = [],  // Each has its row, and they're in order from the top.
 }
 
+// Returns true if each step starts where the one before it ends, and none goes backward.
+pub fn is_unbroken(steps: [Step]) -> Bool {
+  every i in 0..steps.size {
+    steps[i].from <= steps[i].to and (i == 0 or steps[i - 1].to == steps[i].from)
+  }
+}
+
 pub fn Step.is_join(self) -> Bool { @from == @to }
 
 // Returns the number of pieces that start above `row`.
