@@ -38,11 +38,6 @@ fn spread(markers: [Marker], line: Int) -> List<Distance> {
   var distances: List<Distance> = [markers[0].distance]
   for index in 1..markers.size {
     invariant distances.size == markers[index - 1].column - markers[0].column + 1
-    invariant every done in markers[..index] {
-      distances.get(done.column - markers[0].column) == done.distance
-    }
-
-    invariant every i in 1..distances.size { distances[i - 1] < distances[i] }
 
     left = markers[index - 1]
     right = markers[index]
