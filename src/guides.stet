@@ -76,14 +76,20 @@ fn comes_alongside(step: Step, row: Int) -> Bool {
     and [-1, 1].any(side => step.arriving(row + side).any(at => step.pieces[at].drop() == -side))
 }
 
-// Returns the row that an empty row leads to. Across a page join it keeps its distance from the
-// line above, as far as there's room.
+// Returns the row that an empty row leads to. It shifts if the lines on both sides of it do, and
+// across a page join it keeps its distance from the line above, as far as there's room.
 fn straight_on(step: Step, row: Int) -> Int? {
-  if not step.is_join() { return row }
-
   position = step.count_above(row)
   above = step.pieces.get(position - 1)
   below = step.pieces.get(position)
+  if not step.is_join() {
+    return if above is some(piece) and below?.drop() == piece.drop() {
+      row + piece.drop()
+    } else {
+      row
+    }
+  }
+
   var row_out = row + (above?.drop() else below?.drop() else step.page_offset)
   if below is some(piece) { row_out = min(row_out, piece.row_out - 1) }
   if above is some(piece) and row_out <= piece.row_out { none } else { row_out }

@@ -148,3 +148,17 @@ test "a turn bay opens by a taper and ends at a side road" {
   ]
   expect lanes_of(sketch) == [whole_lane, "taper 20-100 turn"]
 }
+
+test "a shift of the whole road isn't a taper" {
+  sketch = [
+    `|0        |100      |200`,
+    `         /-----------`,
+    `        /`,
+    `-------/`,
+    "",
+    `- - -    /-----------`,
+    `        /`,
+    `-------/`,
+  ]
+  expect lanes_of(sketch) == [whole_lane, "plan edge 0-40 NO TAPER"]
+}
