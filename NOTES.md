@@ -9,6 +9,11 @@ SPEC.md is a brief, so these were decided here. The owner may want them otherwis
 - **Which page is right when a repeated stretch differs?** The earlier one is counted, and the
   difference is flagged.
 - **Does a turn lane need a taper?** Not at the end where its traffic turns off.
+- **How far may a line be missing before its lane has vanished?** 500 ft or 150 m, unless `--reach`
+  says otherwise. A lane that's dropped and comes back within that looks like a side road, and isn't
+  flagged.
+- **Which paint?** The brief names no colors or rates. White and yellow are totaled apart, at a rate
+  for a 4 in line, with nothing added for waste or for arrows.
 
 ## Rules that must always hold
 1. A mark under a marker is at that marker's distance, and one between two markers is in
@@ -19,3 +24,31 @@ SPEC.md is a brief, so these were decided here. The owner may want them otherwis
 5. The crew is never sent out with less paint than the lines need.
 6. A lane that vanishes under its traffic without a taper is always flagged.
 7. A sketch that can't be read is refused with the place of the mistake, and gives no quantities.
+
+## Other rules
+- Distances are kept to a hundredth and are below a billion. Markers have to be at least a hundredth
+  apart for each column between them. Places are written in the style of the first marker.
+- Length is measured along the road, so a taper adds nothing for its slant.
+- A broken line starts with a whole dash after each start or change of pattern, and keeps its rhythm
+  across page joins. A last dash is cut short.
+- A broken line that stops one column short of its page's edge, or of a slash, reaches it.
+- A lone mark is refused, except in a page's first or last column, where it's the tip of a line on
+  the neighboring page. `-- -- --`, `//` and lines that cross are refused too.
+- Slashes have the pattern of the line that leads into them, and a branch has the pattern of the
+  line that it leads to. At a fork or a merge, the stripe that keeps its pattern goes on.
+- Lines on neighboring rows are separate passes with no lane between them. So a lane that closes by
+  a stepped taper ends where its lines first come side by side.
+- A pass goes on across a gap that's within reach, and keeps its color, if the pattern is the same
+  on both sides and nothing shows another color. A tag of another color starts a new pass.
+- Pages have to be in order, and a stretch that's missing between two is refused.
+- At a join, lines are matched from the top if both pages have as many. If not, the later page is
+  slid to where the most lines meet, then the most patterns, and then by the least.
+- A repeated stretch's lines and arrows come from the earlier page. The pages are compared by their
+  lines' patterns and order, apart from within a column of a change, a slash or a page's edge.
+- A lane line may stop short of its taper, by up to the reach.
+- A lane with no `<` or `>`, or with both, may be driven either way, so an abrupt start is flagged
+  as well as an abrupt end. An abrupt end where traffic only enters is listed as "entry".
+- A lane that starts or ends within a column of where the whole drawing does is at the plan's edge.
+- When a lane line stops with no taper, the lane that ends is the one with a turn arrow nearby, or
+  else the narrower, or else the lower.
+- Shoulders and medians are listed as lanes. An arrow that's in no lane is ignored.

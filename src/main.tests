@@ -91,7 +91,7 @@ test "what can't be read is refused, with no sheet" with scenarios {
   with_tool(() => {
     expect run_command("x") == refusal("\"x\": no such file or folder")
     expect run_command("", input: "|0 |30\n--x-")
-      == refusal("line 2, column 3: a drawing can't have this character")
+      == refusal("line 2, column 3: a drawing can't have this character. Put words in [brackets], and use no tabs")
     expect run_command("", input: "|0 |30\n")
       == refusal("line 1, column 1: the sketch has no lines to paint")
   })
@@ -102,5 +102,15 @@ test "a reader that goes away ends the tool with 141" with scenarios {
     process = start_command("plan")
     process.close_output()
     expect process.wait_for_exit(1m) == 141
+  })
+}
+
+const mill_road: [u8] = embed "../examples/mill-road.txt"
+const mill_road_sheet: [u8] = embed "../examples/mill-road.sheet"
+
+test "the README's example" with scenarios {
+  with_tool(() => {
+    run = run_command("", input: mill_road.utf8_lossy())
+    expect run == CommandResult { exit_code: 1, stdout: mill_road_sheet.utf8_lossy() }
   })
 }

@@ -8,11 +8,11 @@ pub table Reason    | message: Str {
   one_marker        | "a page needs at least two markers"
   markers_backward  | "markers have to increase from left to right"
   markers_crowded   | "these markers are less than 0.01 apart for each column between them"
-  unknown_character | "a drawing can't have this character"
+  unknown_character | "a drawing can't have this character. Put words in [brackets], and use no tabs"
   outside_markers   | "this is outside the page's markers, so its distance isn't known"
   long_dashes       | "draw a broken line with single dashes and single spaces, as in - - -"
   lone_mark         | "a mark on its own has no length. A broken line has single spaces, as in - - -"
-  no_markers        | "expected a line of markers first, such as |0+00    |1+00"
+  no_markers        | "expected a line of markers first, such as |0+00  |1+00. Start a title with #"
   open_note         | "this note has no closing ]"
   no_lines          | "the sketch has no lines to paint"
   doubled_slash     | "draw one slash on each row, even for a double line"
