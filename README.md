@@ -114,7 +114,7 @@ Proved, for every input:
 - Once a page's markers have been read, each one's column has its distance, and distances rise from
   column to column. The formula for a column between two markers is in proportion, to a hundredth.
 - Joined pages cover the road from the first marker to the furthest, with no hole and no overlap.
-  Pages that each start on the one before and go further are always accepted.
+  Pages that each start on the one before and go further are always joined.
 - Over a stretch in one pattern, a solid line is charged for its length and a broken one for just
   its dashes, and each half of a double line is charged by its own pattern.
 - The volume for a painted length is enough, and a hundredth less wouldn't be.

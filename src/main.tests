@@ -90,8 +90,9 @@ fn refusal(message: Str) -> CommandResult {
 test "what can't be read is refused, with no sheet" with scenarios {
   with_tool(() => {
     expect run_command("x") == refusal("\"x\": no such file or folder")
-    expect run_command("", input: "|0 |30\n--x-")
-      == refusal("line 2, column 3: a drawing can't have this character. Put words in [brackets], and use no tabs")
+    expect run_command("", input: "|0 |30\n--x-") == refusal(
+      "line 2, column 3: a drawing can't have this character. Put words in [brackets], and use no tabs"
+    )
     expect run_command("", input: "|0 |30\n")
       == refusal("line 1, column 1: the sketch has no lines to paint")
   })
