@@ -28,6 +28,7 @@ pub fn trace(steps: [Step]) -> Tracing {
     earlier = stripe.resumes.map(before => pass_of_stripe[before])
     if earlier is some(index) and passes[index].can_resume(stripe.pass) {
       passes[index].legs.extend(stripe.pass.legs)
+      passes[index].tag = passes[index].tag else stripe.pass.tag
       pass_of_stripe.push(index)
     } else {
       pass_of_stripe.push(passes.size)

@@ -101,6 +101,10 @@ test "a pass goes on across a gap, if its pattern and its color do" {
   expect colors_of(sketch) == [:yellow, :yellow, :white, :white, :yellow, :white, :yellow]
 }
 
+test "a tag after a gap holds for the rest of the pass, even where that's doubled" {
+  expect colors_of("|0                 |190\n-----   W ----======") == [:white]
+}
+
 test "a dash is extended to one slash, and not on to the next" {
   sketch = [`|0      |80`, `    /`, `- -`, `     \`]
   expect passes_of(sketch.join("\n")) fails Mistake { line: 4, column: 6, reason: :lone_mark }
