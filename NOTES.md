@@ -28,6 +28,8 @@ SPEC.md is a brief, so these were decided here. The owner may want them otherwis
 ## Other rules
 - Distances are kept to a hundredth and are below a billion. Markers have to be at least a hundredth
   apart for each column between them. Places are written in the style of the first marker.
+- A tab is refused before a marker and in a [note] too, since its width isn't known. A `#` comment
+  may have one.
 - Length is measured along the road, so a taper adds nothing for its slant.
 - A broken line starts with a whole dash after each start or change of pattern, and keeps its rhythm
   across page joins. A last dash is cut short.

@@ -50,6 +50,10 @@ fn without_notes(written: Str, line: Int) -> Text {
     if rest[at] == '#' { return text }
 
     (note, some(after)) = rest[at..].cut(']') else fail Mistake(line, text.char_count(), :open_note)
+    if note.find('\t') is some(tab) {
+      fail Mistake(line, text.char_count() + unicode.display_width(note[..tab]), :unknown_character)
+    }
+
     text.add(" ".repeat(unicode.display_width(note) + 1))
     rest = after
   }

@@ -24,3 +24,19 @@ expect read_all("") fails Mistake { line: 1, column: 1, reason: :no_markers }
 expect read_all("\n  ---\n|0 |30") fails Mistake { line: 2, column: 3, reason: :no_markers }
 expect read_all("|0 |30\n-- [Elm") fails Mistake { line: 2, column: 4, reason: :open_note }
 expect read_all("|0      |80\n-  -  -") fails Mistake { line: 2, column: 4, reason: :lone_mark }
+
+test "a tab can't move a marker or a mark out of its column" {
+  expect read_all(" \t|0        |100\n        ---") fails Mistake {
+    line: 1,
+    column: 2,
+    reason: :unknown_character,
+  }
+
+  expect read_all("|0        |100\n [a\tb] ---") fails Mistake {
+    line: 2,
+    column: 4,
+    reason: :unknown_character,
+  }
+
+  expect read_all("|0 |30 #\ta\n---- #\tb") succeeds
+}

@@ -13,8 +13,12 @@ pub fn is_ruler(text: Str) -> Bool { text.trim_start().starts_with("|") }
 pub fn Ruler.last_column(self) -> Int { @first_column + @distances.size - 1 }
 
 pub fn read(text: Str, line: Int) -> Ruler {
+  // A tab would show the markers over other columns than the ones that they're counted in.
+  indent = text.skip(0, " ")
+  if text.get(indent) != '|' { fail Mistake(line, indent, :unknown_character) }
+
   markers = read_markers(text, line)
-  [first, _, ..] = markers else fail Mistake(line, text.find_or_end('|'), :one_marker)
+  [first, _, ..] = markers else fail Mistake(line, indent, :one_marker)
 
   Ruler { first_column: first.column, distances: spread(markers, line), notation: first.notation }
 }
