@@ -42,6 +42,8 @@ SPEC.md is a brief, so these were decided here. The owner may want them otherwis
   a stepped taper ends where its lines first come side by side.
 - A pass goes on across a gap that's within reach, and keeps its color, if the pattern is the same
   on both sides and nothing shows another color. A tag of another color starts a new pass.
+- A tag on a line's tip, in a page's last column, colors that line on the next page. A tag in a
+  later page's repeated stretch only counts for a line that goes on past that stretch.
 - Pages have to be in order, and a stretch that's missing between two is refused.
 - At a join, lines are matched from the top if both pages have as many. If not, the later page is
   slid to where the most lines meet, then the most patterns, and then by the least.

@@ -1,6 +1,6 @@
 // Connects the cells of a page's drawing, to make its steps.
 import ./mistake { Mistake }
-import ./pattern { Pattern }
+import ./pattern { Color, Pattern }
 import ./row { Cell, Row }
 import ./ruler { Ruler }
 import ./step { Ink, Piece, Step }
@@ -118,8 +118,13 @@ fn Drawing.gap_beside_slash(self, line: Int, column: Int, side: Int) -> (Int, In
   none
 }
 
-// Returns the lines that have a mark in this column, which nothing else on the page connects to.
-pub fn Drawing.lone_marks(self, column: Int) -> List<Int> {
+// A line that only touches the page's first or last column.
+pub data Tip { row: Int, tag: Color? }
+
+// Returns the marks in this column that nothing else on the page connects to.
+pub fn Drawing.tips(self, column: Int) -> List<Tip> {
   lines = List.filled_by(@rows.size, index => @line + 1 + index)
-  lines.filter(line => @at(line, column) != :blank and @is_alone(line, column))
+  lines
+    .filter(line => @at(line, column) != :blank and @is_alone(line, column))
+    .map(line => Tip { row: line, tag: @rows[@row_index(line)].tags.get(column) })
 }

@@ -1,6 +1,8 @@
 // Joins pages into one list of steps, in which each stretch of road appears once.
+import ./drawing { Tip }
 import ./mistake { Mistake }
 import ./page { Page }
+import ./pattern { Color }
 import ./repeats { Disagreement }
 import ./step { Ink, Piece, Step, is_unbroken, predecessors }
 
@@ -71,9 +73,19 @@ fn continuation(earlier: Page, later: Page) -> List<Step> {
     later.steps.find_where(step => step.to > seam) else panic("the later page goes further")
   var rest = copy with_tags_carried(later.steps, first_new)[first_new..]
 
+  var pieces = List<Piece>()
+  for (left, right) in meeting_ends(earlier, later, first_new) {
+    if left.ink != :bare and right.ink != :bare {
+      pieces.push(Piece { row_in: left.row, row_out: right.row, ink: :unknown })
+    }
+
+    // A line that starts at the seam may be tagged only at its tip on the earlier page.
+    for at in rest[0].leaving(right.row) {
+      rest[0].pieces[at].tag = rest[0].pieces[at].tag else left.tag
+    }
+  }
+
   page_offset = later.line - earlier.line
-  pieces = links(earlier, later, first_new)
-    .map(((row_in, row_out)) => Piece { row_in, row_out, ink: :unknown })
   rest[0].from = seam
   rest.insert(0, Step {
     from: seam,
@@ -86,8 +98,8 @@ fn continuation(earlier: Page, later: Page) -> List<Step> {
   rest
 }
 
-// Returns the row on each page of every line that reaches the seam on both.
-fn links(earlier: Page, later: Page, first_new: Int) -> List<(Int, Int)> {
+// Returns the end on each page of every line that reaches the seam on both, if only by its tip.
+fn meeting_ends(earlier: Page, later: Page, first_new: Int) -> List<(End, End)> {
   var left = ends_out(earlier.last_step()), right = ends_in(later.steps[first_new])
   if later.from() == earlier.to() {
     // Tips show which lines start or stop at the seam, so they help to line up the rest.
@@ -98,8 +110,7 @@ fn links(earlier: Page, later: Page, first_new: Int) -> List<(Int, Int)> {
     right = ends_out(later.steps[first_new - 1])
   }
 
-  pairs = match_ends(left, right, later.line - earlier.line)
-  pairs.filter(((a, b)) => a.ink != :bare and b.ink != :bare).map(((a, b)) => (a.row, b.row))
+  match_ends(left, right, later.line - earlier.line)
 }
 
 // A tag in the margin is in the repeated stretch, so it has to be moved along before that's
@@ -122,7 +133,8 @@ fn with_tags_carried(take steps: List<Step>, up_to: Int) -> List<Step> {
 }
 
 // Where a line meets the seam. Lines that fork or merge there have one end between them.
-data End { row: Int, ink: Ink }
+// A tip is bare, and only a tip has a tag here, since any other tag is on a piece of the road.
+data End { row: Int, ink: Ink, tag: Color? = none }
 
 fn ends_in(step: Step) -> List<End> {
   var ends = step.pieces.map(piece => End { row: piece.row_in, ink: piece.ink })
@@ -136,8 +148,8 @@ fn ends_out(step: Step) -> List<End> {
   ends
 }
 
-fn with_tips(ends: [End], tips: [Int]) -> List<End> {
-  (ends + tips.map(row => End { row, ink: :bare })).sorted_by(end => end.row)
+fn with_tips(ends: [End], tips: [Tip]) -> List<End> {
+  (ends + tips.map(tip => End { row: tip.row, ink: :bare, tag: tip.tag })).sorted_by(end => end.row)
 }
 
 // Pairs the lines of two pages. If they have as many as each other, the pages' spacing doesn't

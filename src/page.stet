@@ -1,20 +1,19 @@
 // Splits a sketch into pages, and turns each page's drawing into steps.
 import unicode
 import ./distance { Distance, Notation }
-import ./drawing { Drawing }
+import ./drawing { Drawing, Tip }
 import ./mistake { Mistake }
 import ./row
 import ./ruler
 import ./step { Step, is_unbroken }
 
 // `line` is the line number of the page's markers.
-// A tip is the row of a line that only touches the page's first or last column.
 pub data Page {
   line: Int,
   notation: Notation,
   steps: List<Step>,
-  first_tips: List<Int>,
-  last_tips: List<Int>,
+  first_tips: List<Tip>,
+  last_tips: List<Tip>,
 } where steps.size > 0 and is_unbroken(steps)
 
 pub fn Page.from(self) -> Distance { @steps[0].from }
@@ -67,7 +66,7 @@ fn finish(take drawing: Drawing) -> Page {
     line: drawing.line,
     notation: drawing.ruler.notation,
     steps: drawing.steps(),
-    first_tips: drawing.lone_marks(drawing.ruler.first_column),
-    last_tips: drawing.lone_marks(drawing.ruler.last_column()),
+    first_tips: drawing.tips(drawing.ruler.first_column),
+    last_tips: drawing.tips(drawing.ruler.last_column()),
   }
 }

@@ -89,6 +89,12 @@ test "a tag in a repeated stretch colors the whole stripe, and a different one s
   expect passes_of(sketch) == ["line 2: solid 0-60", "line 6: solid 60-100"]
 }
 
+test "a tag at a line's tip colors that line on the next page, unless it has its own there" {
+  first_page = "|0       |90\n----------\n       Y -\n  |90  |140\n  ------\n\n"
+  expect colors_of(first_page + "  ------") == [:white, :yellow]
+  expect colors_of(first_page + "W ------") == [:white, :white]
+}
+
 test "a pass goes on across a gap, if its pattern and its color do" {
   sketch = """
       |0       |90
