@@ -89,6 +89,16 @@ test "a tag in a repeated stretch colors the whole stripe, and a different one s
   expect passes_of(sketch) == ["line 2: solid 0-60", "line 6: solid 60-100"]
 }
 
+test "a color changes at the page's edge, even if a broken line has a gap there" {
+  sketch = """
+      |0    |60
+    W - - - -
+      |60   |120
+    Y  - - -
+    """
+  expect passes_of(sketch) == ["line 2: broken 0-60", "line 4: broken 60-120"]
+}
+
 test "a tag at a line's tip colors that line on the next page, unless it has its own there" {
   first_page = "|0       |90\n----------\n       Y -\n  |90  |140\n  ------\n\n"
   expect colors_of(first_page + "  ------") == [:white, :yellow]

@@ -182,5 +182,8 @@ fn Row.fill_gaps(edit self, ruler: Ruler) {
     pattern = left.spaced_pattern() else right.spaced_pattern() else continue
     @cells[column] = :line(pattern)
     if left is :line(_) { @cells[column - 1] = :line(pattern) }
+
+    // A tag in the margin holds from the page's edge, though the first dash is a column further in.
+    if @tags.get(column + 1) is some(color) { @tags[column] = color }
   }
 }
