@@ -3,7 +3,7 @@ import ./mistake { Mistake }
 import ./pattern { Color, Pattern }
 import ./row { Cell, Row }
 import ./ruler { Ruler }
-import ./step { Ink, Piece, Step }
+import ./step { Ink, Piece, PlacedArrow, Step }
 
 // `line` is the line number of the markers, and the rows follow that line.
 pub data Drawing { line: Int, ruler: Ruler, rows: List<Row> = [] }
@@ -42,7 +42,8 @@ pub fn Drawing.steps(self) -> List<Step> {
   for index, row in @rows {
     for column, arrow in row.arrows {
       // No step starts at the last column, so its arrows go in the step that ends there.
-      steps[min(column, last - 1) - first].arrows.push((@line + 1 + index, arrow))
+      placed = PlacedArrow { row: @line + 1 + index, at: @ruler.distances[column - first], arrow }
+      steps[min(column, last - 1) - first].arrows.push(placed)
     }
   }
 

@@ -137,6 +137,16 @@ test "it's the turn lane that ends when its lane line does, on whichever side it
     == [whole_lane, "turn 100-200 plan edge"]
 }
 
+test "an arrow under a page's last marker is at that marker's distance" {
+  edge = "---------------------"
+  ruler = "|0        |100      |200"
+  arrow = "                    v"
+  expect lanes_of([ruler, edge, arrow, "          -----------", "", edge])[1]
+    == "turn 100-200 plan edge"
+  expect lanes_of([ruler, edge, arrow, "         ------------", "", edge])[1]
+    == "NO TAPER 90-200 plan edge"
+}
+
 test "a turn bay opens by a taper and ends at a side road" {
   sketch = [
     `|0        |100      |200`,

@@ -13,6 +13,8 @@ pub data Piece { row_in: Int, row_out: Int, ink: Ink, tag: Color? = none }
 
 pub fn Piece.drop(self) -> Int { @row_out - @row_in }
 
+pub data PlacedArrow { row: Int, at: Distance, arrow: Arrow }
+
 // `column` is where the step starts in its page's lines. The pieces are in order from the top,
 // and don't cross.
 //
@@ -24,7 +26,7 @@ pub data Step {
   column: Int,
   page_offset: Int = 0,
   pieces: List<Piece> = [],
-  arrows: List<(Int, Arrow)> = [],  // Each has its row, and they're in order from the top.
+  arrows: List<PlacedArrow> = [],  // They're in order from the top.
 }
 
 // Returns true if each step starts where the one before it ends, and none goes backward.
