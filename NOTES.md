@@ -12,6 +12,10 @@ SPEC.md is a brief, so these were decided here. The owner may want them otherwis
 - **How far may a line be missing before its lane has vanished?** 500 ft or 150 m, unless `--reach`
   says otherwise. A lane that's dropped and comes back within that looks like a side road, and isn't
   flagged.
+- **Where is a line that's missing at a page join?** As many rows from the line above it as before,
+  or else from the line below, or else from the markers. So if a side road spans a join and the next
+  page is spaced differently, the line isn't found again: its lanes are flagged, and it starts a new
+  pass that needs its own tag. Pairing such lines from the top would hide some lanes that do vanish.
 - **Which paint?** The brief names no colors or rates. White and yellow are totaled apart, at a rate
   for a 4 in line, with nothing added for waste or for arrows.
 

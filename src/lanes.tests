@@ -104,6 +104,13 @@ test "a lane vanishes if the next page has no room for it, or leaves out its lin
   expect lanes_of([first_page, "------\n\n------"]) == expected
 }
 
+test "a side road across a join is only bridged if the missing line keeps its place" {
+  first_page = "|0       |90\n----------\n\n-------\n|90      |180\n\n----------\n"
+  expect lanes_of([first_page, "    ------"]) == ["plan edge 0-180 plan edge"]
+  expect lanes_of([first_page, "", "    ------"])
+    == ["plan edge 0-60 NO TAPER", "NO TAPER 130-180 plan edge"]
+}
+
 // The lower lane stops at 150.
 fn dropped_lane_ending(arrows: Str) -> Ending {
   sketch = [

@@ -2,22 +2,12 @@
 import tasks
 import ./helpers { read_sketch }
 import ./lanes { Ending }
+import ./made_up { Few, Marking }
 import ./paint
 import ./pattern { Pattern }
 import ./report
 
-// What the model knows of each pattern: how it's drawn, and how many lines of each kind it has.
-table Marking       | pattern: Pattern   | glyphs: Str | solids: Int | brokens: Int {
-  solid             | :solid             | "--"        | 1           | 0
-  broken            | :broken            | "- "        | 0           | 1
-  double_solid      | :double_solid      | "=="        | 2           | 0
-  double_broken     | :double_broken     | "= "        | 0           | 2
-  solid_over_broken | :solid_over_broken | "=-"        | 1           | 1
-  broken_over_solid | :broken_over_solid | "=_"        | 1           | 1
-}
-
 type Feet = Int where 1 <= it <= 200
-type Few = Int where 0 <= it <= 3
 
 // The road between two markers. `new_page` starts a page here, or some sections earlier.
 data Section { feet: Feet, upper: Plain, lower: Plain, new_page: Layout? }
