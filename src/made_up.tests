@@ -1,4 +1,5 @@
 // Makes up a road from generated values, and draws it on pages. Nothing here calls the program.
+import ./arrows { Arrow }
 import ./pattern { Color, Pattern }
 
 // What the model knows of each pattern: how it's drawn, and how many lines of each kind it has.
@@ -22,8 +23,11 @@ pub const tracks = 4
 // `tag` is the one that was written where the line started.
 pub data Line { marking: Marking, tag: Color? }
 
+// An arrow in the middle of a block, on the row below a track.
+pub data Sign { track: Few, arrow: Arrow }
+
 // A length of road in which nothing changes. Its distances are in feet.
-pub data Block { from: Int, to: Int, lines: List<Line?>, new_page: Layout? }
+pub data Block { from: Int, to: Int, lines: List<Line?>, sign: Sign?, new_page: Layout? }
 
 fn Block.feet(self) -> Int { @to - @from }
 pub fn Block.has_line(self, track: Int) -> Bool { @lines[track] is not none }
@@ -50,14 +54,21 @@ pub type Change = keep | stop | paint(Line)
 pub type Fathoms = Int where 1 <= it <= 8
 
 // How a block differs from the one before it. There's no marker between two of the same length.
-pub data Turn { fathoms: Fathoms?, changes: [Change; tracks], new_page: Layout? }
+pub data Stretch { fathoms: Fathoms?, changes: [Change; tracks], sign: Sign?, new_page: Layout? }
 
-pub fn lay_out(turns: [Turn]) -> List<Block> {
+pub fn lay_out(stretches: [Stretch]) -> List<Block> {
   var blocks = List<Block>(), lines = List.filled<Line?>(tracks, none), from = 0, feet = 24
-  for turn in turns {
-    if turn.fathoms is some(fathoms) { feet = 6 * fathoms }
-    for track, change in turn.changes { lines[track] = changed(lines[track], change) }
-    blocks.push(Block { from, to: from + feet, lines, new_page: turn.new_page })
+  for stretch in stretches {
+    if stretch.fathoms is some(fathoms) { feet = 6 * fathoms }
+    for track, change in stretch.changes { lines[track] = changed(lines[track], change) }
+    blocks.push(Block {
+      from,
+      to: from + feet,
+      lines,
+      sign: stretch.sign,
+      new_page: stretch.new_page,
+    })
+
     from += feet
   }
 
@@ -126,10 +137,14 @@ fn draw_page(blocks: [Block], first: Int, end: Int, extra: Int, layout: Layout) 
   page.add("\n".repeat(layout.padding))
   for track in 0..tracks {
     tag = if layout.repeats_tags { blocks[first].lines[track]?.tag } else { none }
-    var row = ""
-    for index in first..=end { row.add(track_text(blocks, index, track, columns)) }
-    page.add("{indent}{letter(tag)} {row[..width]}\n")
-    page.add("\n".repeat(1 + layout.spacing))
+    var row = "", below = ""
+    for index in first..=end {
+      row.add(track_text(blocks, index, track, columns))
+      below.add(sign_text(blocks.get(index)?.sign, track, columns))
+    }
+
+    page.add("{indent}{letter(tag)} {row[..width]}\n{indent}  {below[..width]}\n")
+    page.add("\n".repeat(layout.spacing))
   }
 
   page
@@ -169,4 +184,15 @@ table letter(tag: Color?) -> Str {
   none          => " "
   some(:white)  => "W"
   some(:yellow) => "Y"
+}
+
+fn sign_text(sign: Sign?, track: Int, columns: Int) -> Text {
+  drawn = if sign is some(found) and found.track == track { glyphs(found.arrow) } else { "" }
+  " ".repeat(columns / 2) + drawn.pad_end(columns / 2)
+}
+
+table glyphs(arrow: Arrow) -> Str {
+  :backward => "<--"
+  :forward  => ">"
+  :turn     => "v"
 }

@@ -1,10 +1,15 @@
 // These tests draw roads whose lines start, stop and change anywhere, on pages of any scale and
 // spacing, and compare what's read with a model of the rules in NOTES.md.
+import ./arrows { Arrow }
 import ./job { Job }
-import ./made_up { Block, Layout, Line, Marking, Turn, draw, lay_out, tracks }
+import ./lanes { Ending }
+import ./made_up {
+  Block, Change, Fathoms, Layout, Line, Marking, Sign, Stretch, draw, lay_out, tracks,
+}
 import ./mistake { Mistake }
 import ./paint
 import ./pattern { Color, Pattern }
+import ./report
 import ./takeoff
 
 type Feet = Int where 1 <= it <= 40
@@ -92,8 +97,8 @@ fn has_lines(blocks: [Block]) -> Bool {
 }
 
 test "passes, colors and paint match a model, with gaps, tags and any settings" (
-  first: Turn,
-  rest: List<Turn>,
+  first: Stretch,
+  rest: List<Stretch>,
   layout: Layout,
   settings: Settings,
 ) {
@@ -118,12 +123,21 @@ test "passes, colors and paint match a model, with gaps, tags and any settings" 
     runs = expected.filter(pass => pass.color() == color).flat_map(pass => pass.runs)
     feet = runs.sum(run => run.painted_feet(settings))
     expect paint.total_length(found.passes, color, found.job) == feet * 100
+
+    // The crew loads what the sheet says.
+    row = report.write(found).lines().first_where(line => line.starts_with(color.name)) else ""
+    [_, length, "ft", gallons, "gal"] =
+      row.replace(",", "").words().list() else panic("a paint row")
+    (whole, part) = gallons.cut('.')
+    expect length.to_int() == feet
+    expect "{whole}{(part else "").pad_end(2, '0')}".to_int()
+      == (feet * 100).ceil_div(settings.coverage)
   }
 }
 
 test "every block gets its lines once, even if the pages are spaced anew inside a gap" (
-  first: Turn,
-  rest: List<Turn>,
+  first: Stretch,
+  rest: List<Stretch>,
   layout: Layout,
   settings: Settings,
 ) {
@@ -138,4 +152,137 @@ test "every block gets its lines once, even if the pages are spaced anew inside 
     expect over.map(leg => Int(leg.pattern)).sorted()
       == block.lines.filter_map(line => line.map(drawn => Int(drawn.marking.pattern))).sorted()
   }
+}
+
+// Returns true if a track has a line in this block, or a gap that's short enough to be a side road.
+fn is_followed(blocks: [Block], index: Int, track: Int, reach: Int) -> Bool {
+  before = blocks[..index + 1].last_where(block => block.has_line(track)) else return false
+  after = blocks[index..].first_where(block => block.has_line(track)) else return false
+  after.from - before.to <= reach
+}
+
+test "wherever a road has fewer lanes than just before or after, as many are flagged" (
+  first: Stretch,
+  rest: List<Stretch>,
+  layout: Layout,
+  settings: Settings,
+) {
+  blocks = lay_out(([first] + rest).map(stretch => Stretch { ..stretch, sign: none }))
+  drawn = List.filled_by(blocks.size, index => index).filter(at => has_lines(blocks[at..at + 1]))
+  if drawn.is_empty() { return }
+
+  reach = settings.reach_feet()
+  found = takeoff.read(draw(blocks, layout, reach), settings.job())
+  var lanes_before = 0
+  for index in drawn[0]..=drawn[drawn.size - 1] {
+    at = blocks[index].from * 100
+    lines = List.filled_by(tracks, track => is_followed(blocks, index, track, reach))
+    lanes = max(lines.count(is_there => is_there) - 1, 0)
+    expect found.lanes.count(lane => lane.start.at <= at < lane.end.at) == lanes
+
+    if index > drawn[0] {
+      ended = found.lanes.count(lane => lane.end.at == at and lane.end.ending == :vanishes)
+      started = found.lanes.count(lane => lane.start.at == at and lane.start.ending == :vanishes)
+      expect ended - started == lanes_before - lanes
+    }
+
+    lanes_before = lanes
+  }
+}
+
+type LineCount = Int where 0 <= it <= tracks
+
+// A road that gains and loses lanes on one side only, so that it's plain which lane is which.
+data Widening { fathoms: Fathoms?, line_count: LineCount, sign: Sign?, new_page: Layout? }
+
+fn Widening.stretch(self, is_upside_down: Bool) -> Stretch {
+  var changes = [Change.stop; tracks]
+  for line in 0..@line_count {
+    marking: Marking = if line % 2 == 0 { :solid } else { :broken }
+    changes[if is_upside_down { tracks - 1 - line } else { line }] =
+      :paint(Line { marking, tag: none })
+  }
+
+  Stretch { fathoms: @fathoms, changes, sign: @sign, new_page: @new_page }
+}
+
+// `signs` has each of the lane's arrows with its distance. `toward` is the arrow of traffic that
+// drives toward this end.
+fn model_ending(at: Int, signs: [(Int, Arrow)], toward: Arrow, reach: Int) -> Ending {
+  ways = signs.map(sign => sign.1).filter(arrow => arrow != :turn)
+  if not ways.is_empty() and not ways.has(toward) { return :entry }
+
+  turns = signs.filter(sign => sign.1 == :turn)
+  if turns.any(sign => at - reach <= sign.0 <= at + reach) { :turn } else { :vanishes }
+}
+
+// Returns the start and the end of each lane, in hundredths.
+fn model_lanes(blocks: [Block], reach: Int) -> List<((Int, Ending), (Int, Ending))> {
+  drawn = blocks.filter(block => block.lines.any(line => line is not none))
+  indexes = List.filled_by(blocks.size, index => index)
+  var lanes = List<((Int, Ending), (Int, Ending))>()
+  for track in 0..tracks - 1 {
+    for run in indexes.split_where(
+      at => not is_followed(blocks, at, track, reach)
+        or not is_followed(blocks, at, track + 1, reach)
+    ) {
+      if run.is_empty() { continue }
+
+      var signs = List<(Int, Arrow)>()
+      for at in run {
+        if blocks[at].sign is some(sign) and sign.track == track {
+          signs.push(((blocks[at].from + blocks[at].to) / 2, sign.arrow))
+        }
+      }
+
+      from = blocks[run[0]].from
+      to = blocks[run[run.size - 1]].to
+      start = if from == drawn[0].from {
+        :plan_edge
+      } else {
+        model_ending(from, signs, :backward, reach)
+      }
+
+      end = if to == drawn[drawn.size - 1].to {
+        :plan_edge
+      } else {
+        model_ending(to, signs, :forward, reach)
+      }
+
+      lanes.push(((from * 100, start), (to * 100, end)))
+    }
+  }
+
+  lanes.sorted_by(lane => lane.0.0)
+}
+
+test "lanes and their flags match a model, with side roads, arrows and any reach" (
+  first: Widening,
+  rest: List<Widening>,
+  is_upside_down: Bool,
+  layout: Layout,
+  settings: Settings,
+) {
+  blocks = lay_out(([first] + rest).map(widening => widening.stretch(is_upside_down)))
+  if not has_lines(blocks) { return }
+
+  found = takeoff.read(draw(blocks, layout, settings.reach_feet()), settings.job())
+  expected = model_lanes(blocks, settings.reach_feet())
+  expect found.lanes.map(
+    lane => ((Int(lane.start.at), lane.start.ending), (Int(lane.end.at), lane.end.ending))
+  ) == expected
+
+  var flags = List<Text>()
+  for index, (start, end) in expected {
+    for (at, ending) in [start, end] {
+      if ending == :vanishes {
+        flags.push("Lane {index + 1} vanishes without a taper at {at / 100}")
+      }
+    }
+  }
+
+  expect found.has_flags() == not flags.is_empty()
+  printed = report.write(found).cut_text("\nFLAGS\n").1 else ""
+  expect printed.lines().map(line => "{line.cut_text(" (line ").0}")
+    == if flags.is_empty() { ["none"] } else { flags }
 }
