@@ -201,7 +201,13 @@ test "any scrawl is either refused or reported on" (pages: List<List<List<Scrawl
     }
   }
 
-  found = read_sketch(sketch) catch _ { return }
+  found = read_sketch(sketch) catch e {
+    // Unless the sketch is empty, the place is a character in it, or the gap before a slash.
+    if pages.is_empty() { return }
+    expect sketch.lines()[e.line - 1].size >= e.column >= 1
+    return
+  }
+
   expect report.write(found).contains("FLAGS")
   for pass in found.passes {
     for at in 1..pass.legs.size { expect pass.legs[at - 1].to <= pass.legs[at].from }

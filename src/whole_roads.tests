@@ -286,3 +286,27 @@ test "lanes and their flags match a model, with side roads, arrows and any reach
   expect printed.lines().map(line => "{line.cut_text(" (line ").0}")
     == if flags.is_empty() { ["none"] } else { flags }
 }
+
+test "a stray character is refused with its place, anywhere in a drawing" (
+  first: Stretch,
+  rest: List<Stretch>,
+  layout: Layout,
+  place: (u16, u16),
+) {
+  sketch = draw(lay_out([first] + rest), layout, longest_gap: -1)
+  var lines = sketch.lines().map(line => "{line}")
+  rows = List.filled_by(lines.size, at => at).filter(at => not lines[at].contains("|"))
+  row = rows[Int(place.0) % rows.size]
+
+  // It goes in place of a space, or after the row's end, so the rest of the row stays as it was.
+  text = lines[row] + " "
+  spaces = List.filled_by(text.size, at => at).filter(at => text[at] == ' ')
+  column = spaces[Int(place.1) % spaces.size]
+  lines[row] = "{text[..column]}{each("x", "\t", "é")}{text[column + 1..]}"
+
+  expect takeoff.read(lines.join("\n"), job.usual(:feet)) fails Mistake {
+    line: row + 1,
+    column: column + 1,
+    reason: :unknown_character,
+  }
+}
