@@ -14,7 +14,46 @@ fn Drawing.at(self, line: Int, column: Int) -> Cell {
   @rows.get(@row_index(line))?.at(column) else :blank
 }
 
+// True if there's a step from each of the ruler's columns to the next, with their distances.
+pub spec fn follows_ruler(steps: [Step], ruler: Ruler) -> Bool {
+  steps.size == ruler.distances.size - 1 and every i in 0..steps.size {
+    steps[i].column == ruler.first_column + i
+      and steps[i].from == ruler.distances[i]
+      and steps[i].to == ruler.distances[i + 1]
+  }
+}
+
+spec fn Drawing.is_drawn(self, piece: Piece, column: Int) -> Bool {
+  any drop in -1..2 {
+    piece.row_out == piece.row_in + drop and @link(piece.row_in, column, drop) == piece.ink
+  }
+}
+
+spec fn Drawing.is_in_place(self, placed: PlacedArrow, column: Int) -> Bool {
+  @rows.get(placed.row - @line - 1) is some(row)
+    and row.arrows.get(column) == placed.arrow
+    and @ruler.distances.get(column - @ruler.first_column) == placed.at
+}
+
 pub fn Drawing.steps(self) -> List<Step> {
+  claim if succeeds { follows_ruler(result, @ruler) }
+
+  // A step's pieces are lines that are drawn from its column to the next.
+  claim if succeeds {
+    every step in result {
+      every piece in step.pieces { @is_drawn(piece, step.column) }
+    }
+  }
+
+  // An arrow is at the distance of the column that it's drawn in.
+  claim if succeeds {
+    every step in result {
+      every placed in step.arrows {
+        @is_in_place(placed, step.column) or @is_in_place(placed, step.column + 1)
+      }
+    }
+  }
+
   first = @ruler.first_column
   last = @ruler.last_column()
   var steps = List.filled_by(last - first, index => Step {

@@ -1,10 +1,10 @@
 // Splits a sketch into pages, and turns each page's drawing into steps.
 import unicode
 import ./distance { Distance, Notation }
-import ./drawing { Drawing, Tip }
+import ./drawing { Drawing, Tip, follows_ruler }
 import ./mistake { Mistake }
 import ./row
-import ./ruler
+import ./ruler { Ruler }
 import ./step { Step, is_unbroken }
 
 // `line` is the line number of the page's markers.
@@ -20,9 +20,32 @@ pub fn Page.from(self) -> Distance { @steps[0].from }
 pub fn Page.to(self) -> Distance { @last_step().to }
 pub fn Page.last_step(self) -> read Step { @steps[@steps.size - 1] }
 
+// Returns the ruler that's written on a line of the sketch, if there is one.
+spec fn ruler_on(sketch: Str, line: Int) -> Ruler? {
+  opaque
+  written = try sketch.lines().get(line - 1)
+  if without_notes(written, line) returns text and ruler.read(text, line) returns found {
+    found
+  } else {
+    none
+  }
+}
+
 pub fn read_all(sketch: Str) -> List<Page> {
+  // Each page is measured by the markers on its own first line.
+  claim if succeeds {
+    every page in result {
+      ruler_on(sketch, page.line) is some(found) and follows_ruler(page.steps, found)
+    }
+  }
+
   var pages = List<Page>(), current: Drawing? = none
   for index, written in sketch.lines() {
+    invariant if current is some(drawing) { ruler_on(sketch, drawing.line) == drawing.ruler }
+    invariant every page in pages {
+      ruler_on(sketch, page.line) is some(found) and follows_ruler(page.steps, found)
+    }
+
     line = index + 1
     text = without_notes(written, line)
     if ruler.is_ruler(text) {
@@ -61,6 +84,10 @@ fn without_notes(written: Str, line: Int) -> Text {
 const note_openers = ascii_set("#[")
 
 fn finish(take drawing: Drawing) -> Page {
+  claim if succeeds {
+    result.line == (old drawing).line and follows_ruler(result.steps, (old drawing).ruler)
+  }
+
   drawing.extend_dashes_to_slashes()
   Page {
     line: drawing.line,
