@@ -1,7 +1,7 @@
 // Follows each stripe along the road, to make the truck's passes.
 import ./distance { Distance }
 import ./pattern { Color, Pattern }
-import ./step { Piece, Step, predecessors }
+import ./step { Piece, Step, count_lines, drawn_over, is_line, predecessors }
 
 // A stretch that's painted in one pattern.
 pub data Leg { from: Distance, to: Distance, pattern: Pattern } where from <= to
@@ -21,10 +21,33 @@ pub fn Pass.color(self) -> Color {
 // from.
 pub data Tracing { passes: List<Pass>, owners: List<List<Int?>> }
 
+// The number of legs that go over the hundredth that starts `at` a distance, in `pattern` if one is
+// given.
+pub spec fn painted_over(passes: [Pass], at: Int, pattern: Pattern?) -> Int {
+  passes.sum(pass => legs_over(pass.legs, at, pattern))
+}
+
+spec fn legs_over(legs: [Leg], at: Int, pattern: Pattern?) -> Int {
+  legs.count(leg => leg.from <= at < leg.to and is_line(:paint(leg.pattern), pattern))
+}
+
+spec fn stripes_over(stripes: [Stripe], at: Int, pattern: Pattern?) -> Int {
+  stripes.sum(stripe => legs_over(stripe.pass.legs, at, pattern))
+}
+
 pub fn trace(steps: [Step]) -> Tracing {
+  // Every painted piece is in just one leg, in its own pattern, and the legs have nothing else.
+  claim every at: Distance, pattern: Pattern? {
+    painted_over(result.passes, at, pattern) == drawn_over(steps, at, pattern)
+  }
+
   (stripes, owners) = follow_stripes(steps)
   var passes = List<Pass>(), pass_of_stripe = List<Int>()
-  for stripe in stripes {
+  for done, stripe in stripes {
+    invariant every at: Distance, pattern: Pattern? {
+      painted_over(passes, at, pattern) == stripes_over(stripes[..done], at, pattern)
+    }
+
     earlier = stripe.resumes.map(before => pass_of_stripe[before])
     if earlier is some(index) and passes[index].can_resume(stripe.pass) {
       passes[index].legs.extend(stripe.pass.legs)
@@ -57,10 +80,24 @@ data Stripe { pass: Pass, resumes: Int? }
 
 // Returns the stripes, and the position of the one that owns each piece of each step.
 fn follow_stripes(steps: [Step]) -> (List<Stripe>, List<List<Int?>>) {
+  claim every at: Distance, pattern: Pattern? {
+    stripes_over(result.0, at, pattern) == drawn_over(steps, at, pattern)
+  }
+
   var stripes = List<Stripe>(), owners = List<List<Int?>>()
   for index, step in steps {
+    invariant every place: Distance, pattern: Pattern? {
+      stripes_over(stripes, place, pattern) == drawn_over(steps[..index], place, pattern)
+    }
+
     var next_owners = List<Int?>()
     for at, continued in predecessors(steps, index) {
+      invariant every place: Distance, pattern: Pattern? {
+        stripes_over(stripes, place, pattern)
+          == drawn_over(steps[..index], place, pattern)
+            + if step.from <= place < step.to { count_lines(step.pieces[..at], pattern) } else { 0 }
+      }
+
       piece = step.pieces[at]
       var owner: Int? = if continued is some(before) { owners[index - 1][before] } else { none }
       if piece.ink != :bare {
@@ -85,6 +122,12 @@ fn add_piece(
   step: Step,
   piece: Piece,
 ) -> Int {
+  claim every at: Distance, pattern: Pattern? {
+    stripes_over(stripes, at, pattern)
+      == stripes_over(old stripes, at, pattern)
+        + if step.from <= at < step.to and is_line(piece.ink, pattern) { 1 } else { 0 }
+  }
+
   var owner = leading else stripes.size
   if leading is none or is_after_gap or clash(stripes[owner].pass.tag, piece.tag) {
     owner = stripes.size
@@ -105,6 +148,12 @@ fn clash(a: Color?, b: Color?) -> Bool { a is not none and b is not none and a !
 
 // A leg that carries straight on from the last one becomes part of it, so dashes keep their rhythm.
 fn Pass.add(edit self, leg: Leg) {
+  claim every at: Distance, pattern: Pattern? {
+    legs_over(@legs, at, pattern)
+      == legs_over(old @legs, at, pattern)
+        + if leg.from <= at < leg.to and is_line(:paint(leg.pattern), pattern) { 1 } else { 0 }
+  }
+
   if @legs.last() is some(last) and last.to == leg.from and last.pattern == leg.pattern {
     @legs[@legs.size - 1].to = leg.to
   } else {

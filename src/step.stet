@@ -36,6 +36,20 @@ pub fn is_unbroken(steps: [Step]) -> Bool {
   }
 }
 
+// The number of lines that are drawn over the hundredth that starts `at` a distance. If a `pattern`
+// is given, it only counts those that are known to have it.
+pub spec fn drawn_over(steps: [Step], at: Int, pattern: Pattern?) -> Int {
+  steps.sum(step => if step.from <= at < step.to { count_lines(step.pieces, pattern) } else { 0 })
+}
+
+pub spec fn count_lines(pieces: [Piece], pattern: Pattern?) -> Int {
+  pieces.count(piece => is_line(piece.ink, pattern))
+}
+
+pub spec fn is_line(ink: Ink, pattern: Pattern?) -> Bool {
+  if pattern is some(wanted) { ink == :paint(wanted) } else { ink != :bare }
+}
+
 pub fn Step.is_join(self) -> Bool { @from == @to }
 
 // Returns the number of pieces that start above `row`.
@@ -60,6 +74,8 @@ pub fn Step.arriving(self, row: Int) -> List<Int> {
 // For each piece of `steps[index]`, returns the position of the piece that it continues in the step
 // before. Where lines fork or merge, a stripe keeps its pattern if it can, and then its direction.
 pub fn predecessors(steps: [Step], index: Int) -> List<Int?> {
+  claim result.size == steps[index].pieces.size
+
   step = steps[index]
   before = steps.get(index - 1) else return List.filled<Int?>(step.pieces.size, none)
 
