@@ -1,12 +1,25 @@
 // Joins pages into one list of steps, in which each stretch of road appears once.
+import ./distance { Distance }
 import ./drawing { Tip }
 import ./mistake { Mistake }
 import ./page { Page }
-import ./pattern { Color }
+import ./pattern { Color, Pattern }
 import ./repeats { Disagreement }
-import ./step { Ink, Piece, Step, is_unbroken, predecessors }
+import ./step {
+  Ink, Piece, Step, count_lines, drawn_over, has_no_guides, has_same_inks, is_unbroken,
+  predecessors,
+}
 
 pub data Joined { steps: List<Step>, disagreements: List<Disagreement> }
+
+// The number of lines over a place, on the first page that goes past it.
+pub spec fn first_drawn_over(pages: [Page], at: Int, pattern: Pattern?) -> Int {
+  if pages.first_where(page => at < page.to()) is some(page) {
+    drawn_over(page.steps, at, pattern)
+  } else {
+    0
+  }
+}
 
 // Where pages repeat a stretch, the earlier page's drawing of it is kept.
 pub fn join(pages: [Page]) -> Joined {
@@ -25,6 +38,17 @@ pub fn join(pages: [Page]) -> Joined {
     any page in pages { page.to() == result.steps[result.steps.size - 1].to }
   }
 
+  // Each place has the lines of one page, however many pages draw it.
+  claim if succeeds {
+    every at: Distance, pattern: Pattern? {
+      drawn_over(result.steps, at, pattern) == first_drawn_over(pages, at, pattern)
+    }
+  }
+
+  claim if succeeds and every page in pages { has_no_guides(page.steps) } {
+    has_no_guides(result.steps)
+  }
+
   // Pages are accepted if each starts on the one before it, and goes further.
   claim if every i in 1..pages.size {
     pages[i - 1].from() <= pages[i].from() <= pages[i - 1].to() < pages[i].to()
@@ -37,6 +61,9 @@ pub fn join(pages: [Page]) -> Joined {
     invariant 0 <= furthest < index and steps.size > 0 and is_unbroken(steps)
     invariant steps[0].from == pages[0].from() and steps[steps.size - 1].to == pages[furthest].to()
     invariant every page in pages[..index] { page.to() <= pages[furthest].to() }
+    invariant every at: Distance, pattern: Pattern? {
+      drawn_over(steps, at, pattern) == first_drawn_over(pages[..index], at, pattern)
+    }
 
     earlier = pages[furthest]
     later = pages[index]
@@ -67,35 +94,80 @@ fn continuation(earlier: Page, later: Page) -> List<Step> {
   require later.from() <= earlier.to() < later.to()
   claim result.size > 0 and is_unbroken(result)
   claim result[0].from == earlier.to() and result[result.size - 1].to == later.to()
+  claim every at: Distance, pattern: Pattern? {
+    drawn_over(result, at, pattern)
+      == if at < earlier.to() { 0 } else { drawn_over(later.steps, at, pattern) }
+  }
+
+  claim if has_no_guides(later.steps) { has_no_guides(result) }
 
   seam = earlier.to()
   first_new =
     later.steps.find_where(step => step.to > seam) else panic("the later page goes further")
   var rest = copy with_tags_carried(later.steps, first_new)[first_new..]
-
-  var pieces = List<Piece>()
-  for (left, right) in meeting_ends(earlier, later, first_new) {
-    if left.ink != :bare and right.ink != :bare {
-      pieces.push(Piece { row_in: left.row, row_out: right.row, ink: :unknown })
-    }
-
-    // A line that starts at the seam may be tagged only at its tip on the earlier page.
-    for at in rest[0].leaving(right.row) {
-      rest[0].pieces[at].tag = rest[0].pieces[at].tag else left.tag
-    }
+  ends = meeting_ends(earlier, later, first_new)
+  carry_tags_from_tips(edit rest[0].pieces, ends)
+  rest[0].from = seam
+  prove every at: Distance, pattern: Pattern? {
+    drawn_over(rest, at, pattern)
+      == if at < seam { 0 } else { drawn_over(later.steps, at, pattern) }
+  } by {
+    cut_at_seam(later.steps, first_new, seam, rest, at, pattern)
   }
 
-  page_offset = later.line - earlier.line
-  rest[0].from = seam
+  pieces = ends
+    .filter(((left, right)) => left.ink != :bare and right.ink != :bare)
+    .map(((left, right)) => Piece { row_in: left.row, row_out: right.row, ink: :unknown })
   rest.insert(0, Step {
     from: seam,
     to: seam,
     column: earlier.last_step().column + 1,
-    page_offset,
+    page_offset: later.line - earlier.line,
     pieces,
   })
 
   rest
+}
+
+// Dropping the steps before a seam leaves just the lines that are past it.
+proof fn cut_at_seam(
+  steps: [Step],
+  first: Int,
+  seam: Int,
+  rest: [Step],
+  at: Int,
+  pattern: Pattern?,
+) {
+  require 0 <= first < steps.size and rest.size == steps.size - first
+  require steps[first].from <= seam
+  require every i in 0..first { steps[i].to <= seam }
+  require every i in first + 1..steps.size { steps[i].from >= seam }
+  require every i in 0..rest.size {
+    rest[i].from == (if i == 0 { seam } else { steps[first + i].from })
+      and rest[i].to == steps[first + i].to
+      and has_same_inks(rest[i].pieces, steps[first + i].pieces)
+  }
+
+  claim drawn_over(rest, at, pattern) == if at < seam { 0 } else { drawn_over(steps, at, pattern) }
+
+  if at >= seam {
+    prove drawn_over(steps[..first], at, pattern) == 0
+    prove every i in 0..rest.size {
+      count_lines(rest[i].pieces, pattern) == count_lines(steps[first + i].pieces, pattern)
+    }
+
+    prove drawn_over(rest, at, pattern) == drawn_over(steps[first..], at, pattern)
+  }
+}
+
+// A line that starts at the seam may be tagged only at its tip on the earlier page.
+fn carry_tags_from_tips(edit pieces: [Piece], ends: [(End, End)]) {
+  claim has_same_inks(pieces, old pieces)
+
+  tags = Map.of(ends, ((left, right)) => (right.row, left.tag))
+  for edit piece in pieces {
+    if piece.tag is none and tags.get(piece.row_in) is some(tag) { piece.tag = tag }
+  }
 }
 
 // Returns the end on each page of every line that reaches the seam on both, if only by its tip.
@@ -118,7 +190,9 @@ fn meeting_ends(earlier: Page, later: Page, first_new: Int) -> List<(End, End)> 
 fn with_tags_carried(take steps: List<Step>, up_to: Int) -> List<Step> {
   claim result.size == (old steps).size
   claim every i in 0..result.size {
-    result[i].from == (old steps)[i].from and result[i].to == (old steps)[i].to
+    result[i].from == (old steps)[i].from
+      and result[i].to == (old steps)[i].to
+      and has_same_inks(result[i].pieces, (old steps)[i].pieces)
   }
 
   for index in 1..=up_to {

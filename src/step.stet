@@ -50,6 +50,16 @@ pub spec fn is_line(ink: Ink, pattern: Pattern?) -> Bool {
   if pattern is some(wanted) { ink == :paint(wanted) } else { ink != :bare }
 }
 
+pub spec fn has_no_guides(steps: [Step]) -> Bool {
+  every step in steps {
+    every piece in step.pieces { piece.ink != :bare }
+  }
+}
+
+pub spec fn has_same_inks(a: [Piece], b: [Piece]) -> Bool {
+  a.size == b.size and every i in 0..a.size { a[i].ink == b[i].ink }
+}
+
 pub fn Step.is_join(self) -> Bool { @from == @to }
 
 // Returns the number of pieces that start above `row`.
