@@ -3,7 +3,7 @@ import ./mistake { Mistake }
 import ./pattern { Color, Pattern }
 import ./row { Cell, Row }
 import ./ruler { Ruler }
-import ./step { Ink, Piece, PlacedArrow, Step }
+import ./step { Ink, Piece, PlacedArrow, Step, has_no_guides }
 
 // `line` is the line number of the markers, and the rows follow that line.
 pub data Drawing { line: Int, ruler: Ruler, rows: List<Row> = [] }
@@ -36,7 +36,7 @@ spec fn Drawing.is_in_place(self, placed: PlacedArrow, column: Int) -> Bool {
 }
 
 pub fn Drawing.steps(self) -> List<Step> {
-  claim if succeeds { follows_ruler(result, @ruler) }
+  claim if succeeds { follows_ruler(result, @ruler) and has_no_guides(result) }
 
   // A step's pieces are lines that are drawn from its column to the next.
   claim if succeeds {

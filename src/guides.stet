@@ -1,13 +1,32 @@
 // Adds the unpainted lines that a driver imagines: across a side road, and between the end of a
 // lane line and its taper. With them in place, a lane is simply the space between two lines.
-import ./distance { max_distance }
+import ./distance { Distance, max_distance }
 import ./job { Length }
-import ./step { Piece, Step }
+import ./pattern { Pattern }
+import ./step { Piece, Step, count_lines, drawn_over }
 
 // What a line's loose end may be extended to.
 type Goal = same_line | taper
 
+spec fn has_same_lines(a: Step, b: Step) -> Bool {
+  every pattern: Pattern? {
+    count_lines(a.pieces, pattern) == count_lines(b.pieces, pattern)
+  }
+}
+
+// True if the steps have the same distances, and differ in no line that's painted.
+pub spec fn is_same_road(a: [Step], b: [Step]) -> Bool {
+  a.size == b.size and every i in 0..a.size {
+    a[i].from == b[i].from and a[i].to == b[i].to and has_same_lines(a[i], b[i])
+  }
+}
+
 pub fn add(edit steps: List<Step>, reach: Length) {
+  claim is_same_road(steps, old steps)
+  claim every at: Distance, pattern: Pattern? {
+    drawn_over(steps, at, pattern) == drawn_over(old steps, at, pattern)
+  }
+
   // Gaps come first, since a line that's across a gap still counts as the side of a tapering lane.
   extend_loose_ends(edit steps, :same_line, reach)
   extend_loose_ends(edit steps, :taper, reach)
@@ -19,6 +38,13 @@ pub fn add(edit steps: List<Step>, reach: Length) {
 }
 
 fn mirror(edit steps: List<Step>) {
+  claim steps.size == (old steps).size and every i in 0..steps.size {
+    opposite = (old steps)[steps.size - 1 - i]
+    steps[i].from == max_distance - opposite.to
+      and steps[i].to == max_distance - opposite.from
+      and has_same_lines(steps[i], opposite)
+  }
+
   steps.reverse()
   for edit step in steps {
     from = step.from
@@ -30,6 +56,8 @@ fn mirror(edit steps: List<Step>) {
 }
 
 fn extend_loose_ends(edit steps: [Step], goal: Goal, reach: Length) {
+  claim is_same_road(steps, old steps)
+
   for start in 1..steps.size {
     rows = steps[start - 1].pieces.filter(piece => piece.ink != :bare).map(piece => piece.row_out)
     for row in rows {
@@ -45,6 +73,8 @@ fn extend_loose_ends(edit steps: [Step], goal: Goal, reach: Length) {
 
 // Returns a piece for each step from the first to the goal, or nothing if the goal isn't in reach.
 fn find_guide(steps: [Step], start_row: Int, goal: Goal, reach: Length) -> List<Piece> {
+  claim every piece in result { piece.ink == :bare }
+
   var guide = List<Piece>(), row = start_row, size_when_touched = 0
   for index, step in steps {
     if step.to - steps[0].from > reach { break }

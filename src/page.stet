@@ -5,7 +5,7 @@ import ./drawing { Drawing, Tip, follows_ruler }
 import ./mistake { Mistake }
 import ./row
 import ./ruler { Ruler }
-import ./step { Step, is_unbroken }
+import ./step { Step, has_no_guides, is_unbroken }
 
 // `line` is the line number of the page's markers.
 pub data Page {
@@ -37,6 +37,10 @@ pub fn read_all(sketch: Str) -> List<Page> {
     every page in result {
       ruler_on(sketch, page.line) is some(found) and follows_ruler(page.steps, found)
     }
+  }
+
+  claim if succeeds {
+    every page in result { has_no_guides(page.steps) }
   }
 
   var pages = List<Page>(), current: Drawing? = none
@@ -87,6 +91,8 @@ fn finish(take drawing: Drawing) -> Page {
   claim if succeeds {
     result.line == (old drawing).line and follows_ruler(result.steps, (old drawing).ruler)
   }
+
+  claim if succeeds { has_no_guides(result.steps) }
 
   drawing.extend_dashes_to_slashes()
   Page {

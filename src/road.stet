@@ -2,12 +2,13 @@
 import ./distance { Distance, Notation }
 import ./guides
 import ./job { Length }
-import ./joins
+import ./joins { first_drawn_over }
 import ./mistake { Mistake }
 import ./page
+import ./pattern { Pattern }
 import ./repeats { Disagreement }
 import ./slashes
-import ./step { Step }
+import ./step { Step, drawn_over, is_unbroken }
 
 pub data Road {
   page_count: Int,
@@ -20,6 +21,19 @@ pub fn Road.from(self) -> Distance { @steps[0].from }
 pub fn Road.to(self) -> Distance { @steps[@steps.size - 1].to }
 
 pub fn read(sketch: Str, reach: Length) -> Road {
+  claim if succeeds { is_unbroken(result.steps) }
+
+  // Each place has as many lines as the first page that draws it, and all of that page's patterns.
+  // It has more of a pattern only where a slash has taken it on.
+  claim if succeeds {
+    page.read_all(sketch) returns pages and every at: Distance {
+      drawn_over(result.steps, at, none) == first_drawn_over(pages, at, none)
+        and every pattern: Pattern {
+          drawn_over(result.steps, at, pattern) >= first_drawn_over(pages, at, pattern)
+        }
+    }
+  }
+
   pages = page.read_all(sketch)
   var joined = joins.join(pages)
   edit steps = joined.steps

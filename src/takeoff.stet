@@ -1,12 +1,27 @@
 // Everything that's worked out from a sketch.
+import ./distance { Distance }
 import ./job { Job }
+import ./joins { first_drawn_over }
 import ./lanes { Lane }
-import ./passes { Pass }
+import ./passes { Pass, painted_over }
+import ./page
+import ./pattern { Pattern }
 import ./road { Road }
 
 pub data Takeoff { job: Job, road: Road, passes: List<Pass>, lanes: List<Lane> }
 
 pub fn read(sketch: Str, job: Job) -> Takeoff {
+  // Wherever the pages are cut, the truck goes over a place once for each line that the first page
+  // to draw that place has there, and paints each in the pattern that it shows.
+  claim if succeeds {
+    page.read_all(sketch) returns pages and every at: Distance {
+      painted_over(result.passes, at, none) == first_drawn_over(pages, at, none)
+        and every pattern: Pattern {
+          painted_over(result.passes, at, pattern) >= first_drawn_over(pages, at, pattern)
+        }
+    }
+  }
+
   plan = road.read(sketch, job.reach)
   tracing = passes.trace(plan.steps)
   found = lanes.find(plan.steps, tracing, job.reach)
