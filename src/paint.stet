@@ -55,10 +55,67 @@ pub fn halves(leg: Leg, job: Job) -> List<Distance> {
   }
 }
 
+// The length of paint that a leg takes, with both its halves.
+spec fn needed(leg: Leg, job: Job) -> Int {
+  whole = leg.to - leg.from
+  dashes = under_dashes(whole, job.dash, job.gap)
+  match leg.pattern {
+    :solid => whole
+    :broken => dashes
+    :double_solid => 2 * whole
+    :double_broken => 2 * dashes
+    :solid_over_broken | :broken_over_solid => whole + dashes
+  }
+}
+
+spec fn needed_by(pass: Pass, job: Job) -> Int { pass.legs.sum(leg => needed(leg, job)) }
+
+spec fn needed_in(color: Color, passes: [Pass], job: Job) -> Int {
+  passes.sum(pass => if pass.color() == color { needed_by(pass, job) } else { 0 })
+}
+
+// What the crew takes of one color: the length to paint, and the volume for it.
+pub data Load { color: Color, length: Int, volume: Int }
+
+pub fn loads(passes: [Pass], job: Job) -> List<Load> {
+  // Each color is listed once, with every leg of its passes, and the least volume that's enough.
+  claim every color: Color { result.count(load => load.color == color) == 1 }
+  claim every load in result {
+    load.length == needed_in(load.color, passes, job)
+      and (load.volume - 1) * job.coverage < load.length * 100 <= load.volume * job.coverage
+  }
+
+  // Whatever color a pass is taken to be, its paint is on the truck.
+  claim result.sum(load => load.volume) * job.coverage
+    >= passes.sum(pass => needed_by(pass, job)) * 100
+
+  Color.all.map(color => {
+    length = total_length(passes, color, job)
+    Load { color, length, volume: volume(length, job.coverage) }
+  })
+}
+
 pub fn total_length(passes: [Pass], color: Color, job: Job) -> Int {
+  claim result == needed_in(color, passes, job)
+
   var total = 0
-  for pass in passes {
-    if pass.color() == color { total += pass.legs.sum(leg => halves(leg, job).sum()) }
+  for done, pass in passes {
+    invariant total == needed_in(color, passes[..done], job)
+
+    if pass.color() == color { total += pass_length(pass, job) }
+  }
+
+  total
+}
+
+fn pass_length(pass: Pass, job: Job) -> Int {
+  claim result == needed_by(pass, job)
+
+  var total = 0
+  for done, leg in pass.legs {
+    invariant total == pass.legs[..done].sum(earlier => needed(earlier, job))
+
+    total += halves(leg, job).sum()
   }
 
   total

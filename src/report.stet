@@ -5,7 +5,6 @@ import ./job { Job }
 import ./lanes { End, Lane }
 import ./paint
 import ./passes { Pass }
-import ./pattern { Color }
 import ./repeats { Disagreement }
 import ./road { Road }
 import ./takeoff { Takeoff }
@@ -75,13 +74,11 @@ fn pass_numbers(positions: [Int]) -> Text {
 }
 
 fn paint_table(passes: [Pass], job: Job) -> Text {
-  var rows = List<List<Text>>()
-  for color in Color.all {
-    painted = paint.total_length(passes, color, job)
-    volume = paint.volume(painted, job.coverage)
-    rows.push([color.name, with_unit(painted, job), "{amount_text(volume)} {job.units.volume}"])
-  }
-
+  rows: List<List<Text>> = paint.loads(passes, job).map(load => [
+    load.color.name,
+    with_unit(load.length, job),
+    "{amount_text(load.volume)} {job.units.volume}",
+  ])
   "PAINT\n" + unicode.format_table(rows, [:left, :right, :right])
 }
 
