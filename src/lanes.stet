@@ -22,6 +22,10 @@ pub data End { at: Distance, row: Int, ending: Ending }
 pub data Lane { start: End, end: End, arrows: List<Arrow>, above: List<Int>, below: List<Int> }
 
 pub fn Lane.vanishing_ends(self) -> List<End> {
+  claim every end: End {
+    result.has(end) == (end.ending == :vanishes and (end == @start or end == @end))
+  }
+
   [@start, @end].filter(end => end.ending == :vanishes)
 }
 
@@ -43,8 +47,49 @@ table ending(is_closed: Bool, is_plan_edge: Bool, is_entry: Bool, has_turn: Bool
   _    | _    | _    | _    => :vanishes
 }
 
+// An end is flagged just when it's open, inside the plan, has no turn arrow within reach, and may
+// have traffic driving toward it.
+spec fn is_judged(
+  end: End,
+  lane: Space,
+  side: Side,
+  at: Distance,
+  is_plan_edge: Bool,
+  reach: Length,
+) -> Bool {
+  span = if side == :start { lane.opening } else { lane.closing }
+  is_open = span.bottom - span.top > 1
+  toward = if side == :start { Arrow.backward } else { Arrow.forward }
+  away = if side == :start { Arrow.forward } else { Arrow.backward }
+  has_traffic =
+    lane.arrows.any(found => found.1 == toward) or lane.arrows.all(found => found.1 != away)
+  has_no_turn =
+    lane.arrows.all(found => found.1 != :turn or found.0 < at - reach or found.0 > at + reach)
+  end.at == at
+    and (end.ending == :vanishes) == (is_open and not is_plan_edge and has_no_turn and has_traffic)
+}
+
+// An end is at the plan's edge if nothing is drawn more than a step beyond it.
+spec fn has_verdicts(found: Lane, lane: Space, steps: [Step], reach: Length) -> Bool {
+  is_first = is_blank(steps[..max(lane.first - 1, 0)])
+  is_last = is_blank(steps[min(lane.last + 2, steps.size)..])
+  is_judged(found.start, lane, :start, steps[lane.first].from, is_first, reach)
+    and is_judged(found.end, lane, :end, steps[lane.last].to, is_last, reach)
+}
+
+spec fn is_blank(steps: [Step]) -> Bool {
+  every step in steps { step.pieces.size == 0 }
+}
+
 // Returns the lanes in the order that they start, and from the top where several start together.
 pub fn find(steps: [Step], tracing: Tracing, reach: Length) -> List<Lane> {
+  // Both ends of each lane are judged, and every verdict is kept.
+  claim if any step in steps { not step.pieces.is_empty() } {
+    chains = chain(steps, spaces.find(steps, tracing), reach)
+    result.size == chains.size
+      and every i, lane in chains { has_verdicts(result[i], lane, steps, reach) }
+  }
+
   first_drawn = steps.find_where(step => not step.pieces.is_empty()) else return []
   last_drawn = steps.find_last_where(step => not step.pieces.is_empty()) else return []
 
@@ -59,22 +104,7 @@ pub fn find(steps: [Step], tracing: Tracing, reach: Length) -> List<Lane> {
 }
 
 fn judge(lane: Space, side: Side, at: Distance, is_plan_edge: Bool, reach: Length) -> End {
-  // An end is flagged just when it's open, inside the plan, has no turn arrow within reach, and may
-  // have traffic driving toward it.
-  spec is_open = if side == :start {
-    lane.opening.bottom - lane.opening.top > 1
-  } else {
-    lane.closing.bottom - lane.closing.top > 1
-  }
-
-  spec toward = if side == :start { Arrow.backward } else { Arrow.forward }
-  spec away = if side == :start { Arrow.forward } else { Arrow.backward }
-  spec has_traffic =
-    lane.arrows.any(found => found.1 == toward) or lane.arrows.all(found => found.1 != away)
-  spec has_no_turn =
-    lane.arrows.all(found => found.1 != :turn or found.0 < at - reach or found.0 > at + reach)
-  claim (result.ending == :vanishes)
-    == (is_open and not is_plan_edge and has_no_turn and has_traffic)
+  claim is_judged(result, lane, side, at, is_plan_edge, reach)
 
   span = if side == :start { lane.opening } else { lane.closing }
   is_entry = is_only_entered(lane, side)

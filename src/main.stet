@@ -43,6 +43,17 @@ fn complain(exit_code: u8, message: Str) -> u8 {
 }
 
 fn main() -> u8 {
+  // Once a sketch has been read, the exit code says whether it has flags, and its whole sheet is
+  // printed, unless the exit code says that the output was lost.
+  claim every takeoff.read(_, _) returned found {
+    result == exit_output_lost
+      or (result == (if found.has_flags() { exit_flagged } else { 0 })
+        and io.printed() == report.write(found))
+  }
+
+  // A sketch that's refused gives no quantities.
+  claim if takeoff.read failed _ { result == exit_unreadable and io.with_stdout never called }
+
   options = cli.read<Options>("stripes") catch e { return cli.report(e) }
   bytes = io.reader_or_stdin(options.file?.path()).read_all() catch e {
     return complain(exit_unreadable, "{e}")

@@ -9,7 +9,20 @@ import ./repeats { Disagreement }
 import ./road { Road }
 import ./takeoff { Takeoff }
 
+// True if `sheet` has the flag for each end of a lane that vanishes.
+pub spec fn flags_every_lane(sheet: Str, takeoff: Takeoff) -> Bool {
+  every index, lane in takeoff.lanes {
+    every end in [lane.start, lane.end] {
+      if end.ending == :vanishes {
+        sheet.contains(vanishing_text(index + 1, end, takeoff.road.notation))
+      }
+    }
+  }
+}
+
 pub fn write(takeoff: Takeoff) -> Text {
+  claim flags_every_lane(result, takeoff)
+
   notation = takeoff.road.notation
   sections = [
     heading(takeoff.road, takeoff.job),
@@ -83,13 +96,56 @@ fn paint_table(passes: [Pass], job: Job) -> Text {
 }
 
 fn flags(takeoff: Takeoff) -> Text {
+  claim flags_every_lane(result, takeoff)
+
+  lines = flag_lines(takeoff)
+  if lines.is_empty() { return "FLAGS\nnone\n" }
+
+  text = "FLAGS\n{lines.join("\n")}\n"
+  prove every line in lines { text.contains(line) } by {
+    join_contains(lines, line, "FLAGS\n", "\n")
+  }
+
+  text
+}
+
+proof fn join_contains(lines: [[u8]], line: [u8], before: [u8], after: [u8]) {
+  require lines.has(line)
+  claim (before + lines.join("\n") + after).contains(line)
+  decreases lines.size
+
+  last = lines[lines.size - 1]
+  if line == last {
+    whole = before + lines.join("\n") + after
+    prove appears_at(whole, line, whole.size - after.size - line.size)
+  } else {
+    join_contains(lines[..lines.size - 1], line, before, "\n" + last + after)
+  }
+}
+
+fn flag_lines(takeoff: Takeoff) -> List<Text> {
+  claim every index, lane in takeoff.lanes {
+    every end in [lane.start, lane.end] {
+      if end.ending == :vanishes {
+        result.has(vanishing_text(index + 1, end, takeoff.road.notation))
+      }
+    }
+  }
+
   notation = takeoff.road.notation
   var lines = takeoff.road.disagreements.map(found => disagreement_text(found, notation))
   for index, lane in takeoff.lanes {
+    // Without this, the proof takes a long search.
+    invariant every done in 0..index {
+      every end in [takeoff.lanes[done].start, takeoff.lanes[done].end] {
+        if end.ending == :vanishes { lines.has(vanishing_text(done + 1, end, notation)) }
+      }
+    }
+
     for end in lane.vanishing_ends() { lines.push(vanishing_text(index + 1, end, notation)) }
   }
 
-  "FLAGS\n{if lines.is_empty() { "none" } else { lines.join("\n") }}\n"
+  lines
 }
 
 fn disagreement_text(found: Disagreement, notation: Notation) -> Text {

@@ -22,12 +22,26 @@ pub fn read(sketch: Str, job: Job) -> Takeoff {
     }
   }
 
+  // No lane that's found is left out.
+  claim if succeeds {
+    result.job == job
+      and result.lanes == lanes.find(result.road.steps, passes.trace(result.road.steps), job.reach)
+  }
+
   plan = road.read(sketch, job.reach)
   tracing = passes.trace(plan.steps)
   found = lanes.find(plan.steps, tracing, job.reach)
   Takeoff { job, road: plan, passes: tracing.passes, lanes: found }
 }
 
+pub spec fn Takeoff.has_vanishing_lane(self) -> Bool {
+  any lane in @lanes {
+    lane.start.ending == :vanishes or lane.end.ending == :vanishes
+  }
+}
+
 pub fn Takeoff.has_flags(self) -> Bool {
+  claim result == (@has_vanishing_lane() or @road.disagreements.size > 0)
+
   not @road.disagreements.is_empty() or @lanes.any(lane => not lane.vanishing_ends().is_empty())
 }
