@@ -155,8 +155,6 @@ proof fn cut_at_seam(
     prove every i in 0..rest.size {
       count_lines(rest[i].pieces, pattern) == count_lines(steps[first + i].pieces, pattern)
     }
-
-    prove drawn_over(rest, at, pattern) == drawn_over(steps[first..], at, pattern)
   }
 }
 

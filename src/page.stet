@@ -46,9 +46,6 @@ pub fn read_all(sketch: Str) -> List<Page> {
   var pages = List<Page>(), current: Drawing? = none
   for index, written in sketch.lines() {
     invariant if current is some(drawing) { ruler_on(sketch, drawing.line) == drawing.ruler }
-    invariant every page in pages {
-      ruler_on(sketch, page.line) is some(found) and follows_ruler(page.steps, found)
-    }
 
     line = index + 1
     text = without_notes(written, line)

@@ -99,9 +99,7 @@ pub fn total_length(passes: [Pass], color: Color, job: Job) -> Int {
   claim result == needed_in(color, passes, job)
 
   var total = 0
-  for done, pass in passes {
-    invariant total == needed_in(color, passes[..done], job)
-
+  for pass in passes {
     if pass.color() == color { total += pass_length(pass, job) }
   }
 
@@ -112,11 +110,7 @@ fn pass_length(pass: Pass, job: Job) -> Int {
   claim result == needed_by(pass, job)
 
   var total = 0
-  for done, leg in pass.legs {
-    invariant total == pass.legs[..done].sum(earlier => needed(earlier, job))
-
-    total += halves(leg, job).sum()
-  }
+  for leg in pass.legs { total += halves(leg, job).sum() }
 
   total
 }

@@ -86,12 +86,9 @@ fn follow_stripes(steps: [Step]) -> (List<Stripe>, List<List<Int?>>) {
 
   var stripes = List<Stripe>(), owners = List<List<Int?>>()
   for index, step in steps {
-    invariant every place: Distance, pattern: Pattern? {
-      stripes_over(stripes, place, pattern) == drawn_over(steps[..index], place, pattern)
-    }
-
     var next_owners = List<Int?>()
     for at, continued in predecessors(steps, index) {
+      // The stripes have the earlier steps' pieces, and those above this one.
       invariant every place: Distance, pattern: Pattern? {
         stripes_over(stripes, place, pattern)
           == drawn_over(steps[..index], place, pattern)

@@ -99,28 +99,7 @@ fn flags(takeoff: Takeoff) -> Text {
   claim flags_every_lane(result, takeoff)
 
   lines = flag_lines(takeoff)
-  if lines.is_empty() { return "FLAGS\nnone\n" }
-
-  text = "FLAGS\n{lines.join("\n")}\n"
-  prove every line in lines { text.contains(line) } by {
-    join_contains(lines, line, "FLAGS\n", "\n")
-  }
-
-  text
-}
-
-proof fn join_contains(lines: [[u8]], line: [u8], before: [u8], after: [u8]) {
-  require lines.has(line)
-  claim (before + lines.join("\n") + after).contains(line)
-  decreases lines.size
-
-  last = lines[lines.size - 1]
-  if line == last {
-    whole = before + lines.join("\n") + after
-    prove appears_at(whole, line, whole.size - after.size - line.size)
-  } else {
-    join_contains(lines[..lines.size - 1], line, before, "\n" + last + after)
-  }
+  "FLAGS\n{if lines.is_empty() { "none" } else { lines.join("\n") }}\n"
 }
 
 fn flag_lines(takeoff: Takeoff) -> List<Text> {

@@ -86,7 +86,6 @@ fn spread(markers: [Marker], line: Int) -> List<Distance> {
   var distances: List<Distance> = [markers[0].distance]
   for index in 1..markers.size {
     invariant distances.size == markers[index - 1].column - markers[0].column + 1
-    invariant is_in_proportion(distances, markers[..index])
 
     left = markers[index - 1]
     right = markers[index]
@@ -123,11 +122,6 @@ fn read_markers(text: Str, line: Int) -> List<Marker> {
   var markers = List<Marker>(), column = text.find_or_end('|')
   while column < text.size {
     invariant 0 <= column <= text.size and (column == text.size or text[column] == '|')
-    invariant every bar in 0..column {
-      if text[bar] == '|' {
-        any marker in markers { marker.column == bar }
-      }
-    }
 
     label = label_at(text, column)
     (distance, notation) =

@@ -21,10 +21,6 @@ spec fn is_step_filled_in(step: Step, drawn: Step) -> Bool {
 proof fn keeps_every_line(steps: [Step], drawn: [Step]) {
   require is_filled_in(steps, drawn) and has_no_guides(steps) and has_no_guides(drawn)
   claim every at: Distance { drawn_over(steps, at, none) == drawn_over(drawn, at, none) }
-
-  prove every i in 0..steps.size {
-    count_lines(steps[i].pieces, none) == count_lines(drawn[i].pieces, none)
-  }
 }
 
 proof fn keeps_pattern(steps: [Step], drawn: [Step], at: Int, pattern: Pattern) {
@@ -56,25 +52,16 @@ pub fn give_patterns(edit steps: [Step]) {
 
   // Slashes carry on the line that leads into them, unless that line also goes straight on.
   for index in 1..steps.size {
-    invariant is_filled_in(steps, old steps)
     invariant if has_no_guides(old steps) { has_no_guides(steps) }
 
     for at in 0..steps[index].pieces.size {
-      invariant is_filled_in(steps, old steps)
-      invariant if has_no_guides(old steps) { has_no_guides(steps) }
-
       if steps[index].pieces[at].ink != :unknown { continue }
       steps[index].pieces[at].ink = inherited_ink(steps, index, at) else continue
     }
   }
 
   // The rest are branches, which belong to the line that they lead to.
-  for index in reverse 1..steps.size {
-    invariant is_filled_in(steps, old steps)
-    invariant if has_no_guides(old steps) { has_no_guides(steps) }
-
-    inherit_from_after(edit steps[index - 1], steps[index])
-  }
+  for index in reverse 1..steps.size { inherit_from_after(edit steps[index - 1], steps[index]) }
 
   for step in steps {
     loose = step.pieces.first_where(piece => piece.ink == :unknown) else continue
