@@ -144,6 +144,26 @@ test "it's the turn lane that ends when its lane line does, on whichever side it
     == [whole_lane, "turn 100-200 plan edge"]
 }
 
+test "with no turn arrow, it's the narrower lane that ends, on whichever side it is" {
+  edge = "---------------------"
+  ruler = "|0        |100      |200"
+  expected: List<Text> = ["plan edge 0-100 NO TAPER", whole_lane]
+  expect lanes_of([ruler, edge, "", "-----------", "", "", edge]) == expected
+  expect lanes_of([ruler, edge, "", "", "-----------", "", edge]) == expected.reversed()
+}
+
+test "a lane's arrows count on both sides of a place where its line changes" {
+  sketch = [
+    `|0        |100      |200`,
+    `---------------`,
+    `  <       >`,
+    `     ----------------`,
+    "",
+    `---------------------`,
+  ]
+  expect lanes_of(sketch) == ["plan edge 0-140 NO TAPER", "NO TAPER 50-200 plan edge"]
+}
+
 test "an arrow under a page's last marker is at that marker's distance" {
   edge = "---------------------"
   ruler = "|0        |100      |200"

@@ -17,6 +17,7 @@ test "pages that only touch have nothing to compare" { expect compare("|200 |300
 
 test "a changed, missing or reordered line is found" {
   expect compare("|150 |200\n------\n------") == 160_00
+  expect compare("|150 |200\n======\n- - -") == 160_00
   expect compare("|150 |200\n------") == 160_00
   expect compare("|150 |200\n- - -\n------") == 160_00
 }
