@@ -29,6 +29,17 @@ spec fn Drawing.is_drawn(self, piece: Piece, column: Int) -> Bool {
   }
 }
 
+// True if each line from a cell that drops by less than `limit` rows is a piece of its step.
+spec fn Drawing.has_pieces(self, steps: [Step], place: (Int, Int), limit: Int) -> Bool {
+  (line, column) = place
+  every drop in -1..min(limit, 2) {
+    if @link(line, column, drop) is not none {
+      steps.get(column - @ruler.first_column) is some(step)
+        and any piece in step.pieces { piece.row_in == line and piece.row_out == line + drop }
+    }
+  }
+}
+
 spec fn Drawing.is_in_place(self, placed: PlacedArrow, column: Int) -> Bool {
   @rows.get(placed.row - @line - 1) is some(row)
     and row.arrows.get(column) == placed.arrow
@@ -43,6 +54,11 @@ pub fn Drawing.steps(self) -> List<Step> {
     every step in result {
       every piece in step.pieces { @is_drawn(piece, step.column) }
     }
+  }
+
+  // Every line that's drawn from one column to the next is a piece of that step.
+  claim if succeeds {
+    every place in @marks() { @has_pieces(result, place, 2) }
   }
 
   // An arrow is at the distance of the column that it's drawn in.
@@ -62,12 +78,18 @@ pub fn Drawing.steps(self) -> List<Step> {
     column: first + index,
   })
 
-  for (line, column) in @places_where(cell => cell != :blank) {
+  marks = @marks()
+  for done, (line, column) in marks {
+    invariant every earlier in 0..done { @has_pieces(steps, marks[earlier], 2) }
+
     // A lone mark at the page's edge is the tip of a line on the next page.
     if first < column < last and @is_alone(line, column) { fail Mistake(line, column, :lone_mark) }
 
     tag = @rows[@row_index(line)].tags.get(column)
-    for drop in -1..=1 {
+    for drop in -1..2 {
+      invariant every earlier in 0..done { @has_pieces(steps, marks[earlier], 2) }
+      invariant @has_pieces(steps, (line, column), drop)
+
       ink = @link(line, column, drop) else continue
       edit pieces = steps[column - first].pieces
       if pieces.last() is some(above) and above.row_out > line + drop {
@@ -88,6 +110,8 @@ pub fn Drawing.steps(self) -> List<Step> {
 
   steps
 }
+
+fn Drawing.marks(self) -> List<(Int, Int)> { @places_where(cell => cell != :blank) }
 
 // Returns the line and column of each such cell, from the top.
 fn Drawing.places_where(self, is_wanted: fn(Cell) -> Bool) -> List<(Int, Int)> {

@@ -51,6 +51,11 @@ fn main() -> u8 {
         and io.printed() == report.write(found))
   }
 
+  // Past the options, it only ends without reading a sketch by refusing it, and only says that the
+  // output was lost if it was.
+  claim cli.read failed _ or result == exit_unreadable or takeoff.read returned _
+  claim cli.read failed _ or result != exit_output_lost or io.with_stdout failed _
+
   // A sketch that's refused gives no quantities.
   claim if takeoff.read failed _ { result == exit_unreadable and io.with_stdout never called }
 

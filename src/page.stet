@@ -31,11 +31,27 @@ spec fn ruler_on(sketch: Str, line: Int) -> Ruler? {
   }
 }
 
+spec fn starts_page(sketch: Str, line: Int) -> Bool {
+  opaque
+  sketch.lines().get(line - 1) is some(written)
+    and without_notes(written, line) returns text
+    and ruler.is_ruler(text)
+}
+
 pub fn read_all(sketch: Str) -> List<Page> {
   // Each page is measured by the markers on its own first line.
   claim if succeeds {
     every page in result {
       ruler_on(sketch, page.line) is some(found) and follows_ruler(page.steps, found)
+    }
+  }
+
+  // Each line of markers starts a page, so none is left out.
+  claim if succeeds {
+    every index in 0..sketch.lines().size {
+      if starts_page(sketch, index + 1) {
+        any page in result { page.line == index + 1 }
+      }
     }
   }
 
@@ -46,6 +62,11 @@ pub fn read_all(sketch: Str) -> List<Page> {
   var pages = List<Page>(), current: Drawing? = none
   for index, written in sketch.lines() {
     invariant if current is some(drawing) { ruler_on(sketch, drawing.line) == drawing.ruler }
+    invariant every done in 0..index {
+      if starts_page(sketch, done + 1) {
+        current?.line == done + 1 or any page in pages { page.line == done + 1 }
+      }
+    }
 
     line = index + 1
     text = without_notes(written, line)
