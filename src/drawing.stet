@@ -88,6 +88,8 @@ pub fn Drawing.steps(self) -> List<Step> {
     tag = @rows[@row_index(line)].tags.get(column)
     for drop in -1..2 {
       invariant every earlier in 0..done { @has_pieces(steps, marks[earlier], 2) }
+
+      // This mark's higher lines are in too. Without this, the proof takes a long search.
       invariant @has_pieces(steps, (line, column), drop)
 
       ink = @link(line, column, drop) else continue
