@@ -93,7 +93,8 @@ bars. A line runs from the column of its first character to the column of its la
 | `[words]`, or `#` to the end of the line | a note |
 
 Leave at least one row between two lines to make a lane. Each page starts where the one before it
-ends, or earlier.
+ends, or earlier. If a line is missing where a page ends, as at a side road, space the next page's
+rows in the same way, so that it's found again.
 
 ## Options
 The sketch comes from the file that you name, or from standard input.
@@ -110,21 +111,41 @@ It exits with 0 if nothing is flagged, 1 if something is, 2 if the sketch or an 
 and 3 if the sheet couldn't be written.
 
 ## What's proved, and what's tested
-Proved, for every input:
-- Once a page's markers have been read, each one's column has its distance, and distances rise from
-  column to column. The formula for a column between two markers is in proportion, to a hundredth.
-- Joined pages cover the road from the first marker to the furthest, with no hole and no overlap.
-  Pages that each start on the one before and go further are always joined.
-- Over a stretch in one pattern, a solid line is charged for its length and a broken one for just
-  its dashes, and each half of a double line is charged by its own pattern.
-- The volume for a painted length is enough, and a hundredth less wouldn't be.
-- A lane's end is judged to vanish just when it's still open, isn't at the plan's edge, has no turn
-  arrow within reach, and may have traffic driving toward it. Finding the lanes, their arrows and
-  the plan's edges is only tested.
+Proved, for every input on which the program doesn't panic:
+- **Distances.** Each line of markers starts a page, and each bar in it is a marker. A marker's
+  column has its distance, and a column between two is in proportion, rounded down to a hundredth.
+  A page's lines and arrows take their distances from its own markers. Reading a marker's number,
+  and blanking out notes, are only tested.
+- **Joins.** Joined pages cover the road from the first marker to the furthest, with no hole and no
+  overlap. Pages that each start on the one before and go further are always joined.
+- **Passes.** The truck goes over each place once for each line that's there on the first page to
+  draw it, and in that line's pattern if it shows one. Telling which characters make a line, and of
+  which pattern, is only tested. So are the pattern that a slash takes on, and how the stretches
+  are strung into passes, which decides where dashes start.
+- **Dashes and halves.** Over a stretch in one pattern, a solid line is charged for its length and a
+  broken one for just its dashes, and each half of a double line is charged by its own pattern.
+- **Totals.** Each color's total has every stretch of every pass of that color, and no pass is left
+  out. Its volume is enough, and a hundredth less wouldn't be. Choosing a pass's color, and printing
+  the totals, are only tested.
+- **Flags.** Both ends of each lane that's found are judged. An end vanishes just when it's still
+  open, isn't at the plan's edge, has no turn arrow within reach, and may have traffic driving
+  toward it. Each such end has its flag on the sheet. Finding the lanes and their arrows, and a
+  flag's wording, are only tested.
+- **Exit codes.** Once a sketch has been read, the whole sheet is printed, and the code is 1 if a
+  lane vanishes or pages were found to disagree, and 0 if not. The exception is a failed write,
+  which gives 3. A sketch that's refused gives 2, and no sheet. Which sketches are refused, and
+  the place that's named, are only tested.
 
-Checked at run time: that the columns of each page follow on from one another.
+Checked at run time: that the columns of each page follow on from one another, that every slash has
+been given a pattern, and the indexes and sums that the compiler couldn't prove safe.
 
-Only tested: reading the drawing, following stripes through slashes and joins, comparing repeated
-stretches, colors, adding up the totals, and the sheet's text. Besides examples, the tests draw
-made-up roads on pages that are cut, repeated and scaled at random, and compare the passes, paint
-and lanes with a plain model. A road of 20,000 pages takes about a second and 300 MB.
+Also only tested: the options, comparing repeated stretches, and the rest of the sheet's text.
+Besides examples, the tests draw made-up roads, and compare the passes, colors, paint, lanes and
+flags with a plain model:
+- Roads with side roads, tags and arrows, and any dash, gap, coverage and reach. Their lines start,
+  stop and change between markers, on pages that are cut, repeated, scaled and spaced at random.
+  Where a page is spaced anew inside a side road, only the lines over each place are compared, since
+  the program doesn't follow a missing line there (see NOTES.md).
+- Roads with tapers, on pages that are cut and repeated at random, but all at one scale.
+
+A road of 20,000 pages takes about a second and 300 MB.
