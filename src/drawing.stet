@@ -79,17 +79,13 @@ pub fn Drawing.steps(self) -> List<Step> {
   })
 
   marks = @marks()
-  for done, (line, column) in marks {
-    invariant every earlier in 0..done { @has_pieces(steps, marks[earlier], 2) }
-
+  for (line, column) in marks {
     // A lone mark at the page's edge is the tip of a line on the next page.
     if first < column < last and @is_alone(line, column) { fail Mistake(line, column, :lone_mark) }
 
     tag = @rows[@row_index(line)].tags.get(column)
     for drop in -1..2 {
-      invariant every earlier in 0..done { @has_pieces(steps, marks[earlier], 2) }
-
-      // This mark's higher lines are in too. Without this, the proof takes a long search.
+      // This mark's higher lines are in too.
       invariant @has_pieces(steps, (line, column), drop)
 
       ink = @link(line, column, drop) else continue

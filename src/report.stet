@@ -114,13 +114,6 @@ fn flag_lines(takeoff: Takeoff) -> List<Text> {
   notation = takeoff.road.notation
   var lines = takeoff.road.disagreements.map(found => disagreement_text(found, notation))
   for index, lane in takeoff.lanes {
-    // Without this, the proof takes a long search.
-    invariant every done in 0..index {
-      every end in [takeoff.lanes[done].start, takeoff.lanes[done].end] {
-        if end.ending == :vanishes { lines.has(vanishing_text(done + 1, end, notation)) }
-      }
-    }
-
     for end in lane.vanishing_ends() { lines.push(vanishing_text(index + 1, end, notation)) }
   }
 
