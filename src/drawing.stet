@@ -85,7 +85,7 @@ pub fn Drawing.steps(self) -> List<Step> {
 
     tag = @rows[@row_index(line)].tags.get(column)
     for drop in -1..2 {
-      // This mark's higher lines are in too.
+      // The lines from this mark that were tried so far are pieces of its step.
       invariant @has_pieces(steps, (line, column), drop)
 
       ink = @link(line, column, drop) else continue
