@@ -199,3 +199,15 @@ test "a shift of the whole road isn't a taper" {
   ]
   expect lanes_of(sketch) == [whole_lane, "plan edge 0-40 NO TAPER"]
 }
+
+test "when a center line stops, the lane that ends is the one whose traffic can't go on" {
+  sketch = [
+    `|0        |100      |200`,
+    `---------------------`,
+    `  >`,
+    `=========`,
+    `  <           <`,
+    `---------------------`,
+  ]
+  expect lanes_of(sketch) == ["plan edge 0-80 NO TAPER", whole_lane]
+}
