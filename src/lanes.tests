@@ -211,3 +211,49 @@ test "when a center line stops, the lane that ends is the one whose traffic can'
   ]
   expect lanes_of(sketch) == ["plan edge 0-80 NO TAPER", whole_lane]
 }
+
+type Width = Int where 1 <= it <= 3
+
+// Draws a lane with its arrows on the first row.
+fn lane_rows(width: Width, arrows: Str) -> List<Text> {
+  List.filled_by(width, row => if row == 0 { "{arrows}" } else { "" })
+}
+
+test "of two opposed lanes that become one, the one that can't go on is the one that ends" (
+  widths: (Width, Width),
+  is_upper_forward: Bool,
+  does_upper_go_on: Bool,
+  has_turn: Bool,
+  is_mirrored: Bool,
+) {
+  (upper, lower) = if is_upper_forward { (">", "<") } else { ("<", ">") }
+  onward = if does_upper_go_on { upper } else { lower }
+
+  // A turn arrow in the lane that goes on mustn't excuse the other.
+  turn = if has_turn { "v" } else { " " }
+  edge = "-".repeat(21)
+  var rows: List<Text> = [edge]
+  rows.append(lane_rows(widths.0, "  {upper}   {if does_upper_go_on { turn } else { " " }}"))
+  rows.push("===========     {onward}")
+  rows.append(lane_rows(widths.1, "  {lower}   {if does_upper_go_on { " " } else { turn }}"))
+  rows.push(edge)
+  if is_mirrored { rows = rows.map(row => mirrored(row.pad_end(21))) }
+
+  lanes = read_sketch("|0        |100      |200\n{rows.join("\n")}").lanes
+  [whole, short] = lanes.sorted_by(lane => lane.start.at - lane.end.at) else panic("there are two")
+  ending = if is_mirrored { short.start.ending } else { short.end.ending }
+  expect ending == if onward == "<" { :vanishes } else { :entry }
+  expect whole.arrows.has(:forward) != whole.arrows.has(:backward)
+}
+
+// Returns the row as it looks from the other end of the road.
+fn mirrored(row: Str) -> Text {
+  row.char_list()
+    .reversed()
+    .map(glyph => match glyph {
+      '<' => ">"
+      '>' => "<"
+      else => "{glyph}"
+    })
+    .join("")
+}
