@@ -57,6 +57,6 @@ SPEC.md is a brief, so these were decided here. The owner may want them otherwis
 - A lane with no `<` or `>`, or with both, may be driven either way, so an abrupt start is flagged
   as well as an abrupt end. An abrupt end where traffic only enters is listed as "entry".
 - A lane that starts or ends within a column of where the whole drawing does is at the plan's edge.
-- When a lane line stops with no taper, the lane that ends is the one with a turn arrow nearby, or
-  else the narrower, or else the lower.
+- When a lane line stops with no taper, the lane that ends is the one that would meet oncoming
+  traffic, or else the one with a turn arrow nearby, or else the narrower, or else the lower.
 - Shoulders and medians are listed as lanes. An arrow that's in no lane is ignored.

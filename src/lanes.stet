@@ -133,8 +133,9 @@ fn chain(steps: [Step], spaces: [Space], reach: Length) -> List<Space> {
   chains
 }
 
-// For each space that has opened at `place`, returns the chain that goes on into it. A lane with no
-// turn arrow nearby goes on before one that has, and then the one that's most in line.
+// For each space that has opened at `place`, returns the chain that goes on into it. A lane that
+// would meet oncoming traffic is the last to go on. Of the others, one with no turn arrow nearby
+// goes on before one that has, and then the one that's most in line.
 fn match_spaces(
   chains: [Space],
   closed: [Int],
@@ -156,8 +157,14 @@ fn match_spaces(
     before = chains[id]
     after = opened[at]
     turns = Int(before.turns_near(place, reach)) + Int(after.turns_near(place, reach))
-    (turns, -before.closing.overlap(after.opening), before.closing.top)
+    (are_opposed(before, after), turns, -before.closing.overlap(after.opening), before.closing.top)
   })
 
   matching.greedy(pairs, opened.size)
+}
+
+// Returns true if both spaces are one-way, and their traffic goes opposite ways.
+fn are_opposed(a: Space, b: Space) -> Bool {
+  (is_only_entered(a, :start) and is_only_entered(b, :end))
+    or (is_only_entered(a, :end) and is_only_entered(b, :start))
 }

@@ -156,12 +156,24 @@ test "a lane's arrows count on both sides of a place where its line changes" {
   sketch = [
     `|0        |100      |200`,
     `---------------`,
-    `  <       >`,
+    `  <      <>`,
     `     ----------------`,
     "",
     `---------------------`,
   ]
   expect lanes_of(sketch) == ["plan edge 0-140 NO TAPER", "NO TAPER 50-200 plan edge"]
+}
+
+test "traffic isn't taken to come out of a lane that goes the other way" {
+  sketch = [
+    `|0        |100      |200`,
+    `---------------`,
+    `  <       >`,
+    `     ----------------`,
+    "",
+    `---------------------`,
+  ]
+  expect lanes_of(sketch) == [whole_lane, "entry 50-140 NO TAPER"]
 }
 
 test "an arrow under a page's last marker is at that marker's distance" {
