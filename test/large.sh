@@ -1,5 +1,5 @@
 #!/bin/sh
-# Runs a road of 20,000 pages, and one page of 200,000 columns, and checks their totals.
+# Runs two very long roads, and one page of 200,000 columns, and checks their totals.
 set -eu
 
 # Each page repeats 100 ft, adds 400 ft, and has a turn bay whose lane line starts abruptly.
@@ -27,3 +27,18 @@ BEGIN {
 "$PROGRAM" wide > out
 grep -E '^white +800,000 ft' out
 grep -E '^yellow +1,000,000 ft' out
+
+# One lane runs past 80,000 turn bays, and has arrows all along it. This takes seconds, unless each
+# bay looks through all of the lane's earlier arrows.
+awk 'BEGIN {
+  for (page = 0; page < 80000; page++) {
+    printf "|%-11d|%d\n", page * 1200, page * 1200 + 1200
+    print "-------------"
+    print ">>>>>>>>>>>>"
+    print "    ---"
+    print "     v"
+    print "============="
+  }
+}' > bays
+timeout 20 "$PROGRAM" bays > out
+grep -E '^white +112,000,000 ft' out
