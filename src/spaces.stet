@@ -84,7 +84,21 @@ pub fn Space.append(edit self, next: Space) {
   @closing = next.closing
   @above.add_all(next.above)
   @below.add_all(next.below)
-  @arrows.extend(next.arrows)
+  @arrows = outermost(@arrows + next.arrows)
+}
+
+// Returns the first and the last arrow of each kind. Only these can be nearest to a lane's ends,
+// and keeping the rest would make a long lane slow to search.
+fn outermost(arrows: [(Distance, Arrow)]) -> List<(Distance, Arrow)> {
+  var kept = List<(Distance, Arrow)>()
+  for kind in Arrow.all {
+    places = arrows.filter(((_, arrow)) => arrow == kind).map(((at, _)) => at)
+    if (places.min(), places.max()) is (some(first), some(last)) {
+      kept.extend([(first, kind), (last, kind)])
+    }
+  }
+
+  kept
 }
 
 pub fn Space.has(self, wanted: Arrow) -> Bool { @arrows.any(((_, arrow)) => arrow == wanted) }
