@@ -269,3 +269,15 @@ fn mirrored(row: Str) -> Text {
     })
     .join("")
 }
+
+test "an arrow in a lane's last column is that lane's, and doesn't excuse its neighbor" {
+  sketch = [
+    `|0        |100      |200`,
+    `---------------------`,
+    "",
+    `-----------`,
+    `          v`,
+    `----------------`,
+  ]
+  expect lanes_of(sketch) == ["plan edge 0-150 NO TAPER", "plan edge 0-100 turn"]
+}
