@@ -281,3 +281,45 @@ test "an arrow in a lane's last column is that lane's, and doesn't excuse its ne
   ]
   expect lanes_of(sketch) == ["plan edge 0-150 NO TAPER", "plan edge 0-100 turn"]
 }
+
+type Cut = Int where 5 <= it <= 19
+
+// Draws the rows on two pages that meet at `cut`, or on one, at 10 ft a column.
+fn on_pages(rows: [Text], cut: Cut?) -> Text {
+  spans: List<(Int, Int)> = if cut is some(column) {
+    [(0, column), (column, 24)]
+  } else {
+    [(0, 24)]
+  }
+
+  pages = spans.map(((from, to)) => {
+    markers = "|{from * 10}".pad_end(to - from) + "|{to * 10}\n"
+    markers + rows.map(row => "{row.pad_end(25)[from..to + 1]}\n").join("")
+  })
+
+  pages.join("")
+}
+
+test "an arrow goes to the short lane just if it's drawn in it, in whichever column" (
+  cut: Cut?,
+  is_line_outside: Bool,
+  is_upside_down: Bool,
+) {
+  column = each(0..25)
+  edge = "-".repeat(25)
+  short_line = " ".repeat(8) + "-".repeat(9)
+  arrow = " ".repeat(column) + ">"
+  var rows: List<Text> = if is_line_outside {
+    [edge, "", "", edge, arrow, short_line]
+  } else {
+    [edge, "", "", short_line, arrow, edge]
+  }
+
+  if is_upside_down { rows.reverse() }
+
+  [through, short] = read_sketch(on_pages(rows, cut)).lanes else panic("there are two")
+  is_inside = 8 <= column <= 16
+  expect (short.start.at, short.end.at) == (80_00, 160_00)
+  expect short.arrows.has(:forward) == is_inside
+  expect through.arrows.has(:forward) == not (is_inside or is_line_outside)
+}
