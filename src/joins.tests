@@ -1,4 +1,4 @@
-import ./helpers { passes_of }
+import ./helpers { passes_of, read_sketch }
 
 test "a stripe is one pass across a join, however the next page is spaced" {
   sketch = """
@@ -84,4 +84,9 @@ expect passes_of("|30 |60\n----\n|0 |30\n----") fails Mistake {
   line: 3,
   column: 1,
   reason: :page_out_of_order,
+}
+
+test "an arrow that only the later page has in a repeated stretch doesn't hide a flag" {
+  sketch = "|0        |100\n-----------\n\n-----------\n|90       |390\n-----------\nv\n--"
+  expect read_sketch(sketch).has_flags()
 }
