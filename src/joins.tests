@@ -90,3 +90,15 @@ test "an arrow that only the later page has in a repeated stretch doesn't hide a
   sketch = "|0        |100\n-----------\n\n-----------\n|90       |390\n-----------\nv\n--"
   expect read_sketch(sketch).has_flags()
 }
+
+type Feet = Int where 1 <= it <= 40
+type Start = Int where 0 <= it <= 100
+
+test "the later page's arrows count just from the seam on, at any scale" (from: Start, feet: Feet) {
+  column = each(0..=10)
+  to = from + 10 * feet
+  line = "-".repeat(11)
+  later = "{"|{from}".pad_end(10)}|{to}\n{line}\n{" ".repeat(column)}>\n{line}"
+  [lane] = read_sketch("|0        |100\n{line}\n\n{line}\n{later}").lanes else panic("there's one")
+  expect lane.arrows.has(:forward) == (to > 100 and from + column * feet >= 100)
+}
