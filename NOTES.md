@@ -60,3 +60,5 @@ SPEC.md is a brief, so these were decided here. The owner may want them otherwis
 - When a lane line stops with no taper, the lane that ends is the one that would meet oncoming
   traffic, or else the one with a turn arrow nearby, or else the narrower, or else the lower.
 - Shoulders and medians are listed as lanes. An arrow that's in no lane is ignored.
+- An arrow in a lane's first or last column is in that lane. If just that column of the lane is on a
+  page, the arrow has to be drawn on the page that has the rest.

@@ -100,13 +100,37 @@ pub fn Drawing.steps(self) -> List<Step> {
 
   for index, row in @rows {
     for column, arrow in row.arrows {
-      // No step starts at the last column, so its arrows go in the step that ends there.
       placed = PlacedArrow { row: @line + 1 + index, at: @ruler.distances[column - first], arrow }
-      steps[min(column, last - 1) - first].arrows.push(placed)
+      start = @step_for_arrow(placed.row, column) else continue
+      steps[start - first].arrows.push(placed)
     }
   }
 
   steps
+}
+
+// An arrow goes in the step, after or before it, that has the lines on both sides of it. Returns
+// the column where that starts, or none if the arrow is beside a tip, in a lane of another page.
+fn Drawing.step_for_arrow(self, line: Int, column: Int) -> Int? {
+  claim if result is some(start) { start == column or start == column - 1 }
+
+  first = @ruler.first_column
+  last = @ruler.last_column()
+  sides = [-1, 1].filter_map(side => @nearest_mark(line, column, side))
+  if column < last and sides.all(near => @has_link(near, column, 1)) { return column }
+  if column > first and sides.all(near => @has_link(near, column, -1)) { return column - 1 }
+  if first < column < last { column } else { none }
+}
+
+// Returns the line of the next mark in a column, going down if `side` is 1 and up if it's -1.
+fn Drawing.nearest_mark(self, line: Int, column: Int, side: Int) -> Int? {
+  var near = line + side
+  while @rows.get(@row_index(near)) is some(row) {
+    if row.at(column) != :blank { return near }
+    near += side
+  }
+
+  none
 }
 
 fn Drawing.marks(self) -> List<(Int, Int)> { @places_where(cell => cell != :blank) }
@@ -146,10 +170,16 @@ fn Drawing.link(self, line: Int, column: Int, drop: Int) -> Ink? {
   if is_linked { :unknown } else { none }
 }
 
+// Returns true if a line joins a cell to the next column, when `side` is 1, or to the one before.
+fn Drawing.has_link(self, line: Int, column: Int, side: Int) -> Bool {
+  [0, -1, 1].any(drop => {
+    ink = if side == 1 { @link(line, column, drop) } else { @link(line - drop, column - 1, drop) }
+    ink is not none
+  })
+}
+
 fn Drawing.is_alone(self, line: Int, column: Int) -> Bool {
-  [0, -1, 1].all(
-    drop => @link(line, column, drop) is none and @link(line - drop, column - 1, drop) is none
-  )
+  not @has_link(line, column, 1) and not @has_link(line, column, -1)
 }
 
 // A broken line's gap may fall just where the line meets a slash.

@@ -108,6 +108,7 @@ fn continuation(earlier: Page, later: Page) -> List<Step> {
   ends = meeting_ends(earlier, later, first_new)
   carry_tags_from_tips(edit rest[0].pieces, ends)
   rest[0].from = seam
+  rest[0].arrows.retain(placed => placed.at >= seam)
   prove every at: Distance, pattern: Pattern? {
     drawn_over(rest, at, pattern)
       == if at < seam { 0 } else { drawn_over(later.steps, at, pattern) }

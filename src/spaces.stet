@@ -53,7 +53,8 @@ pub fn find(steps: [Step], tracing: Tracing) -> List<Space> {
       if closing.has_room() { space.ever_has_room = true }
       if tracing.owners[index][upper] is some(pass) { space.above.add(pass) }
       if tracing.owners[index][lower] is some(pass) { space.below.add(pass) }
-      space.arrows.append(arrows_within(step, opening))
+      space.arrows.append(arrows_within(step, opening, step.from))
+      space.arrows.append(arrows_within(step, closing, step.to))
       if closing.top < closing.bottom { still_open[(closing.top, closing.bottom)] = id }
     }
 
@@ -65,10 +66,10 @@ pub fn find(steps: [Step], tracing: Tracing) -> List<Space> {
 }
 
 // An arrow can be on the row of an unpainted line, and then it goes to the space above.
-fn arrows_within(step: Step, span: Span) -> List<(Distance, Arrow)> {
+fn arrows_within(step: Step, span: Span, at: Distance) -> List<(Distance, Arrow)> {
   start = step.arrows.partition_point(placed => placed.row <= span.top)
   end = step.arrows.partition_point(placed => placed.row <= span.bottom)
-  step.arrows[start..end].map(placed => (placed.at, placed.arrow))
+  step.arrows[start..end].filter(placed => placed.at == at).map(placed => (at, placed.arrow))
 }
 
 fn is_space(step: Step, opening: Span, closing: Span) -> Bool {

@@ -26,7 +26,7 @@ pub data Step {
   column: Int,
   page_offset: Int = 0,
   pieces: List<Piece> = [],
-  arrows: List<PlacedArrow> = [],  // They're in order from the top.
+  arrows: List<PlacedArrow> = [],  // They're at `from` or `to`, and in order from the top.
 }
 
 // Returns true if each step starts where the one before it ends, and none goes backward.
