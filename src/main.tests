@@ -66,6 +66,14 @@ test "pages that disagree are flagged, and the earlier one is counted" with scen
   })
 }
 
+test "where three pages draw a stretch, the flag names the one that was counted" with scenarios {
+  with_tool(() => {
+    input = "|0   |50\n------\n|10  |60\n------\n|20  |70\n======"
+    expect run_command("", input: input).stdout
+      .ends_with("FLAGS\nPages 2 and 3 disagree at 30. Page 1 was counted.\n")
+  })
+}
+
 test "the truck stops for a side road, and starts again in the same pass" with scenarios {
   with_tool(() => {
     input = "|0       |90\n---    ---"
