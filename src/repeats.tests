@@ -1,3 +1,6 @@
+import ./helpers { read_sketch }
+import ./report
+
 fn compare(later: Str) -> Distance? {
   earlier = """
     |0        |100      |200
@@ -29,4 +32,34 @@ test "a change that has moved is found" {
 test "a broken line may start a column inside the later page" {
   pages = page.read_all("|0   |50\n------\n     -\n|40  |90\n------\n - - -")
   expect first_difference(pages[0], pages[1]) is none
+}
+
+type Tens = Int where 0 <= it <= 6
+
+// A page that starts `advance` after the furthest one so far does, and has one line.
+data Sheet { advance: Tens, length: Tens, is_double: Bool }
+
+test "a flag names two pages that differ at its place, and the first to draw it" (
+  first: Sheet,
+  rest: List<Sheet>,
+) {
+  var sketch = "", drawn = List<(Int, Int, Bool)>(), furthest = (0, 0)
+  for sheet in [first] + rest {
+    from = min(furthest.0 + 10 * sheet.advance, furthest.1)
+    to = from + 10 * (sheet.length + 1)
+    line = if sheet.is_double { "=" } else { "-" }
+    sketch.add("{"|{from}".pad_end(10)}|{to}\n{line.repeat(11)}\n")
+    drawn.push((from, to, sheet.is_double))
+    if to > furthest.1 { furthest = (from, to) }
+  }
+
+  found = read_sketch(sketch)
+  flags = report.write(found).lines().filter(line => line.starts_with("Pages "))
+  for index, flag in found.road.disagreements {
+    (earlier, later) = (drawn[flag.earlier_page - 1], drawn[flag.later_page - 1])
+    expect earlier.2 != later.2 and later.0 * 100 <= flag.at < min(earlier.1, later.1) * 100
+
+    counted = drawn.find_where(page => page.0 * 100 <= flag.at < page.1 * 100) else panic("drawn")
+    expect flags[index].ends_with("Page {counted + 1} was counted.")
+  }
 }
