@@ -57,6 +57,7 @@ pub fn join(pages: [Page]) -> Joined {
   }
 
   var steps = pages[0].steps, disagreements = List<Disagreement>(), furthest = 0
+  var counted: List<Int> = [0]
   for index in 1..pages.size {
     invariant 0 <= furthest < index and steps.size > 0 and is_unbroken(steps)
     invariant steps[0].from == pages[0].from() and steps[steps.size - 1].to == pages[furthest].to()
@@ -76,12 +77,19 @@ pub fn join(pages: [Page]) -> Joined {
     }
 
     if repeats.first_difference(earlier, later) is some(at) {
-      disagreements.push(Disagreement { at, earlier_page: furthest + 1, later_page: index + 1 })
+      first_to_draw = counted[counted.partition_point(page => pages[page].to() <= at)]
+      disagreements.push(Disagreement {
+        at,
+        earlier_page: furthest + 1,
+        later_page: index + 1,
+        counted_page: first_to_draw + 1,
+      })
     }
 
     if later.to() <= earlier.to() { continue }
 
     steps.append(continuation(earlier, later))
+    counted.push(index)
     furthest = index
   }
 

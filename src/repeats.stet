@@ -3,8 +3,9 @@ import ./distance { Distance }
 import ./page { Page }
 import ./step { Ink, Step }
 
-// The pages are numbered from 1.
-pub data Disagreement { at: Distance, earlier_page: Int, later_page: Int }
+// The pages are numbered from 1. The one that's counted is the first to draw the place, which may
+// be neither of the two.
+pub data Disagreement { at: Distance, earlier_page: Int, later_page: Int, counted_page: Int }
 
 // Returns the first place where the pages have different lines, or the same ones in another order.
 //

@@ -122,7 +122,7 @@ fn flag_lines(takeoff: Takeoff) -> List<Text> {
 
 fn disagreement_text(found: Disagreement, notation: Notation) -> Text {
   pages = "Pages {found.earlier_page} and {found.later_page}"
-  "{pages} disagree at {notation.place(found.at)}. Page {found.earlier_page} was counted."
+  "{pages} disagree at {notation.place(found.at)}. Page {found.counted_page} was counted."
 }
 
 fn vanishing_text(lane_number: Int, end: End, notation: Notation) -> Text {
