@@ -125,3 +125,9 @@ test "a dash is extended to one slash, and not on to the next" {
   sketch = [`|0      |80`, `    /`, `- -`, `     \`]
   expect passes_of(sketch.join("\n")) fails Mistake { line: 4, column: 6, reason: :lone_mark }
 }
+
+test "a broken line reaches its slash across a gap, though another line passes on the next row" {
+  sketch = [`  |0        |100`, `  -----------`, `Y - - \`, `       \- - -`]
+  expect passes_of(sketch.join("\n")) == ["line 2: solid 0-100", "line 3: broken 0-100"]
+  expect colors_of(sketch.join("\n")) == [:white, :yellow]
+}
