@@ -131,3 +131,33 @@ test "a broken line reaches its slash across a gap, though another line passes o
   expect passes_of(sketch.join("\n")) == ["line 2: solid 0-100", "line 3: broken 0-100"]
   expect colors_of(sketch.join("\n")) == [:white, :yellow]
 }
+
+type Shift = two_slashes | upper_slash | lower_slash
+
+// A line on the upper row up to column 9, which goes on along the lower one.
+fn shifted(shift: Shift, before: Str, after: Str) -> List<Text> {
+  upper = before.repeat(5)
+  lower = " ".repeat(10)
+  rest = after.repeat(5)
+  match shift {
+    :two_slashes => [upper + `\`, lower + ` \` + rest[..9]]
+    :upper_slash => [upper + `\`, lower + " " + rest]
+    :lower_slash => [upper, lower + `\` + rest]
+  }
+}
+
+test "a broken line that shifts is one pass, wherever its gaps fall and whatever is beside it" (
+  shift: Shift,
+  is_upside_down: Bool,
+) {
+  beside = ["", "-".repeat(21)]
+  var rows: List<Text> = [each(beside)]
+  rows.append(shifted(shift, each("- ", " -"), each("- ", " -")))
+  rows.push(each(beside))
+  solids = rows.count(row => row == beside[1])
+  if is_upside_down { rows = rows.reversed().map(row => row.replace(`\`, "/")) }
+
+  legs = passes_of("|0        |100      |200\n{rows.join("\n")}")
+    .map(pass => "{pass.cut(':').1 else ""}")
+  expect legs.sorted() == [" broken 0-200"] + List.filled<Text>(solids, " solid 0-200")
+}
