@@ -199,7 +199,11 @@ pub fn Drawing.extend_dashes_to_slashes(edit self) {
 // Returns the line, column and pattern of a gap between a slash's loose end and a dash.
 fn Drawing.gap_beside_slash(self, line: Int, column: Int, side: Int) -> (Int, Int, Pattern)? {
   :slash(slope) = @at(line, column) else return none
-  lines = [line, line + slope.drop * side]
+  corner = line + slope.drop * side
+
+  // A line that only passes the corner gives way to one on the slash's own row, as it does in link.
+  is_passing = @at(corner, column) is :line(_) and @at(corner, column + side) is :line(_)
+  lines: List<Int> = if is_passing { [line] } else { [line, corner] }
   if lines.any(near => @at(near, column + side) != :blank) { return none }
 
   for near in lines {
