@@ -16,6 +16,9 @@ SPEC.md is a brief, so these were decided here. The owner may want them otherwis
   or else from the line below, or else from the markers. So if a side road spans a join and the next
   page is spaced differently, the line isn't found again: its lanes are flagged, and it starts a new
   pass that needs its own tag. Pairing such lines from the top would hide some lanes that do vanish.
+- **Should a change of pattern be refused within two columns of a page's edge?** It's accepted, but
+  one or two marks can't always show their pattern: `===== - - -`, cut at the last `=`, leaves a
+  page that starts `= - - -`. Up to two columns may then be painted in the wrong pattern.
 - **Which paint?** The brief names no colors or rates. White and yellow are totaled apart, at a rate
   for a 4 in line, with nothing added for waste or for arrows.
 
@@ -38,6 +41,9 @@ SPEC.md is a brief, so these were decided here. The owner may want them otherwis
 - A broken line starts with a whole dash after each start or change of pattern, and keeps its rhythm
   across page joins. A last dash is cut short.
 - A broken line that stops one column short of its page's edge, or of a slash, reaches it.
+- Any other line that stops one column short of a join reaches it, as a broken line, if the other
+  page has a broken line there to meet it. A lone mark at a join takes its pattern from the other
+  page. Both need the lines at the join to pair up, row for row or from the top.
 - A lone mark is refused, except in a page's first or last column, where it's the tip of a line on
   the neighboring page. `-- -- --`, `//` and lines that cross are refused too.
 - Slashes have the pattern of the line that leads into them, and a branch has the pattern of the

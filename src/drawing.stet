@@ -10,7 +10,7 @@ pub data Drawing { line: Int, ruler: Ruler, rows: List<Row> = [] }
 
 fn Drawing.row_index(self, line: Int) -> Int { line - @line - 1 }
 
-fn Drawing.at(self, line: Int, column: Int) -> Cell {
+pub fn Drawing.at(self, line: Int, column: Int) -> Cell {
   @rows.get(@row_index(line))?.at(column) else :blank
 }
 
@@ -171,7 +171,7 @@ fn Drawing.link(self, line: Int, column: Int, drop: Int) -> Ink? {
 }
 
 // Returns true if a line joins a cell to the next column, when `side` is 1, or to the one before.
-fn Drawing.has_link(self, line: Int, column: Int, side: Int) -> Bool {
+pub fn Drawing.has_link(self, line: Int, column: Int, side: Int) -> Bool {
   [0, -1, 1].any(drop => {
     ink = if side == 1 { @link(line, column, drop) } else { @link(line - drop, column - 1, drop) }
     ink is not none
@@ -182,6 +182,34 @@ fn Drawing.is_alone(self, line: Int, column: Int) -> Bool {
   not @has_link(line, column, 1) and not @has_link(line, column, -1)
 }
 
+fn Drawing.fill(edit self, line: Int, column: Int, pattern: Pattern) {
+  index = @row_index(line)
+  @rows[index].fill(column, pattern)
+}
+
+// Gives a cell in the first or last column the pattern that the next page shows it to have. If that
+// makes it a dash, it reaches a slash across a gap, as any other does.
+pub fn Drawing.fill_edge(edit self, line: Int, column: Int, pattern: Pattern) {
+  @fill(line, column, pattern)
+  side = if column == @ruler.first_column { -1 } else { 1 }
+  for near in line - 1..=line + 1 {
+    if @gap_beside_slash(near, column - 2 * side, side) == (line, column - side, pattern) {
+      @fill(line, column - side, pattern)
+    }
+  }
+}
+
+// A broken line's gap may fall on the page's edge, unless the line goes on by a slash there.
+pub fn Drawing.extend_dashes_to_edges(edit self) {
+  edges = [(Int(@ruler.first_column), -1), (@ruler.last_column(), 1)]
+  for line in @line + 1..=@line + @rows.size {
+    for (edge, side) in edges {
+      pattern = @at(line, edge - side).spaced_pattern() else continue
+      if not @has_link(line, edge - side, side) { @fill(line, edge, pattern) }
+    }
+  }
+}
+
 // A broken line's gap may fall just where the line meets a slash.
 pub fn Drawing.extend_dashes_to_slashes(edit self) {
   // They're all found before any is filled, so that a filled gap isn't taken for a dash.
@@ -190,10 +218,7 @@ pub fn Drawing.extend_dashes_to_slashes(edit self) {
     gaps.extend([-1, 1].filter_map(side => @gap_beside_slash(line, column, side)))
   }
 
-  for (line, column, pattern) in gaps {
-    index = @row_index(line)
-    @rows[index].cells[column] = :line(pattern)
-  }
+  for (line, column, pattern) in gaps { @fill(line, column, pattern) }
 }
 
 // Returns the line, column and pattern of a gap between a slash's loose end and a dash.

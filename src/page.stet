@@ -5,6 +5,7 @@ import ./drawing { Drawing, Tip, follows_ruler }
 import ./mistake { Mistake }
 import ./row
 import ./ruler { Ruler }
+import ./seams { Fill }
 import ./step { Step, has_no_guides, is_unbroken }
 
 // `line` is the line number of the page's markers.
@@ -59,30 +60,47 @@ pub fn read_all(sketch: Str) -> List<Page> {
     every page in result { has_no_guides(page.steps) }
   }
 
-  var pages = List<Page>(), current: Drawing? = none
-  for index, written in sketch.lines() {
-    invariant if current is some(drawing) { ruler_on(sketch, drawing.line) == drawing.ruler }
-    invariant every done in 0..index {
-      if starts_page(sketch, done + 1) {
-        current?.line == done + 1 or any page in pages { page.line == done + 1 }
+  var drawings = read_drawings(sketch)
+  for edit drawing in drawings {
+    drawing.extend_dashes_to_edges()
+    drawing.extend_dashes_to_slashes()
+  }
+
+  fills = seams.fills(drawings)
+  var pages = List<Page>()
+  for index, drawing in drawings { pages.push(finish(drawing, fills[index])) }
+
+  pages
+}
+
+fn read_drawings(sketch: Str) -> List<Drawing> {
+  claim if succeeds {
+    every drawing in result { ruler_on(sketch, drawing.line) == drawing.ruler }
+  }
+
+  claim if succeeds {
+    every index in 0..sketch.lines().size {
+      if starts_page(sketch, index + 1) {
+        any drawing in result { drawing.line == index + 1 }
       }
     }
+  }
 
+  var drawings = List<Drawing>()
+  for index, written in sketch.lines() {
     line = index + 1
     text = without_notes(written, line)
     if ruler.is_ruler(text) {
-      if current is some(drawing) { pages.push(finish(drawing)) }
-      current = Drawing { line, ruler: ruler.read(text, line) }
-    } else if edit current is some(drawing) {
+      drawings.push(Drawing { line, ruler: ruler.read(text, line) })
+    } else if edit drawings.last() is some(drawing) {
       drawing.rows.push(row.read(text, line, drawing.ruler))
     } else if not text.is_blank() {
       fail Mistake(line, text.skip(0, " "), :no_markers)
     }
   }
 
-  last = current else fail Mistake(1, 0, :no_markers)
-  pages.push(finish(last))
-  pages
+  if drawings.is_empty() { fail Mistake(1, 0, :no_markers) }
+  drawings
 }
 
 // Drops a `#` comment, and replaces each [note] with as many spaces as it takes up on a screen.
@@ -105,14 +123,15 @@ fn without_notes(written: Str, line: Int) -> Text {
 
 const note_openers = ascii_set("#[")
 
-fn finish(take drawing: Drawing) -> Page {
+fn finish(take drawing: Drawing, fills: [Fill]) -> Page {
   claim if succeeds {
     result.line == (old drawing).line and follows_ruler(result.steps, (old drawing).ruler)
   }
 
   claim if succeeds { has_no_guides(result.steps) }
 
-  drawing.extend_dashes_to_slashes()
+  for fill in fills { drawing.fill_edge(fill.line, fill.column, fill.pattern) }
+
   Page {
     line: drawing.line,
     notation: drawing.ruler.notation,

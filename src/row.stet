@@ -46,9 +46,8 @@ pub fn read(text: Str, line: Int, ruler: Ruler) -> Row {
   runs = find_runs(glyphs)
   if find_long_dashes(runs) is some(column) { fail Mistake(line, column, :long_dashes) }
 
-  // The extra cell is for the gap after a last dash.
   var row = Row {
-    cells: List.filled(glyphs.size + 1, Cell.blank),
+    cells: List.filled(glyphs.size, Cell.blank),
     tags: read_tags(glyphs, line, ruler),
   }
 
@@ -62,7 +61,7 @@ pub fn read(text: Str, line: Int, ruler: Ruler) -> Row {
     if arrows.of(glyph) is some(arrow) { row.arrows[column] = arrow }
   }
 
-  row.fill_gaps(ruler)
+  row.fill_gaps()
   row
 }
 
@@ -169,21 +168,24 @@ pub fn Cell.spaced_pattern(self) -> Pattern? {
   if self is :line(pattern) and pattern.is_spaced() { pattern } else { none }
 }
 
-// Makes each space between a dash and another line, or the page's edge, part of the broken line.
-fn Row.fill_gaps(edit self, ruler: Ruler) {
+// Makes each space between a dash and another line part of the broken line.
+fn Row.fill_gaps(edit self) {
   drawn = copy self
-  for column in ruler.first_column..min(ruler.last_column() + 1, @cells.size) {
+  for column, cell in drawn.cells {
     left = drawn.at(column - 1)
     right = drawn.at(column + 1)
-    is_enclosed = (left is :line(_) or column == ruler.first_column)
-      and (right is :line(_) or column == ruler.last_column())
-    if drawn.at(column) != :blank or not is_enclosed { continue }
+    if (left, cell, right) is not (:line(_), :blank, :line(_)) { continue }
 
-    pattern = left.spaced_pattern() else right.spaced_pattern() else continue
-    @cells[column] = :line(pattern)
-    if left is :line(_) { @cells[column - 1] = :line(pattern) }
-
-    // A tag in the margin holds from the page's edge, though the first dash is a column further in.
-    if @tags.get(column + 1) is some(color) { @tags[column] = color }
+    @fill(column, left.spaced_pattern() else right.spaced_pattern() else continue)
   }
+}
+
+// Makes a cell part of a line, whose pattern then runs from the mark before it.
+pub fn Row.fill(edit self, column: Int, pattern: Pattern) {
+  @cells.grow_to(column + 1, Cell.blank)
+  @cells[column] = :line(pattern)
+  if @at(column - 1) is :line(_) { @cells[column - 1] = :line(pattern) }
+
+  // A tag in the margin holds from the page's edge, though the first dash is a column further in.
+  if @tags.get(column + 1) is some(color) { @tags[column] = color }
 }

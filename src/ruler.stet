@@ -11,6 +11,13 @@ pub data Ruler { first_column: Size, distances: List<Distance>, notation: Notati
 pub fn is_ruler(text: Str) -> Bool { text.trim_start().starts_with("|") }
 
 pub fn Ruler.last_column(self) -> Int { @first_column + @distances.size - 1 }
+pub fn Ruler.from(self) -> Distance { @distances[0] }
+pub fn Ruler.to(self) -> Distance { @distances[@distances.size - 1] }
+
+// Returns the last column that isn't past a distance.
+pub fn Ruler.column_at(self, distance: Distance) -> Int {
+  @first_column + @distances.partition_point(at => at <= distance) - 1
+}
 
 // True if `distance` is `offset` columns' share of the way from `left` to `right`, rounded down to
 // a hundredth.
