@@ -53,3 +53,9 @@ test "a gap is bridged across a page join" {
     == [(2, 30, 50), (6, 50, 70)]
   expect guides_of([`|0   |50`, `----`, `|50  |100`, `  ----`]) == [(2, 30, 50), (4, 50, 70)]
 }
+
+test "a gap is bridged across a join if a tip or a repeated stretch shows where the line is" {
+  expect guides_of([`|0   |50`, `---  -`, `|50  |100`, "", `------`]) == [(2, 20, 50)]
+  expect guides_of([`|0        |100`, `--------`, `|20       |120`, "", `------   --`])
+    == [(2, 70, 100), (5, 100, 110)]
+}
