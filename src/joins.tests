@@ -1,4 +1,5 @@
 import ./helpers { passes_of, read_sketch }
+import ./made_up { Few }
 
 test "a stripe is one pass across a join, however the next page is spaced" {
   sketch = """
@@ -101,4 +102,29 @@ test "the later page's arrows count just from the seam on, at any scale" (from: 
   later = "{"|{from}".pad_end(10)}|{to}\n{line}\n{" ".repeat(column)}>\n{line}"
   [lane] = read_sketch("|0        |100\n{line}\n\n{line}\n{later}").lanes else panic("there's one")
   expect lane.arrows.has(:forward) == (to > 100 and from + column * feet >= 100)
+}
+
+type LineCount = Int where 1 <= it <= 3
+type Cut = Int where 10 <= it <= 15
+
+// Every line is missing from column 9 to column 15.
+fn crossroads(count: LineCount, from: Int, to: Int, padding: Few) -> Text {
+  line = "-".repeat(10) + " ".repeat(5) + "-".repeat(10)
+  tag = if from == 0 { "Y" } else { " " }
+  rows = "{tag} {line[from..to + 1]}\n\n".repeat(count)
+  "  {"|{from * 10}".pad_end(to - from)}|{to * 10}\n{"\n".repeat(padding)}{rows}"
+}
+
+test "passes and lanes go on across a crossroads, if the pages show how their rows line up" (
+  count: LineCount,
+  cut: Cut,
+  paddings: (Few, Few),
+) {
+  // The second page repeats some of the lines, unless the first has their tips.
+  from = if cut == 15 { each(15, 3) } else { each(0..7) }
+  found =
+    read_sketch(crossroads(count, 0, cut, paddings.0) + crossroads(count, from, 24, paddings.1))
+  expect found.passes.map(pass => (pass.color(), pass.legs.size))
+    == List.filled(count, (Color.yellow, 2))
+  expect found.lanes.size == count - 1 and not found.has_flags()
 }
