@@ -13,9 +13,12 @@ SPEC.md is a brief, so these were decided here. The owner may want them otherwis
   says otherwise. A lane that's dropped and comes back within that looks like a side road, and isn't
   flagged.
 - **Where is a line that's missing at a page join?** As many rows from the line above it as before,
-  or else from the line below, or else from the markers. So if a side road spans a join and the next
-  page is spaced differently, the line isn't found again: its lanes are flagged, and it starts a new
-  pass that needs its own tag. Pairing such lines from the top would hide some lanes that do vanish.
+  or else from the line below. If no line crosses the join, the pages are lined up by their top
+  tips, or else by the top line of a repeated stretch, or else by their markers. So if a side road
+  spans a join and the next page is spaced differently, the line isn't found again: its lanes are
+  flagged, and it starts a new pass that needs its own tag. A lone line has no lane, so it can turn
+  from yellow to white with no flag. Pairing such lines from the top would mend that, but would hide
+  some lanes that do vanish.
 - **Should a change of pattern be refused within two columns of a page's edge?** It's accepted, but
   one or two marks can't always show their pattern: `===== - - -`, cut at the last `=`, leaves a
   page that starts `= - - -`. Up to two columns may then be painted in the wrong pattern.

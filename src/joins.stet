@@ -131,11 +131,17 @@ fn continuation(earlier: Page, later: Page) -> List<Step> {
     from: seam,
     to: seam,
     column: earlier.last_step().column + 1,
-    page_offset: later.line - earlier.line,
+    page_offset: row_offset(earlier, later, ends),
     pieces,
   })
 
   rest
+}
+
+// The pages' rows line up as their tips do, or else as their repeated stretch or their markers do.
+fn row_offset(earlier: Page, later: Page, ends: [(End, End)]) -> Int {
+  if ends.first() is some((left, right)) { return right.row - left.row }
+  repeats.row_offset(earlier, later) else (later.line - earlier.line)
 }
 
 // Dropping the steps before a seam leaves just the lines that are past it.

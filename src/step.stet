@@ -18,8 +18,8 @@ pub data PlacedArrow { row: Int, at: Distance, arrow: Arrow }
 // `column` is where the step starts in its page's lines. The pieces are in order from the top,
 // and don't cross.
 //
-// A step of no length joins two pages. Its `page_offset` is the number of lines from one page's
-// markers to the other's.
+// A step of no length joins two pages. Its `page_offset` is the number of lines from a row of
+// one page to the same row of the other, as far as the pages show it.
 pub data Step {
   from: Distance,
   to: Distance,
