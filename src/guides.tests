@@ -59,3 +59,9 @@ test "a gap is bridged across a join if a tip or a repeated stretch shows where 
   expect guides_of([`|0        |100`, `--------`, `|20       |120`, "", `------   --`])
     == [(2, 70, 100), (5, 100, 110)]
 }
+
+test "a lane line is extended back to its taper, across a join that no line crosses" {
+  first_page = [`|0       |90`, `------`, "", `--\`, `   \`, `    \-`]
+  expect guides_of(first_page + [`|90      |180`, "", "", `  - - - -`])
+    == [(4, 20, 90), (10, 90, 110)]
+}

@@ -161,3 +161,9 @@ test "a broken line that shifts is one pass, wherever its gaps fall and whatever
     .map(pass => "{pass.cut(':').1 else ""}")
   expect legs.sorted() == [" broken 0-200"] + List.filled<Text>(solids, " solid 0-200")
 }
+
+test "of two tags on a line in a repeated stretch, the later one goes on past it" {
+  first_page = "|0        |100\n----\\\n     ------\n"
+  second_page = "  |0        |100 |150\nW ----\\\n     Y -----------"
+  expect colors_of(first_page + second_page) == [:yellow]
+}
