@@ -323,3 +323,8 @@ test "an arrow goes to the short lane just if it's drawn in it, in whichever col
   expect short.arrows.has(:forward) == is_inside
   expect through.arrows.has(:forward) == not (is_inside or is_line_outside)
 }
+
+test "the link between two pages isn't a lane of its own" {
+  sketch = [`|0   |50`, `------`, `------`, `------`, `|40  |90`, `--`, "", `--`]
+  expect lanes_of(sketch) == []
+}
