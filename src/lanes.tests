@@ -324,6 +324,25 @@ test "an arrow goes to the short lane just if it's drawn in it, in whichever col
   expect through.arrows.has(:forward) == not (is_inside or is_line_outside)
 }
 
+test "every lane has a length, whichever rows two pages draw" (
+  first_rows: [Bool; 4],
+  second_rows: [Bool; 4],
+  overlap: Width,
+) {
+  var sketch = "|0   |50\n------\n"
+  for is_drawn in first_rows {
+    sketch.add(if is_drawn { "------\n" } else { "\n" })
+  }
+
+  sketch.add("|{50 - 10 * overlap}  |{100 - 10 * overlap}\n")
+  line = "-".repeat(each(overlap + 1, 6))
+  for is_drawn in second_rows {
+    sketch.add(if is_drawn { "{line}\n" } else { "\n" })
+  }
+
+  expect read_sketch(sketch).lanes.all(lane => lane.start.at < lane.end.at)
+}
+
 test "the link between two pages isn't a lane of its own" {
   sketch = [`|0   |50`, `------`, `------`, `------`, `|40  |90`, `--`, "", `--`]
   expect lanes_of(sketch) == []
