@@ -130,6 +130,8 @@ fn chain(steps: [Step], spaces: [Space], reach: Length) -> List<Space> {
     }
   }
 
+  // A space that's only in the link between two pages isn't on the road.
+  chains.retain(lane => steps[lane.first].from < steps[lane.last].to)
   chains
 }
 
