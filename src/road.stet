@@ -34,6 +34,13 @@ pub fn read(sketch: Str, reach: Length) -> Road {
     }
   }
 
+  // Every difference that's found between pages is kept.
+  claim if succeeds {
+    page.read_all(sketch) returns pages
+      and joins.join(pages) returns joined
+      and result.disagreements == joined.disagreements
+  }
+
   pages = page.read_all(sketch)
   var joined = joins.join(pages)
   edit steps = joined.steps

@@ -22,6 +22,8 @@ pub fn read(sketch: Str, job: Job) -> Takeoff {
     }
   }
 
+  claim if succeeds { road.read(sketch, job.reach) returns plan and result.road == plan }
+
   // No lane that's found is left out.
   claim if succeeds {
     result.job == job
