@@ -347,3 +347,9 @@ test "the link between two pages isn't a lane of its own" {
   sketch = [`|0   |50`, `------`, `------`, `------`, `|40  |90`, `--`, "", `--`]
   expect lanes_of(sketch) == []
 }
+
+test "a taper that's cut near its thin end may go on at another scale" {
+  first_page = [`|0   |50`, `------`, "", `------`, "", `     /`, `----/`]
+  second_page = [`|50   |200`, `-------`, "", `-/-----`, `/`]
+  expect lanes_of(first_page[..] + second_page) == [whole_lane, "plan edge 0-75 taper"]
+}

@@ -22,7 +22,9 @@ pub fn read(sketch: Str, job: Job) -> Takeoff {
     }
   }
 
-  claim if succeeds { road.read(sketch, job.reach) returns plan and result.road == plan }
+  claim if succeeds {
+    road.read(sketch, job.reach) returns plan and result.road == plan
+  }
 
   // No lane that's found is left out.
   claim if succeeds {
