@@ -353,3 +353,37 @@ test "a taper that's cut near its thin end may go on at another scale" {
   second_page = [`|50   |200`, `-------`, "", `-/-----`, `/`]
   expect lanes_of(first_page[..] + second_page) == [whole_lane, "plan edge 0-75 taper"]
 }
+
+// The length of a column, which divides 120 ft.
+table Scale | feet: Int {
+  fine      | 10
+  medium    | 20
+  coarse    | 30
+  coarser   | 60
+}
+
+// Draws part of a lane whose taper is 120 ft long, and closes it at 1,200 ft or opens it there.
+fn taper_page(from: Int, to: Int, scale: Scale, is_opening: Bool) -> Text {
+  columns = (to - from) / scale.feet
+  width = 120 / scale.feet
+  var rows = List.filled<Text>(width + 1, "")
+  for column in 0..=columns {
+    past = (from - 1200) / scale.feet + column
+    depth = if is_opening { past } else { -past }
+    rows[0].add("-")
+    for row in 1..=width {
+      slash = if is_opening { `\` } else { "/" }
+      rows[row].add(if row == depth { slash } else if row == width < depth { "-" } else { " " })
+    }
+  }
+
+  "|{from}".pad_end(columns) + "|{to}\n{rows.join("\n")}\n"
+}
+
+test "a taper isn't flagged, wherever it's cut and whatever each page's scale" {
+  is_opening = each(false, true)
+  cut = each(1020, 1080, 1140, 1200, 1260, 1320, 1380)
+  first_page = taper_page(0, cut, each(Scale.all), is_opening)
+  found = read_sketch(first_page + taper_page(cut - each(0, 60), 2400, each(Scale.all), is_opening))
+  expect found.lanes.size == 1 and not found.has_flags()
+}
