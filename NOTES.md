@@ -62,6 +62,8 @@ SPEC.md is a brief, so these were decided here. The owner may want them otherwis
   slid to where the most lines meet, then the most patterns, and then by the least.
 - A repeated stretch's lines and arrows come from the earlier page. The pages are compared by their
   lines' patterns and order, apart from within a column of a change, a slash or a page's edge.
+- A lane whose lines are side by side on just one side of a join has no taper there, unless its
+  slashes run up to the join.
 - A lane line may stop short of its taper, by up to the reach.
 - A lane with no `<` or `>`, or with both, may be driven either way, so an abrupt start is flagged
   as well as an abrupt end. An abrupt end where traffic only enters is listed as "entry".

@@ -34,7 +34,7 @@ pub fn find(steps: [Step], tracing: Tracing) -> List<Space> {
       upper = lower - 1
       opening = Span { top: step.pieces[upper].row_in, bottom: step.pieces[lower].row_in }
       closing = Span { top: step.pieces[upper].row_out, bottom: step.pieces[lower].row_out }
-      if not is_space(step, opening, closing) { continue }
+      if not is_space(steps, index, opening, closing) { continue }
 
       id = open.get((opening.top, opening.bottom)) else spaces.size
       if id == spaces.size {
@@ -72,12 +72,29 @@ fn arrows_within(step: Step, span: Span, at: Distance) -> List<(Distance, Arrow)
   step.arrows[start..end].filter(placed => placed.at == at).map(placed => (at, placed.arrow))
 }
 
-fn is_space(step: Step, opening: Span, closing: Span) -> Bool {
-  // A page that's drawn more tightly than the last one isn't a taper.
-  if step.is_join() { return opening.has_room() == closing.has_room() }
+fn is_space(steps: [Step], index: Int, opening: Span, closing: Span) -> Bool {
+  // A page that's drawn more tightly than the last one isn't a taper, but it may go on with one.
+  if steps[index].is_join() {
+    if opening.has_room() == closing.has_room() { return true }
+
+    before = steps[index - 1]
+    after = steps[index + 1]
+    trends = [
+      widening(before, before.arriving(opening.top), before.arriving(opening.bottom)),
+      widening(after, after.leaving(closing.top), after.leaving(closing.bottom)),
+    ]
+    is_on_both_pages = trends[0] != 0 and trends[0] == trends[1]
+    return is_on_both_pages or trends.has(if closing.has_room() { 1 } else { -1 })
+  }
 
   // The thin end of a taper belongs to its lane.
   opening.has_room() or opening.bottom - opening.top != closing.bottom - closing.top
+}
+
+// Returns 1 if the space between two groups of a step's pieces widens, -1 if it narrows, or else 0.
+fn widening(step: Step, above: [Int], below: [Int]) -> Int {
+  (some(upper), some(lower)) = (above.last(), below.first()) else return 0
+  (step.pieces[lower].drop() - step.pieces[upper].drop()).sign()
 }
 
 pub fn Space.append(edit self, next: Space) {
