@@ -19,6 +19,20 @@ SPEC.md is a brief, so these were decided here. The owner may want them otherwis
   flagged, and it starts a new pass that needs its own tag. A lone line has no lane, so it can turn
   from yellow to white with no flag. Pairing such lines from the top would mend that, but would hide
   some lanes that do vanish.
+- **Can one line stop at a join just where another starts?** Pages with as many lines as each other
+  are matched from the top, so that they may be spaced in any way. If a lane is dropped on one side
+  and another added on the other, exactly at the join, the stripes are crossed and nothing is
+  flagged. Drawing their tips, or repeating a stretch that has the change, avoids that. Matching row
+  for row would catch it, but every page would then have to be spaced alike.
+- **Is a column's leeway at the plan's edge too much?** A lane that ends within a column of where
+  the whole drawing does isn't flagged, though a coarse column may be longer than the reach. The
+  leeway could be limited to the reach, or to broken lines.
+- **Does a [note] that's written over a line break it?** It does: `---[Elm]---` leaves the road under
+  the note unpainted, as for a side road. It could be refused instead, as a tag in a line is.
+- **Should tags that differ in a repeated stretch be flagged?** They aren't. The line changes color
+  where the earlier page ends.
+- **Has a branch the color of the line that it forks from?** No. It's white unless it's doubled or
+  tagged, so each side of a yellow median needs its own tag.
 - **Should a change of pattern be refused within two columns of a page's edge?** It's accepted, but
   one or two marks can't always show their pattern: `===== - - -`, cut at the last `=`, leaves a
   page that starts `= - - -`. Up to two columns may then be painted in the wrong pattern.
@@ -61,7 +75,8 @@ SPEC.md is a brief, so these were decided here. The owner may want them otherwis
 - At a join, lines are matched from the top if both pages have as many. If not, the later page is
   slid to where the most lines meet, then the most patterns, and then by the least.
 - A repeated stretch's lines and arrows come from the earlier page. The pages are compared by their
-  lines' patterns and order, apart from within a column of a change, a slash or a page's edge.
+  lines' patterns and order, apart from within a column of a change, a slash or a page's edge. Each
+  page is compared with the one that went furthest before it.
 - A lane whose lines are side by side on just one side of a join has no taper there, unless its
   slashes run up to the join.
 - A lane line may stop short of its taper, by up to the reach.

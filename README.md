@@ -93,8 +93,8 @@ bars. A line runs from the column of its first character to the column of its la
 | `[words]`, or `#` to the end of the line | a note |
 
 Leave at least one row between two lines to make a lane. Each page starts where the one before it
-ends, or earlier. If a line is missing where a page ends, as at a side road, space the next page's
-rows in the same way, so that it's found again.
+ends, or earlier. If a line is missing where a page ends, as at a side road, or starts or stops
+within a column of there, space the next page's rows in the same way, so that it's found again.
 
 ## Options
 The sketch comes from the file that you name, or from standard input.
@@ -108,20 +108,21 @@ The sketch comes from the file that you name, or from standard input.
 | `--reach N` | how far a lane is followed where its line is missing, and how near its end a turn arrow has to be | 500 | 150 |
 
 It exits with 0 if nothing is flagged, 1 if something is, 2 if the sketch or an option is refused,
-and 3 if the sheet couldn't be written.
+and 3 if the sheet couldn't be written. A closed pipe, as with `| head`, ends it quietly with 141.
 
 ## What's proved, and what's tested
 Proved, for every input on which the program doesn't panic:
 - **Distances.** Each line of markers starts a page, and each bar in it is a marker. A marker's
   column has its distance, and a column between two is in proportion, rounded down to a hundredth.
-  A page's lines and arrows take their distances from its own markers. Reading a marker's number,
-  and blanking out notes, are only tested.
+  A page's lines take their distances from its own markers, and so do its arrows as they're read.
+  Reading a marker's number, blanking out notes, and which arrows are kept, are only tested.
 - **Joins.** Joined pages cover the road from the first marker to the furthest, with no hole and no
   overlap. Pages that each start on the one before and go further are always joined.
 - **Passes.** The truck goes over each place once for each line that's there on the first page to
   draw it, and in that line's pattern if it shows one. Telling which characters make a line, and of
-  which pattern, is only tested. So are the pattern that a slash takes on, and how the stretches
-  are strung into passes, which decides where dashes start.
+  which pattern, is only tested, and that includes a gap or a lone mark at a page's edge. So are
+  the pattern that a slash takes on, and how the stretches are strung into passes, which decides
+  where dashes start.
 - **Dashes and halves.** Over a stretch in one pattern, a solid line is charged for its length and a
   broken one for just its dashes, and each half of a double line is charged by its own pattern.
 - **Totals.** Each color's total has every stretch of every pass of that color, and no pass is left
@@ -133,8 +134,8 @@ Proved, for every input on which the program doesn't panic:
   flag's wording, are only tested.
 - **Exit codes.** Once a sketch has been read, the whole sheet is printed, and the code is 1 if a
   lane vanishes or pages were found to disagree, and 0 if not. The exception is a failed write,
-  which gives 3. A sketch that's refused gives 2, and no sheet. Which sketches are refused, and
-  the place that's named, are only tested.
+  which gives 3, or 141 for a closed pipe. A sketch that's refused gives 2, and no sheet. Which
+  sketches are refused, and the place that's named, are only tested.
 
 Checked at run time: that the columns of each page follow on from one another, that every slash has
 been given a pattern, and the indexes and sums that the compiler couldn't prove safe.
@@ -146,6 +147,9 @@ flags with a plain model:
   stop and change between markers, on pages that are cut, repeated, scaled and spaced at random.
   Where a page is spaced anew inside a side road, only the lines over each place are compared, since
   the program doesn't follow a missing line there (see NOTES.md).
-- Roads with tapers, on pages that are cut and repeated at random, but all at one scale.
+- Roads with tapers, on pages that are cut and repeated at random, but all at one scale. A single
+  taper is also cut between pages of different scales.
+- A line that shifts or changes pattern, cut at each column nearby, against the same line on one
+  page. Within two columns of the cut, a change is only checked to be painted (see NOTES.md).
 
 A road of 20,000 pages takes about a second and 300 MB.
