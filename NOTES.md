@@ -27,8 +27,8 @@ SPEC.md is a brief, so these were decided here. The owner may want them otherwis
 - **Is a column's leeway at the plan's edge too much?** A lane that ends within a column of where
   the whole drawing does isn't flagged, though a coarse column may be longer than the reach. The
   leeway could be limited to the reach, or to broken lines.
-- **Does a [note] that's written over a line break it?** It does: `---[Elm]---` leaves the road under
-  the note unpainted, as for a side road. It could be refused instead, as a tag in a line is.
+- **Does a [note] that's written over a line break it?** It does: `---[Elm]---` leaves the road
+  under the note unpainted, as for a side road. It could be refused instead, as a tag in a line is.
 - **Should tags that differ in a repeated stretch be flagged?** They aren't. The line changes color
   where the earlier page ends.
 - **Has a branch the color of the line that it forks from?** No. It's white unless it's doubled or
