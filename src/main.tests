@@ -123,3 +123,88 @@ test "the README's example" with scenarios {
     expect run == CommandResult { exit_code: 1, stdout: mill_road_sheet.utf8_lossy() }
   })
 }
+
+test "a lane that stops one long column before the drawing does is flagged" with scenarios {
+  input = """
+      |0+00     |10+00   |100+00
+    W --------------------
+          -->
+    W - - - - - - - ------
+          -->
+    W -------------------
+    """
+  sheet = """
+    From 0+00 to 100+00: 10,000 ft on 1 page
+    Dashes 10 ft, gaps 30 ft
+    1 gal paints 320 ft
+
+    PASSES
+    Pass                  At  Action  Pattern  Length  Painted
+    1 white (line 2)    0+00  start   solid    10,000   10,000
+                      100+00  stop
+    2 white (line 4)    0+00  start   broken    5,000    1,250
+                       50+00  change  solid     5,000    5,000
+                      100+00  stop
+    3 white (line 6)    0+00  start   solid     9,000    9,000
+                       90+00  stop
+
+    LANES
+    Lane  Arrows  From  Start          To  End        Between passes
+    1     >       0+00  plan edge  100+00  plan edge  1 and 2
+    2     >       0+00  plan edge   90+00  NO TAPER   2 and 3
+
+    PAINT
+    white   25,250 ft  78.91 gal
+    yellow       0 ft      0 gal
+
+    FLAGS
+    Lane 2 vanishes without a taper at 90+00 (line 5).
+
+    """
+  with_tool(() => {
+    expect run_command("", input: input) == CommandResult { exit_code: 1, stdout: sheet }
+  })
+}
+
+test "a lane that stops just the reach before the drawing does is at the plan's edge"
+    with scenarios {
+  input = """
+      |0+00     |10+00   |100+00
+    W --------------------
+          -->
+    W - - - - - - - ------
+          -->
+    W -------------------
+    """
+  sheet = """
+    From 0+00 to 100+00: 10,000 ft on 1 page
+    Dashes 10 ft, gaps 30 ft
+    1 gal paints 320 ft
+
+    PASSES
+    Pass                  At  Action  Pattern  Length  Painted
+    1 white (line 2)    0+00  start   solid    10,000   10,000
+                      100+00  stop
+    2 white (line 4)    0+00  start   broken    5,000    1,250
+                       50+00  change  solid     5,000    5,000
+                      100+00  stop
+    3 white (line 6)    0+00  start   solid     9,000    9,000
+                       90+00  stop
+
+    LANES
+    Lane  Arrows  From  Start          To  End        Between passes
+    1     >       0+00  plan edge  100+00  plan edge  1 and 2
+    2     >       0+00  plan edge   90+00  plan edge  2 and 3
+
+    PAINT
+    white   25,250 ft  78.91 gal
+    yellow       0 ft      0 gal
+
+    FLAGS
+    none
+
+    """
+  with_tool(() => {
+    expect run_command("--reach 1000", input: input) == CommandResult { stdout: sheet }
+  })
+}
