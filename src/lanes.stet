@@ -5,7 +5,7 @@ import ./job { Length }
 import ./matching
 import ./passes { Tracing }
 import ./spaces { Space }
-import ./step { Step }
+import ./step { Step, is_unbroken }
 
 pub table Ending | label: Str {
   plan_edge      | "plan edge"
@@ -69,25 +69,44 @@ spec fn is_judged(
     and (end.ending == :vanishes) == (is_open and not is_plan_edge and has_no_turn and has_traffic)
 }
 
-// An end is at the plan's edge if nothing is drawn more than a step beyond it.
+// An end is at the plan's edge if nothing is drawn more than a step beyond it, or more than the
+// reach.
 spec fn has_verdicts(found: Lane, lane: Space, steps: [Step], reach: Length) -> Bool {
-  is_first = is_blank(steps[..max(lane.first - 1, 0)])
-  is_last = is_blank(steps[min(lane.last + 2, steps.size)..])
-  is_judged(found.start, lane, :start, steps[lane.first].from, is_first, reach)
-    and is_judged(found.end, lane, :end, steps[lane.last].to, is_last, reach)
+  from = steps[lane.first].from
+  to = steps[lane.last].to
+  is_first = is_blank(steps[..max(lane.first - 1, 0)]) and is_drawn_from(steps, from - reach)
+  is_last = is_blank(steps[min(lane.last + 2, steps.size)..]) and is_drawn_to(steps, to + reach)
+  is_judged(found.start, lane, :start, from, is_first, reach)
+    and is_judged(found.end, lane, :end, to, is_last, reach)
 }
 
 spec fn is_blank(steps: [Step]) -> Bool {
   every step in steps { step.pieces.size == 0 }
 }
 
+spec fn is_drawn_from(steps: [Step], limit: Int) -> Bool {
+  every step in steps { step.pieces.size == 0 or step.from >= limit }
+}
+
+spec fn is_drawn_to(steps: [Step], limit: Int) -> Bool {
+  every step in steps { step.pieces.size == 0 or step.to <= limit }
+}
+
 // Returns the lanes in the order that they start, and from the top where several start together.
 pub fn find(steps: [Step], tracing: Tracing, reach: Length) -> List<Lane> {
+  require is_unbroken(steps)
+
   // Both ends of each lane are judged, and every verdict is kept.
   claim if any step in steps { not step.pieces.is_empty() } {
     chains = chain(steps, spaces.find(steps, tracing), reach)
     result.size == chains.size
       and every i, lane in chains { has_verdicts(result[i], lane, steps, reach) }
+  }
+
+  // However long a column is, the plan's edge excuses no end that the road goes well beyond.
+  claim every lane in result {
+    (lane.start.ending != :plan_edge or is_drawn_from(steps, lane.start.at - reach))
+      and (lane.end.ending != :plan_edge or is_drawn_to(steps, lane.end.at + reach))
   }
 
   first_drawn = steps.find_where(step => not step.pieces.is_empty()) else return []

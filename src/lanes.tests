@@ -387,3 +387,22 @@ test "a taper isn't flagged, wherever it's cut and whatever each page's scale" {
   found = read_sketch(first_page + taper_page(cut - each(0, 60), 2400, each(Scale.all), is_opening))
   expect found.lanes.size == 1 and not found.has_flags()
 }
+
+// The tests' reach is 100 ft.
+type ColumnFeet = Int where 1 <= it <= 200
+
+test "a lane that stops short is flagged, unless that's by one column and within reach" (
+  drawn_feet: ColumnFeet,
+  is_mirrored: Bool,
+) {
+  feet = each(drawn_feet, 100, 101)
+  short_by = each(0..4)
+
+  // The drawing may stop before the page does.
+  line = "-".repeat(each(9, 11))
+  var rows: List<Text> = [line, "", line, "", "{line[short_by..]}"]
+  if is_mirrored { rows = rows.map(row => mirrored(row.pad_end(11))) }
+
+  found = read_sketch("|0        |{10 * feet}\n{rows.join("\n")}")
+  expect found.has_flags() == (short_by > 1 or short_by * feet > 100)
+}
