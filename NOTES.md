@@ -24,9 +24,6 @@ SPEC.md is a brief, so these were decided here. The owner may want them otherwis
   and another added on the other, exactly at the join, the stripes are crossed and nothing is
   flagged. Drawing their tips, or repeating a stretch that has the change, avoids that. Matching row
   for row would catch it, but every page would then have to be spaced alike.
-- **Is a column's leeway at the plan's edge too much?** A lane that ends within a column of where
-  the whole drawing does isn't flagged, though a coarse column may be longer than the reach. The
-  leeway could be limited to the reach, or to broken lines.
 - **Does a [note] that's written over a line break it?** It does: `---[Elm]---` leaves the road
   under the note unpainted, as for a side road. It could be refused instead, as a tag in a line is.
 - **Should tags that differ in a repeated stretch be flagged?** They aren't. The line changes color
@@ -46,7 +43,8 @@ SPEC.md is a brief, so these were decided here. The owner may want them otherwis
 3. A broken line is charged for its dashes, and never for its gaps.
 4. Each half of a double line is charged by its own pattern.
 5. The crew is never sent out with less paint than the lines need.
-6. A lane that vanishes under its traffic without a taper is always flagged.
+6. A lane that vanishes under its traffic without a taper is always flagged, however coarse the
+   page's scale.
 7. A sketch that can't be read is refused with the place of the mistake, and gives no quantities.
 
 ## Other rules
@@ -82,7 +80,8 @@ SPEC.md is a brief, so these were decided here. The owner may want them otherwis
 - A lane line may stop short of its taper, by up to the reach.
 - A lane with no `<` or `>`, or with both, may be driven either way, so an abrupt start is flagged
   as well as an abrupt end. An abrupt end where traffic only enters is listed as "entry".
-- A lane that starts or ends within a column of where the whole drawing does is at the plan's edge.
+- A lane's start or end is at the plan's edge only if it's within a column of where the whole
+  drawing starts or ends, and also within the reach of there. Exactly the reach is within it.
 - When a lane line stops with no taper, the lane that ends is the one that would meet oncoming
   traffic, or else the one with a turn arrow nearby, or else the narrower, or else the lower.
 - Shoulders and medians are listed as lanes. An arrow that's in no lane is ignored.

@@ -105,7 +105,7 @@ The sketch comes from the file that you name, or from standard input.
 | `--dash N` | the length of a dash | 10 | 3 |
 | `--gap N` | the space between dashes | 30 | 9 |
 | `--coverage N` | the length of line that a gallon or a liter paints | 320 | 26 |
-| `--reach N` | how far a lane is followed where its line is missing, and how near its end a turn arrow has to be | 500 | 150 |
+| `--reach N` | how far a lane is followed where its line is missing, and how near its end a turn arrow or the plan's edge has to be | 500 | 150 |
 
 It exits with 0 if nothing is flagged, 1 if something is, 2 if the sketch or an option is refused,
 and 3 if the sheet couldn't be written. A closed pipe, as with `| head`, ends it quietly with 141.
@@ -130,8 +130,9 @@ Proved, for every input on which the program doesn't panic:
   the totals, are only tested.
 - **Flags.** Both ends of each lane that's found are judged. An end vanishes just when it's still
   open, isn't at the plan's edge, has no turn arrow within reach, and may have traffic driving
-  toward it. Each such end has its flag on the sheet. Finding the lanes and their arrows, and a
-  flag's wording, are only tested.
+  toward it. Each such end has its flag on the sheet. At any scale, an end isn't at the plan's edge
+  if a line goes more than the reach beyond it. Finding the lanes and their arrows, and a flag's
+  wording, are only tested.
 - **Exit codes.** Once a sketch has been read, the whole sheet is printed, and the code is 1 if a
   lane vanishes or pages were found to disagree, and 0 if not. The exception is a failed write,
   which gives 3, or 141 for a closed pipe. A sketch that's refused gives 2, and no sheet. Which

@@ -111,14 +111,26 @@ pub fn find(steps: [Step], tracing: Tracing, reach: Length) -> List<Lane> {
 
   first_drawn = steps.find_where(step => not step.pieces.is_empty()) else return []
   last_drawn = steps.find_last_where(step => not step.pieces.is_empty()) else return []
+  prove every limit: Int {
+    is_drawn_from(steps, limit) == (steps[first_drawn].from >= limit)
+  }
 
-  // Lines needn't end evenly at the plan's edges, since a broken one may have a gap there.
-  chain(steps, spaces.find(steps, tracing), reach).map(lane => Lane {
-    start: judge(lane, :start, steps[lane.first].from, lane.first <= first_drawn + 1, reach),
-    end: judge(lane, :end, steps[lane.last].to, lane.last >= last_drawn - 1, reach),
-    arrows: Arrow.all.filter(arrow => lane.has(arrow)),
-    above: lane.above.keys(),
-    below: lane.below.keys(),
+  prove every limit: Int { is_drawn_to(steps, limit) == (steps[last_drawn].to <= limit) }
+
+  chain(steps, spaces.find(steps, tracing), reach).map(lane => {
+    from = steps[lane.first].from
+    to = steps[lane.last].to
+
+    // Lines needn't end evenly at the plan's edges, since a broken one may have a gap there.
+    is_first = lane.first <= first_drawn + 1 and from - steps[first_drawn].from <= reach
+    is_last = lane.last >= last_drawn - 1 and steps[last_drawn].to - to <= reach
+    Lane {
+      start: judge(lane, :start, from, is_first, reach),
+      end: judge(lane, :end, to, is_last, reach),
+      arrows: Arrow.all.filter(arrow => lane.has(arrow)),
+      above: lane.above.keys(),
+      below: lane.below.keys(),
+    }
   })
 }
 
