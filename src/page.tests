@@ -40,3 +40,38 @@ test "a tab can't move a marker or a mark out of its column" {
 
   expect read_all("|0 |30 #\ta\n---- #\tb") succeeds
 }
+
+// What's drawn on one side of a note.
+table Neighbor | before: Str | after: Str | is_line: Bool {
+  solid        | "-----"     | "-----"    | true
+  short        | "--"        | "--"       | true
+  low          | "_____"     | "_____"    | true
+  double       | "====="     | "====="    | true
+  broken       | "- - -"     | "- - -"    | true
+  mixed        | "=_=_="     | "=-=-="    | true
+  space        | "----- "    | " -----"   | false
+  slash        | "-----/"    | "/-----"   | false
+  shaft        | "<--"       | "-->"      | false
+  head         | "-->"       | "<--"      | false
+}
+
+table Remark | text: Str {
+  empty      | "[]"
+  words      | "[Oak Bridge]"
+  dashes     | "[-#-]"
+  wide       | "[東]"
+}
+
+test "notes are refused at their first bracket, just if a line touches them on both sides" (
+  remarks: [Remark; 2],
+) {
+  (left, right) = (each(Neighbor.all), each(Neighbor.all))
+  between: Str? = each(none, "", " ")
+  notes = remarks[0].text + if between is some(text) { text + remarks[1].text } else { "" }
+  sketch = "{"|0".pad_end(60)}|600\n[東]  {left.before}{notes}{right.after} # --[a]--"
+  if left.is_line and right.is_line and between != " " {
+    expect read_all(sketch) fails Mistake { line: 2, column: 7 + left.before.size, .. }
+  } else {
+    expect read_all(sketch) succeeds
+  }
+}
