@@ -24,8 +24,6 @@ SPEC.md is a brief, so these were decided here. The owner may want them otherwis
   and another added on the other, exactly at the join, the stripes are crossed and nothing is
   flagged. Drawing their tips, or repeating a stretch that has the change, avoids that. Matching row
   for row would catch it, but every page would then have to be spaced alike.
-- **Does a [note] that's written over a line break it?** It does: `---[Elm]---` leaves the road
-  under the note unpainted, as for a side road. It could be refused instead, as a tag in a line is.
 - **Should tags that differ in a repeated stretch be flagged?** They aren't. The line changes color
   where the earlier page ends.
 - **Has a branch the color of the line that it forks from?** No. It's white unless it's doubled or
@@ -52,6 +50,9 @@ SPEC.md is a brief, so these were decided here. The owner may want them otherwis
   apart for each column between them. Places are written in the style of the first marker.
 - A tab is refused before a marker and in a [note] too, since its width isn't known. A `#` comment
   may have one.
+- A note, or several end to end, that touches a line's `-`, `_` or `=` on both sides in its own row
+  is refused at its first `[`. An arrow's dashes aren't a line's. With a space on either side of
+  it, a note is a gap in the line.
 - Length is measured along the road, so a taper adds nothing for its slant.
 - A broken line starts with a whole dash after each start or change of pattern, and keeps its rhythm
   across page joins. A last dash is cut short.

@@ -90,7 +90,7 @@ bars. A line runs from the column of its first character to the column of its la
 | `Y` or `W`, in the margin or before a line starts | yellow or white. Otherwise a stripe is yellow if it's doubled anywhere, and white if not |
 | `>` `<` `-->` `<--` `→` `←` | the way that a lane's traffic goes |
 | `^` `v` `↑` `↓` | a turn lane |
-| `[words]`, or `#` to the end of the line | a note |
+| `[words]`, or `#` to the end of the line | a note. One that touches a line on both sides, as in `--[Elm]--`, is refused |
 
 Leave at least one row between two lines to make a lane. Each page starts where the one before it
 ends, or earlier. If a line is missing where a page ends, as at a side road, or starts or stops

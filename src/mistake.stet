@@ -14,6 +14,7 @@ pub table Reason    | message: Str {
   lone_mark         | "a mark on its own has no length. A broken line has single spaces, as in - - -"
   no_markers        | "expected a line of markers first, such as |0+00  |1+00. Start a title with #"
   open_note         | "this note has no closing ]"
+  note_over_line    | "move this note off the line, or leave a space beside it if the line really stops"
   no_lines          | "the sketch has no lines to paint"
   doubled_slash     | "draw one slash on each row, even for a double line"
   lines_cross       | "two lines cross here"

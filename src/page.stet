@@ -3,7 +3,7 @@ import unicode
 import ./distance { Distance, Notation }
 import ./drawing { Drawing, Tip, follows_ruler }
 import ./mistake { Mistake }
-import ./row
+import ./row { Note }
 import ./ruler { Ruler }
 import ./seams { Fill }
 import ./step { Step, has_no_guides, is_unbroken }
@@ -25,7 +25,7 @@ pub fn Page.last_step(self) -> read Step { @steps[@steps.size - 1] }
 spec fn ruler_on(sketch: Str, line: Int) -> Ruler? {
   opaque
   written = try sketch.lines().get(line - 1)
-  if without_notes(written, line) returns text and ruler.read(text, line) returns found {
+  if without_notes(written, line) returns blanked and ruler.read(blanked.text, line) returns found {
     found
   } else {
     none
@@ -35,8 +35,8 @@ spec fn ruler_on(sketch: Str, line: Int) -> Ruler? {
 spec fn starts_page(sketch: Str, line: Int) -> Bool {
   opaque
   sketch.lines().get(line - 1) is some(written)
-    and without_notes(written, line) returns text
-    and ruler.is_ruler(text)
+    and without_notes(written, line) returns blanked
+    and ruler.is_ruler(blanked.text)
 }
 
 pub fn read_all(sketch: Str) -> List<Page> {
@@ -89,11 +89,11 @@ fn read_drawings(sketch: Str) -> List<Drawing> {
   var drawings = List<Drawing>()
   for index, written in sketch.lines() {
     line = index + 1
-    text = without_notes(written, line)
+    Blanked { text, notes } = without_notes(written, line)
     if ruler.is_ruler(text) {
       drawings.push(Drawing { line, ruler: ruler.read(text, line) })
     } else if edit drawings.last() is some(drawing) {
-      drawing.rows.push(row.read(text, line, drawing.ruler))
+      drawing.rows.push(row.read(text, notes, line, drawing.ruler))
     } else if not text.is_blank() {
       fail Mistake(line, text.skip(0, " "), :no_markers)
     }
@@ -103,20 +103,32 @@ fn read_drawings(sketch: Str) -> List<Drawing> {
   drawings
 }
 
-// Drops a `#` comment, and replaces each [note] with as many spaces as it takes up on a screen.
-fn without_notes(written: Str, line: Int) -> Text {
-  var text = "", rest = written.trim_prefix("\u{c}")  // A printed page may start with a form feed.
-  loop {
-    at = rest.find_in(note_openers) else return text + rest
-    text.add(rest[..at])
-    if rest[at] == '#' { return text }
+data Blanked { text: Text, notes: List<Note> }
 
-    (note, some(after)) = rest[at..].cut(']') else fail Mistake(line, text.char_count(), :open_note)
+// Drops a `#` comment, and replaces each [note] with as many spaces as it takes up on a screen.
+fn without_notes(written: Str, line: Int) -> Blanked {
+  var text = "", notes = List<Note>(), column = 0
+  var rest = written.trim_prefix("\u{c}")  // A printed page may start with a form feed.
+  loop {
+    at = rest.find_in(note_openers) else return Blanked { text: text + rest, notes }
+    text.add(rest[..at])
+    column += rest[..at].char_count()
+    if rest[at] == '#' { return Blanked { text, notes } }
+
+    (note, some(after)) = rest[at..].cut(']') else fail Mistake(line, column, :open_note)
     if note.find('\t') is some(tab) {
-      fail Mistake(line, text.char_count() + unicode.display_width(note[..tab]), :unknown_character)
+      fail Mistake(line, column + unicode.display_width(note[..tab]), :unknown_character)
     }
 
-    text.add(" ".repeat(unicode.display_width(note) + 1))
+    width = unicode.display_width(note) + 1
+    if edit notes.last() is some(last) and last.end == column {
+      last.end += width
+    } else {
+      notes.push(Note { start: column, end: column + width })
+    }
+
+    text.add(" ".repeat(width))
+    column += width
     rest = after
   }
 }

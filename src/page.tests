@@ -17,7 +17,7 @@ test "each line of markers starts a page" {
 }
 
 test "a note keeps the drawing in its columns" {
-  expect without_notes("[a #1] -- [東] = # [", 1) == "       --      = "
+  expect without_notes("[a #1] -- [東] = # [", 1).text == "       --      = "
 }
 
 expect read_all("") fails Mistake { line: 1, column: 1, reason: :no_markers }

@@ -25,10 +25,19 @@ data Run { glyph: Char, start: Int, end: Int }
 
 fn Run.size(self) -> Int { @end - @start }
 
-pub fn read(text: Str, line: Int, ruler: Ruler) -> Row {
+// The columns of a [note], or of several end to end. They're blank in the row's text.
+pub data Note { start: Int, end: Int }
+
+fn Note.is_over_line(self, glyphs: [Char]) -> Bool {
+  [@start - 1, @end].all(column => glyphs.get(column) is some(glyph) and is_line_glyph(glyph))
+}
+
+pub fn read(text: Str, notes: [Note], line: Int, ruler: Ruler) -> Row {
   var glyphs = text.char_list()
   arrows.remove_shafts(edit glyphs, line)
+  over_line = notes.first_where(note => note.is_over_line(glyphs))?.start
   for column, glyph in glyphs {
+    if over_line == column { fail Mistake(line, column, :note_over_line) }
     if glyph == ' ' or color_of(glyph) is not none { continue }
     if not is_mark(glyph) and arrows.of(glyph) is none {
       fail Mistake(line, column, :unknown_character)

@@ -14,7 +14,7 @@ table letter(cell: Cell) -> Str {
 // Reads a row under markers at columns 1 and 15, and returns a letter for each cell.
 fn letters(text: Str) -> Text {
   markers = ruler.read(" |0            |140", 1)
-  var page = Drawing { line: 1, ruler: markers, rows: [read(text, 2, markers)] }
+  var page = Drawing { line: 1, ruler: markers, rows: [read(text, [], 2, markers)] }
   page.extend_dashes_to_edges()
   page.rows[0].cells.map(cell => letter(cell)).join("").trim_end()
 }
