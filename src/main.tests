@@ -255,3 +255,39 @@ test "a note may have a space on one side, or stand between arrows" with scenari
     expect run_command("", input: input) == CommandResult { stdout: sheet }
   })
 }
+
+test "pages that tag a repeated line differently are flagged" with scenarios {
+  input = """
+      |0+00     |1+00     |2+00
+    Y ---------------------
+
+      |1+00     |2+00     |3+00
+    W ---------------------
+    """
+  sheet = """
+    From 0+00 to 3+00: 300 ft on 2 pages
+    Dashes 10 ft, gaps 30 ft
+    1 gal paints 320 ft
+
+    PASSES
+    Pass                 At  Action  Pattern  Length  Painted
+    1 yellow (line 2)  0+00  start   solid       200      200
+                       2+00  stop
+    2 white (line 5)   2+00  start   solid       100      100
+                       3+00  stop
+
+    LANES
+    none
+
+    PAINT
+    white   100 ft  0.32 gal
+    yellow  200 ft  0.63 gal
+
+    FLAGS
+    Pages 1 and 2 disagree at 1+10. Page 1 was counted.
+
+    """
+  with_tool(() => {
+    expect run_command("", input: input) == CommandResult { exit_code: 1, stdout: sheet }
+  })
+}
