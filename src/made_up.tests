@@ -180,7 +180,7 @@ fn track_text(blocks: [Block], index: Int, track: Int, columns: Int) -> Text {
   last_mark.pad_end(columns - 2) + "{letter(line_at(blocks, index + 1, track)?.tag)} "
 }
 
-table letter(tag: Color?) -> Str {
+pub table letter(tag: Color?) -> Str {
   none          => " "
   some(:white)  => "W"
   some(:yellow) => "Y"

@@ -1,5 +1,8 @@
 import ./helpers { read_sketch }
+import ./made_up { Few, letter }
+import ./pattern { Color }
 import ./report
+import ./tagged { Band, first_page }
 
 fn compare(later: Str) -> Distance? {
   earlier = """
@@ -62,4 +65,55 @@ test "a flag names two pages that differ at its place, and the first to draw it"
     counted = drawn.find_where(page => page.0 * 100 <= flag.at < page.1 * 100) else panic("drawn")
     expect flags[index].ends_with("Page {counted + 1} was counted.")
   }
+}
+
+// A line of the first page, and how the second one repeats it.
+data Repeat { band: Band, tag: Color? }
+
+test "pages disagree just if both tag a repeated line and differ, however it got its tag" (
+  first: Repeat,
+  others: [Repeat?; 2],
+  spacing: Few,
+) {
+  lines: List<Repeat> = [first] + others.filter_map(line => line)
+  columns = each(10, 20, 40)
+  var sketch = first_page(lines.map(line => some(line.band)))
+  sketch.add("  {"|200".pad_end(columns)}|400\n")
+  for line in lines {
+    sketch.add("{letter(line.tag)} {"-".repeat(columns + 1)}\n{"\n".repeat(spacing + 1)}")
+  }
+
+  differs = lines.any(line => {
+    (line.band.tag_at_end(), line.tag) is (some(earlier), some(later)) and earlier != later
+  })
+
+  // The second page's first column isn't compared.
+  expected: List<Int> = if differs { [200_00 + 200_00 / columns] } else { [] }
+  expect read_sketch(sketch).road.disagreements.map(found => Int(found.at)) == expected
+}
+
+fn places_flagged(lines: [Str]) -> List<Int> {
+  read_sketch(lines.join("\n")).road.disagreements.map(found => found.at / 100)
+}
+
+test "two pages get one flag, at their first difference of either kind" {
+  markers = "  |0        |100      |200"
+  expect places_flagged([markers, "Y ---------------------", markers, "W ----------==========="])
+    == [10]
+  expect places_flagged([markers, "  -------   Y ---------", markers, "  =======   W ---------"])
+    == [10]
+  expect places_flagged([markers, "  -------   Y ---------", markers, "  -------   W -----===="])
+    == [130]
+}
+
+test "a tag isn't compared before the place where it's written" {
+  markers = "  |0        |100      |200"
+  expect places_flagged([markers, "Y -------   W ---------", markers, "  -------   W ---------"])
+    == []
+}
+
+test "a color that a page only gets from doubling, or from an earlier page, is no difference" {
+  expect places_flagged(["  |0  |40", "  =====", "  |0  |40", "W ====="]) == []
+  expect places_flagged(["  |0  |40", "Y -----", "  |40 |80", "  -----", "  |40 |80", "W -----"])
+    == []
 }
