@@ -24,8 +24,6 @@ SPEC.md is a brief, so these were decided here. The owner may want them otherwis
   and another added on the other, exactly at the join, the stripes are crossed and nothing is
   flagged. Drawing their tips, or repeating a stretch that has the change, avoids that. Matching row
   for row would catch it, but every page would then have to be spaced alike.
-- **Should tags that differ in a repeated stretch be flagged?** They aren't. The line changes color
-  where the earlier page ends.
 - **Has a branch the color of the line that it forks from?** No. It's white unless it's doubled or
   tagged, so each side of a yellow median needs its own tag.
 - **Should a change of pattern be refused within two columns of a page's edge?** It's accepted, but
@@ -70,12 +68,17 @@ SPEC.md is a brief, so these were decided here. The owner may want them otherwis
   on both sides and nothing shows another color. A tag of another color starts a new pass.
 - A tag on a line's tip, in a page's last column, colors that line on the next page. A tag in a
   later page's repeated stretch only counts for a line that goes on past that stretch.
+- On its own page, a tag is in force from where it's written for as far as its pass goes on, even
+  across a side road. A page doesn't tag a line by doubling it, or by a tag on an earlier page.
 - Pages have to be in order, and a stretch that's missing between two is refused.
 - At a join, lines are matched from the top if both pages have as many. If not, the later page is
   slid to where the most lines meet, then the most patterns, and then by the least.
 - A repeated stretch's lines and arrows come from the earlier page. The pages are compared by their
   lines' patterns and order, apart from within a column of a change, a slash or a page's edge. Each
   page is compared with the one that went furthest before it.
+- Pages also disagree, at those same places, where both tag a line and the tags differ. A line that
+  only one of them tags is no difference. Two pages get one flag, at their first difference of
+  either kind, and the line still changes color where the earlier page ends.
 - A lane whose lines are side by side on just one side of a join has no taper there, unless its
   slashes run up to the join.
 - A lane line may stop short of its taper, by up to the reach.

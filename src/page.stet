@@ -2,11 +2,13 @@
 import unicode
 import ./distance { Distance, Notation }
 import ./drawing { Drawing, Tip, follows_ruler }
+import ./job { Length }
 import ./mistake { Mistake }
 import ./row { Note }
 import ./ruler { Ruler }
 import ./seams { Fill }
 import ./step { Step, has_no_guides, is_unbroken }
+import ./tags
 
 // `line` is the line number of the page's markers.
 pub data Page {
@@ -39,7 +41,7 @@ spec fn starts_page(sketch: Str, line: Int) -> Bool {
     and ruler.is_ruler(blanked.text)
 }
 
-pub fn read_all(sketch: Str) -> List<Page> {
+pub fn read_all(sketch: Str, reach: Length) -> List<Page> {
   // Each page is measured by the markers on its own first line.
   claim if succeeds {
     every page in result {
@@ -68,7 +70,7 @@ pub fn read_all(sketch: Str) -> List<Page> {
 
   fills = seams.fills(drawings)
   var pages = List<Page>()
-  for index, drawing in drawings { pages.push(finish(drawing, fills[index])) }
+  for index, drawing in drawings { pages.push(finish(drawing, fills[index], reach)) }
 
   pages
 }
@@ -135,7 +137,7 @@ fn without_notes(written: Str, line: Int) -> Blanked {
 
 const note_openers = ascii_set("#[")
 
-fn finish(take drawing: Drawing, fills: [Fill]) -> Page {
+fn finish(take drawing: Drawing, fills: [Fill], reach: Length) -> Page {
   claim if succeeds {
     result.line == (old drawing).line and follows_ruler(result.steps, (old drawing).ruler)
   }
@@ -144,10 +146,13 @@ fn finish(take drawing: Drawing, fills: [Fill]) -> Page {
 
   for fill in fills { drawing.fill_edge(fill.line, fill.column, fill.pattern) }
 
+  var steps = drawing.steps()
+  tags.carry(edit steps, reach)
+
   Page {
     line: drawing.line,
     notation: drawing.ruler.notation,
-    steps: drawing.steps(),
+    steps,
     first_tips: drawing.tips(drawing.ruler.first_column),
     last_tips: drawing.tips(drawing.ruler.last_column()),
   }

@@ -1,7 +1,8 @@
+import ./helpers { pages_of }
 import ./step { Piece }
 
 test "a line runs from its first character's column to its last one's" {
-  [page] = read_all("|0 |30\n ---\n==\n") else panic("there's one page")
+  [page] = pages_of("|0 |30\n ---\n==\n") else panic("there's one page")
   single = Piece { row_in: 2, row_out: 2, ink: :paint(:solid) }
   double = Piece { row_in: 3, row_out: 3, ink: :paint(:double_solid) }
   expect page.steps == [
@@ -12,7 +13,7 @@ test "a line runs from its first character's column to its last one's" {
 }
 
 test "each line of markers starts a page" {
-  pages = read_all("# Mill Road\r\n\r\n|0 |30\r\n----\r\n\u{c}  |30 |50 # Sheet 2\r\n  -----")
+  pages = pages_of("# Mill Road\r\n\r\n|0 |30\r\n----\r\n\u{c}  |30 |50 # Sheet 2\r\n  -----")
   expect pages.map(page => (page.line, page.from(), page.to())) == [(3, 0, 3000), (5, 3000, 5000)]
 }
 
@@ -20,25 +21,25 @@ test "a note keeps the drawing in its columns" {
   expect without_notes("[a #1] -- [東] = # [", 1).text == "       --      = "
 }
 
-expect read_all("") fails Mistake { line: 1, column: 1, reason: :no_markers }
-expect read_all("\n  ---\n|0 |30") fails Mistake { line: 2, column: 3, reason: :no_markers }
-expect read_all("|0 |30\n-- [Elm") fails Mistake { line: 2, column: 4, reason: :open_note }
-expect read_all("|0      |80\n-  -  -") fails Mistake { line: 2, column: 4, reason: :lone_mark }
+expect pages_of("") fails Mistake { line: 1, column: 1, reason: :no_markers }
+expect pages_of("\n  ---\n|0 |30") fails Mistake { line: 2, column: 3, reason: :no_markers }
+expect pages_of("|0 |30\n-- [Elm") fails Mistake { line: 2, column: 4, reason: :open_note }
+expect pages_of("|0      |80\n-  -  -") fails Mistake { line: 2, column: 4, reason: :lone_mark }
 
 test "a tab can't move a marker or a mark out of its column" {
-  expect read_all(" \t|0        |100\n        ---") fails Mistake {
+  expect pages_of(" \t|0        |100\n        ---") fails Mistake {
     line: 1,
     column: 2,
     reason: :unknown_character,
   }
 
-  expect read_all("|0        |100\n [a\tb] ---") fails Mistake {
+  expect pages_of("|0        |100\n [a\tb] ---") fails Mistake {
     line: 2,
     column: 4,
     reason: :unknown_character,
   }
 
-  expect read_all("|0 |30 #\ta\n---- #\tb") succeeds
+  expect pages_of("|0 |30 #\ta\n---- #\tb") succeeds
 }
 
 // What's drawn on one side of a note.
@@ -70,8 +71,8 @@ test "notes are refused at their first bracket, just if a line touches them on b
   notes = remarks[0].text + if between is some(text) { text + remarks[1].text } else { "" }
   sketch = "{"|0".pad_end(60)}|600\n[東]  {left.before}{notes}{right.after} # --[a]--"
   if left.is_line and right.is_line and between != " " {
-    expect read_all(sketch) fails Mistake { line: 2, column: 7 + left.before.size, .. }
+    expect pages_of(sketch) fails Mistake { line: 2, column: 7 + left.before.size, .. }
   } else {
-    expect read_all(sketch) succeeds
+    expect pages_of(sketch) succeeds
   }
 }

@@ -1,6 +1,6 @@
 // Follows each stripe along the road, to make the truck's passes.
 import ./distance { Distance }
-import ./pattern { Color, Pattern }
+import ./pattern { Color, Pattern, clash }
 import ./step { Piece, Step, count_lines, drawn_over, is_line, predecessors }
 
 // A stretch that's painted in one pattern.
@@ -140,8 +140,6 @@ fn add_piece(
   pass.tag = pass.tag else piece.tag
   owner
 }
-
-fn clash(a: Color?, b: Color?) -> Bool { a is not none and b is not none and a != b }
 
 // A leg that carries straight on from the last one becomes part of it, so dashes keep their rhythm.
 fn Pass.add(edit self, leg: Leg) {

@@ -2,6 +2,9 @@
 
 pub type Color = white | yellow
 
+// Returns true if there are two tags, and they differ.
+pub fn clash(a: Color?, b: Color?) -> Bool { a is not none and b is not none and a != b }
+
 // What one paint gun does.
 pub type Stroke = solid | broken
 

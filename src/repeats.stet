@@ -1,18 +1,22 @@
 // Checks that two pages agree about the stretch that they both draw.
 import ./distance { Distance }
 import ./page { Page }
+import ./pattern { clash }
 import ./step { Ink, Step }
 
 // The pages are numbered from 1. The one that's counted is the first to draw the place, which may
 // be neither of the two.
 pub data Disagreement { at: Distance, earlier_page: Int, later_page: Int, counted_page: Int }
 
-// Returns the first place where the pages have different lines, or the same ones in another order.
+// Returns the first place where the pages have different lines, or the same ones in another order,
+// or where both tag a line and the tags differ.
 pub fn first_difference(earlier: Page, later: Page) -> Distance? {
   for (a, b) in steady_pairs(earlier, later) {
     left = earlier.steps[a]
     right = later.steps[b]
-    if inks(left) != inks(right) { return max(left.from, right.from) }
+    if inks(left) != inks(right) or have_clashing_tags(left, right) {
+      return max(left.from, right.from)
+    }
   }
 
   none
@@ -52,6 +56,12 @@ fn steady_pairs(earlier: Page, later: Page) -> List<(Int, Int)> {
 }
 
 fn inks(step: Step) -> List<Ink> { step.pieces.map(piece => piece.ink) }
+
+fn have_clashing_tags(left: Step, right: Step) -> Bool {
+  require left.pieces.size == right.pieces.size
+
+  any at, piece in left.pieces { clash(piece.tag_in_force, right.pieces[at].tag_in_force) }
+}
 
 fn is_steady(steps: [Step], index: Int) -> Bool {
   if index == 0 or index == steps.size - 1 { return false }

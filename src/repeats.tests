@@ -1,4 +1,4 @@
-import ./helpers { read_sketch }
+import ./helpers { pages_of, read_sketch }
 import ./made_up { Few, letter }
 import ./pattern { Color }
 import ./report
@@ -11,7 +11,7 @@ fn compare(later: Str) -> Distance? {
     ============ - - - -
 
     """
-  pages = page.read_all(earlier + later)
+  pages = pages_of(earlier + later)
   first_difference(pages[0], pages[1])
 }
 
@@ -33,7 +33,7 @@ test "a change that has moved is found" {
 }
 
 test "a broken line may start a column inside the later page" {
-  pages = page.read_all("|0   |50\n------\n     -\n|40  |90\n------\n - - -")
+  pages = pages_of("|0   |50\n------\n     -\n|40  |90\n------\n - - -")
   expect first_difference(pages[0], pages[1]) is none
 }
 

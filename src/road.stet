@@ -26,7 +26,7 @@ pub fn read(sketch: Str, reach: Length) -> Road {
   // Each place has as many lines as the first page that draws it, and all of that page's patterns.
   // It has more of a pattern only where a slash has taken it on.
   claim if succeeds {
-    page.read_all(sketch) returns pages and every at: Distance {
+    page.read_all(sketch, reach) returns pages and every at: Distance {
       drawn_over(result.steps, at, none) == first_drawn_over(pages, at, none)
         and every pattern: Pattern {
           drawn_over(result.steps, at, pattern) >= first_drawn_over(pages, at, pattern)
@@ -36,16 +36,17 @@ pub fn read(sketch: Str, reach: Length) -> Road {
 
   // Every difference that's found between pages is kept.
   claim if succeeds {
-    page.read_all(sketch) returns pages
+    page.read_all(sketch, reach) returns pages
       and joins.join(pages) returns joined
       and result.disagreements == joined.disagreements
   }
 
-  pages = page.read_all(sketch)
+  pages = page.read_all(sketch, reach)
   var joined = joins.join(pages)
   edit steps = joined.steps
   if steps.all(step => step.pieces.is_empty()) { fail Mistake(pages[0].line, 0, :no_lines) }
   slashes.give_patterns(edit steps)
+  slashes.refuse_loose(steps)
   guides.add(edit steps, reach)
 
   Road {

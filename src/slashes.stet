@@ -62,7 +62,10 @@ pub fn give_patterns(edit steps: [Step]) {
 
   // The rest are branches, which belong to the line that they lead to.
   for index in reverse 1..steps.size { inherit_from_after(edit steps[index - 1], steps[index]) }
+}
 
+// Fails at the first slash that has been given no pattern.
+pub fn refuse_loose(steps: [Step]) {
   for step in steps {
     loose = step.pieces.first_where(piece => piece.ink == :unknown) else continue
     fail Mistake(loose.row_in, step.column, :loose_slashes)

@@ -8,8 +8,15 @@ import ./pattern { Color, Pattern }
 // is part of a guide, which bounds a lane but isn't painted.
 pub type Ink = paint(Pattern) | unknown | bare
 
-// The part of one line that lies in a step. A row is a line number in the sketch.
-pub data Piece { row_in: Int, row_out: Int, ink: Ink, tag: Color? = none }
+// The part of one line that lies in a step. A row is a line number in the sketch. `tag` is written
+// at this piece, and `tag_in_force` is the one that its own page has given its line so far.
+pub data Piece {
+  row_in: Int,
+  row_out: Int,
+  ink: Ink,
+  tag: Color? = none,
+  tag_in_force: Color? = none,
+}
 
 pub fn Piece.drop(self) -> Int { @row_out - @row_in }
 

@@ -18,7 +18,9 @@ pub table LeadIn | upper: Str     | lower: Str           | keeps_tag: Bool {
 
 pub data Band { lead_in: LeadIn, tag: Color? }
 
-pub fn Band.tag_at_end(self) -> Color? { if @lead_in.keeps_tag { @tag } else { none } }
+pub fn Band.tag_at_end(self) -> Color? {
+  if @lead_in.keeps_tag { @tag } else { none }
+}
 
 // Each band takes three rows, and its line ends on the second. The page runs from 0 to 300 ft.
 pub fn first_page(bands: [Band?]) -> Text {
@@ -29,7 +31,7 @@ pub fn first_page(bands: [Band?]) -> Text {
       continue
     }
 
-    other: Color = if band.tag == :yellow { :white } else { :yellow }
+    other = band.tag.map(color => if color == :yellow { Color.white } else { Color.yellow })
     rows = "{band.lead_in.upper}\n{band.lead_in.lower.pad_end(33, '-')}\n\n"
     page.add(rows.replace("T", letter(band.tag)).replace("U", letter(other)))
   }

@@ -14,7 +14,7 @@ pub fn read(sketch: Str, job: Job) -> Takeoff {
   // Wherever the pages are cut, the truck goes over a place once for each line that the first page
   // to draw that place has there, and paints each in the pattern that it shows.
   claim if succeeds {
-    page.read_all(sketch) returns pages and every at: Distance {
+    page.read_all(sketch, job.reach) returns pages and every at: Distance {
       painted_over(result.passes, at, none) == first_drawn_over(pages, at, none)
         and every pattern: Pattern {
           painted_over(result.passes, at, pattern) >= first_drawn_over(pages, at, pattern)

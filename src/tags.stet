@@ -1,0 +1,66 @@
+// Works out which Y or W is in force along each line, going by one page alone.
+import ./guides
+import ./job { Length }
+import ./pattern { Color }
+import ./slashes
+import ./step { Ink, Step, has_same_inks, predecessors }
+
+// Gives each piece its `tag_in_force`.
+pub fn carry(edit steps: [Step], reach: Length) {
+  claim steps.size == (old steps).size
+    and every i in 0..steps.size { has_same_inks(steps[i].pieces, (old steps)[i].pieces) }
+
+  if steps.all(step => step.pieces.all(piece => piece.tag is none)) { return }
+
+  // Most steps are like the one before, and it's much quicker to follow each such run as one.
+  var runs = List<Step>(), run_of_step = List<Int>()
+  for step in steps {
+    if edit runs.last() is some(run) and run.pieces == step.pieces {
+      run.to = step.to
+    } else {
+      runs.push(step)
+    }
+
+    run_of_step.push(runs.size - 1)
+  }
+
+  tags = follow(runs, reach)
+  for index, edit step in steps {
+    for at, edit piece in step.pieces { piece.tag_in_force = tags[run_of_step[index]][at] }
+  }
+}
+
+// A line's tag, and the ink that it was last drawn in.
+data Line { tag: Color?, ink: Ink }
+
+// Returns a tag for each piece of each step. One holds from where it's written for as far as its
+// pass would go on, which may be through a fork or across a side road.
+fn follow(take steps: List<Step>, reach: Length) -> List<List<Color?>> {
+  slashes.give_patterns(edit steps)
+  guides.add(edit steps, reach)
+
+  var tags = List<List<Color?>>(), before = List<Line>()
+  for index, step in steps {
+    var lines = List<Line>(), drawn = List<Color?>()
+    for at, continued in predecessors(steps, index) {
+      piece = step.pieces[at]
+      var line = Line { tag: piece.tag, ink: piece.ink }
+      if continued is some(source) {
+        is_after_gap = steps[index - 1].pieces[source].ink == :bare
+        if piece.ink == :bare {
+          line = before[source]
+        } else if not is_after_gap or before[source].ink == piece.ink {
+          line.tag = piece.tag else before[source].tag
+        }
+      }
+
+      lines.push(line)
+      if piece.ink != :bare { drawn.push(line.tag) }
+    }
+
+    tags.push(drawn)
+    before = lines
+  }
+
+  tags
+}
