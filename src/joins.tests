@@ -1,5 +1,6 @@
 import ./helpers { passes_of, read_sketch }
-import ./made_up { Few }
+import ./made_up { Few, letter }
+import ./tagged { Band, LeadIn, first_page }
 
 test "a stripe is one pass across a join, however the next page is spaced" {
   sketch = """
@@ -127,4 +128,110 @@ test "passes and lanes go on across a crossroads, if the pages show how their ro
   expect found.passes.map(pass => (pass.color(), pass.legs.size))
     == List.filled(count, (Color.yellow, 2))
   expect found.lanes.size == count - 1 and not found.has_flags()
+}
+
+// Two pages that only touch, at 300 ft. Each has four places for a line, and no tips.
+data Touching { bands: [Band?; 4], onward: [Onward?; 4], padding: Few, spacing: Few }
+data Onward { tag: Color? }
+
+fn Touching.sketch(self) -> Text {
+  rows =
+    @onward.map(line => if line is some(drawn) { "{letter(drawn.tag)} -----------" } else { "" })
+  first_page(@bands)
+    + "  |300      |400\n{"\n".repeat(@padding)}"
+    + rows.join("\n".repeat(@spacing + 1))
+}
+
+// Returns the row and the tag of each line at the join, on the earlier page and on the later.
+fn Touching.ends(self) -> (List<(Int, Color?)>, List<(Int, Color?)>) {
+  var left = List<(Int, Color?)>(), right = List<(Int, Color?)>()
+  for at in 0..4 {
+    if @bands[at] is some(band) { left.push((3 + 3 * at, band.tag_at_end())) }
+    if @onward[at] is some(line) { right.push((15 + @padding + (@spacing + 1) * at, line.tag)) }
+  }
+
+  (left, right)
+}
+
+// Returns the rows, on the two pages, of each line that crosses a join.
+fn links_of(sketch: Str) -> List<(Int, Int)> {
+  pieces =
+    read_sketch(sketch).road.steps.filter(step => step.is_join()).flat_map(step => step.pieces)
+  pieces.filter(piece => piece.ink != :bare).map(piece => (piece.row_in, piece.row_out))
+}
+
+test "tags only change how pages are matched by sliding a lone yellow line to the other" (
+  pages: Touching,
+) {
+  (left, right) = pages.ends()
+  sketch = pages.sketch()
+  if left.is_empty() and right.is_empty() { return }
+
+  var expected = links_of(sketch.replace("Y", " ").replace("W", " "))
+  yellows = (left.filter(end => end.1 == :yellow), right.filter(end => end.1 == :yellow))
+  if yellows is ([(from, _)], [(to, _)]) and not expected.has((from, to)) {
+    expected =
+      left.map(end => (end.0, end.0 + to - from)).filter(link => right.any(end => end.0 == link.1))
+  }
+
+  expect links_of(sketch) == expected
+}
+
+test "where each page tags one line yellow at a join, one yellow pass goes across it" (
+  drawn: Touching,
+  lead_in: LeadIn,
+) {
+  if not lead_in.keeps_tag { return }
+
+  var pages = drawn
+  for at in 0..4 {
+    if edit pages.bands[at] is some(band) and band.tag_at_end() == :yellow { band.tag = :white }
+    if edit pages.onward[at] is some(line) and line.tag == :yellow { line.tag = none }
+  }
+
+  pages.bands[each(0..4)] = Band { lead_in, tag: :yellow }
+  pages.onward[each(0..4)] = Onward { tag: :yellow }
+  legs = read_sketch(pages.sketch()).passes
+    .filter(pass => pass.color() == :yellow)
+    .flat_map(pass => pass.legs.filter(leg => leg.to >= 300_00))
+  expect legs.size == 1 and legs[0].from < 300_00 and legs[0].to == 400_00
+}
+
+// The rows of two pages that touch. Without tags, their lines are matched from the top.
+fn touching(earlier: [Str], later: [Str]) -> Text {
+  "  |0        |100\n{earlier.join("\n")}\n  |100      |200\n{later.join("\n")}"
+}
+
+const plain = "  -----------"
+const yellow = "Y -----------"
+
+test "a page doesn't tag a line by doubling it, or by a tag on an earlier page" {
+  expect links_of(touching(["  ===========", plain], [plain, yellow])) == [(2, 5), (3, 6)]
+
+  sketch = touching([yellow, plain], [plain, plain]) + "\n  |200      |300\n{plain}\n{yellow}"
+  expect links_of(sketch)[2..] == [(5, 8), (6, 9)]
+}
+
+test "pages that repeat a stretch aren't lined up by their tags" {
+  sketch = "  |0        |100\n{yellow}\n{plain}\n  |90       |190\n{plain}\n{yellow}"
+  expect links_of(sketch) == [(2, 5), (3, 6)]
+}
+
+test "a tip is a line at the join, with its own tag or one from before a side road" {
+  expect links_of(touching([each("          Y -", "Y ---       -"), plain], [plain, yellow, plain]))
+    == [(3, 7)]
+  expect links_of(touching([yellow, plain], [plain, "Y -", plain])) == [(3, 7)]
+  expect links_of(touching([yellow, "          Y -"], [plain, yellow])) == [(2, 5)]
+}
+
+test "of two lines that merge just at a join, the one that's yellow on both pages goes on" {
+  earlier = [each(plain, "  - - - - - -"), "           /", "Y --------/"]
+  passes = passes_of(touching(earlier, [each(yellow, "Y - - - - - -")]))
+  expect passes.size == 2 and passes[0].ends_with(" 0-100") and passes[1].ends_with("-200")
+  expect not passes[1].contains("100-100")
+}
+
+test "a fork that runs off its page doesn't slide the next, whichever side keeps the tag" {
+  earlier = [`Y ------\- -`, `         \`, `          \`, `           \`, `            \`]
+  expect links_of(touching(earlier, each([plain, yellow], [yellow, plain]))) == [(2, 8), (6, 9)]
 }

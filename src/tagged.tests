@@ -12,7 +12,7 @@ pub table LeadIn | upper: Str     | lower: Str           | keeps_tag: Bool {
   new_pattern    | ""             | "T - - -     ------" | false
   retagged       | ""             | "U -----   T ------" | true
   shifted        | `T -----\`     | `        \---------` | true
-  forked         | `T -----\ - -` | `        \---------` | true
+  forked         | `T -----\- - ` | `        \---------` | true
   branch         | `T ----------` | `        \---------` | false
 }
 
