@@ -42,6 +42,7 @@ SPEC.md is a brief, so these were decided here. The owner may want them otherwis
 6. A lane that vanishes under its traffic without a taper is always flagged, however coarse the
    page's scale.
 7. A sketch that can't be read is refused with the place of the mistake, and gives no quantities.
+8. Where two pages only touch and each tags one line yellow there, it's the same stripe.
 
 ## Other rules
 - Distances are kept to a hundredth and are below a billion. Markers have to be at least a hundredth
@@ -57,7 +58,7 @@ SPEC.md is a brief, so these were decided here. The owner may want them otherwis
 - A broken line that stops one column short of its page's edge, or of a slash, reaches it.
 - Any other line that stops one column short of a join reaches it, as a broken line, if the other
   page has a broken line there to meet it. A lone mark at a join takes its pattern from the other
-  page. Both need the lines at the join to pair up, row for row or from the top.
+  page. Both need the lines at the join to pair up, row for row or from the top, whatever their tags.
 - A lone mark is refused, except in a page's first or last column, where it's the tip of a line on
   the neighboring page. `-- -- --`, `//` and lines that cross are refused too.
 - Slashes have the pattern of the line that leads into them, and a branch has the pattern of the
@@ -73,6 +74,12 @@ SPEC.md is a brief, so these were decided here. The owner may want them otherwis
 - Pages have to be in order, and a stretch that's missing between two is refused.
 - At a join, lines are matched from the top if both pages have as many. If not, the later page is
   slid to where the most lines meet, then the most patterns, and then by the least.
+- At a join with no repeated stretch, if each page has just one line there that it tags `Y` itself,
+  and that matching doesn't pair them, the later page is slid so that they meet. The other lines
+  are then matched row for row. A line's tag is the one in force where it meets the join. A tip
+  counts as a line, and lines that fork or merge just at the join count as one.
+- If a tagged line forks so near its page's end that the page can't show which side keeps its
+  pattern, both sides count as tagged at the join.
 - A repeated stretch's lines and arrows come from the earlier page. The pages are compared by their
   lines' patterns and order, apart from within a column of a change, a slash or a page's edge. Each
   page is compared with the one that went furthest before it.

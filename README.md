@@ -117,7 +117,9 @@ Proved, for every input on which the program doesn't panic:
   A page's lines take their distances from its own markers, and so do its arrows as they're read.
   Reading a marker's number, blanking out notes, and which arrows are kept, are only tested.
 - **Joins.** Joined pages cover the road from the first marker to the furthest, with no hole and no
-  overlap. Pages that each start on the one before and go further are always joined.
+  overlap. Pages that each start on the one before and go further are always joined. Where two
+  pages only touch, and each is found to tag just one line `Y` there, those two are matched. Finding
+  a line's tag, stringing the two into one pass, and matching the other lines, are only tested.
 - **Passes.** The truck goes over each place once for each line that's there on the first page to
   draw it, and in that line's pattern if it shows one. Telling which characters make a line, and of
   which pattern, is only tested, and that includes a gap or a lone mark at a page's edge. So are

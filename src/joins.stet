@@ -1,6 +1,5 @@
 // Joins pages into one list of steps, in which each stretch of road appears once.
 import ./distance { Distance }
-import ./drawing { Tip }
 import ./mistake { Mistake }
 import ./page { Page }
 import ./pattern { Color, Pattern }
@@ -124,9 +123,16 @@ fn continuation(earlier: Page, later: Page) -> List<Step> {
     cut_at_seam(later.steps, first_new, seam, rest, at, pattern)
   }
 
+  yellow = yellow_rows(earlier, later)
   pieces = ends
     .filter(((left, right)) => left.ink != :bare and right.ink != :bare)
-    .map(((left, right)) => Piece { row_in: left.row, row_out: right.row, ink: :unknown })
+    .map(((left, right)) => Piece {
+      row_in: left.row,
+      row_out: right.row,
+      ink: :unknown,
+      tag_in_force: if yellow == (left.row, right.row) { :yellow } else { none },
+    })
+
   rest.insert(0, Step {
     from: seam,
     to: seam,
@@ -185,6 +191,10 @@ fn carry_tags_from_tips(edit pieces: [Piece], ends: [(End, End)]) {
 
 // Returns the end on each page of every line that reaches the seam on both, if only by its tip.
 fn meeting_ends(earlier: Page, later: Page, first_new: Int) -> List<(End, End)> {
+  claim if first_new == 0 and yellow_rows(earlier, later) is some(rows) {
+    any pair in result { (pair.0.row, pair.1.row) == rows }
+  }
+
   var left = ends_out(earlier.last_step()), right = ends_in(later.steps[first_new])
   if later.from() == earlier.to() {
     // Tips show which lines start or stop at the seam, so they help to line up the rest.
@@ -195,7 +205,29 @@ fn meeting_ends(earlier: Page, later: Page, first_new: Int) -> List<(End, End)> 
     right = ends_out(later.steps[first_new - 1])
   }
 
-  match_ends(left, right, later.line - earlier.line)
+  pairs = match_ends(left, right, later.line - earlier.line)
+  rows = yellow_rows(earlier, later) else return pairs
+  prove if first_new == 0 { has_row(left, rows.0) and has_row(right, rows.1) }
+  if pairs.any(((a, b)) => (a.row, b.row) == rows) { return pairs }
+  row_for_row(left, right, rows.1 - rows.0)
+}
+
+// If the pages only touch, and each has just one line there that it tags Y, those are one stripe.
+// Returns its row on each page.
+fn yellow_rows(earlier: Page, later: Page) -> (Int, Int)? {
+  if later.from() != earlier.to() { return none }
+
+  left = yellows(earlier.last_step().pieces).map(piece => piece.row_out)
+    + yellows(earlier.last_tips).map(tip => tip.row_in)
+  right = yellows(later.steps[0].pieces + later.first_tips).map(piece => piece.row_in)
+  (try only_row(left), try only_row(right))
+}
+
+fn yellows(pieces: [Piece]) -> List<Piece> { pieces.filter(piece => piece.tag_in_force == :yellow) }
+
+fn only_row(rows: [Int]) -> Int? {
+  first = try rows.first()
+  if rows.all(row => row == first) { first } else { none }
 }
 
 // A tag in the margin is in the repeated stretch, so it has to be moved along before that's
@@ -223,20 +255,33 @@ fn with_tags_carried(take steps: List<Step>, up_to: Int) -> List<Step> {
 // A tip is bare, and only a tip has a tag here, since any other tag is on a piece of the road.
 data End { row: Int, ink: Ink, tag: Color? = none }
 
+spec fn has_row(ends: [End], row: Int) -> Bool {
+  any end in ends { end.row == row }
+}
+
 fn ends_in(step: Step) -> List<End> {
+  claim every piece in step.pieces { has_row(result, piece.row_in) }
+
   var ends = step.pieces.map(piece => End { row: piece.row_in, ink: piece.ink })
   ends.dedup_by(end => end.row)
   ends
 }
 
 fn ends_out(step: Step) -> List<End> {
+  claim every piece in step.pieces { has_row(result, piece.row_out) }
+
   var ends = step.pieces.map(piece => End { row: piece.row_out, ink: piece.ink })
   ends.dedup_by(end => end.row)
   ends
 }
 
-fn with_tips(ends: [End], tips: [Tip]) -> List<End> {
-  (ends + tips.map(tip => End { row: tip.row, ink: :bare, tag: tip.tag })).sorted_by(end => end.row)
+fn with_tips(ends: [End], tips: [Piece]) -> List<End> {
+  claim every end in ends { has_row(result, end.row) }
+  claim every tip in tips { has_row(result, tip.row_in) }
+
+  (ends + tips.map(tip => End { row: tip.row_in, ink: :bare, tag: tip.tag })).sorted_by(
+    end => end.row
+  )
 }
 
 // Pairs the lines of two pages. If they have as many as each other, the pages' spacing doesn't
@@ -247,6 +292,16 @@ fn match_ends(left: [End], right: [End], page_offset: Int) -> List<(End, End)> {
   }
 
   offset = best_offset(left, right, page_offset) else return []
+  row_for_row(left, right, offset)
+}
+
+fn row_for_row(left: [End], right: [End], offset: Int) -> List<(End, End)> {
+  claim every end in left {
+    if has_row(right, end.row + offset) {
+      any pair in result { pair.0.row == end.row and pair.1.row == end.row + offset }
+    }
+  }
+
   by_row = Map.of(right, end => (end.row, end))
   left.filter_map(end => by_row.get(end.row + offset).map(partner => (end, partner)))
 }

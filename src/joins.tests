@@ -224,6 +224,10 @@ test "a tip is a line at the join, with its own tag or one from before a side ro
   expect links_of(touching([yellow, "          Y -"], [plain, yellow])) == [(2, 5)]
 }
 
+test "a lone yellow line on each page is one stripe, even where a tip shows otherwise" {
+  expect links_of(touching([plain, yellow], [yellow, "  -"])) == [(3, 5)]
+}
+
 test "of two lines that merge just at a join, the one that's yellow on both pages goes on" {
   earlier = [each(plain, "  - - - - - -"), "           /", "Y --------/"]
   passes = passes_of(touching(earlier, [each(yellow, "Y - - - - - -")]))

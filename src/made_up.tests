@@ -31,6 +31,7 @@ pub data Block { from: Int, to: Int, lines: List<Line?>, sign: Sign?, new_page: 
 
 fn Block.feet(self) -> Int { @to - @from }
 pub fn Block.has_line(self, track: Int) -> Bool { @lines[track] is not none }
+fn Block.has_yellow(self, track: Int) -> Bool { @lines[track]?.tag == :yellow }
 
 // Each of these divides 6 ft into whole hundredths, so the model needs no rounding.
 pub table Scale | columns: Int {
@@ -101,12 +102,26 @@ pub fn draw(blocks: [Block], first_layout: Layout, longest_gap: Int) -> Text {
       next.spacing = layout.spacing
     }
 
+    is_touching = next.repeats == 0 and not next.is_late_cut
+    if is_touching and not layout.repeats_tags and has_yellows_apart(blocks[first..index + 1]) {
+      next.repeats_tags = false
+    }
+
     sketch.add(draw_page(blocks, first, index, if next.is_late_cut { 9 } else { 0 }, layout))
     first = max(first, index - next.repeats)
     layout = next
   }
 
   sketch + draw_page(blocks, first, blocks.size, 0, layout)
+}
+
+// Where pages only touch, a lone Y on each says that two lines are one stripe (NOTES.md). Returns
+// true if the last block has one yellow line, from before the first block, and there's another Y.
+fn has_yellows_apart(blocks: [Block]) -> Bool {
+  all_tracks = List.filled_by(tracks, track => track)
+  [lone] = all_tracks.filter(track => blocks[blocks.size - 1].has_yellow(track)) else return false
+  blocks.all(block => block.has_line(lone))
+    and blocks.any(block => all_tracks.any(track => track != lone and block.has_yellow(track)))
 }
 
 // Returns the distance from the last line that stops by a cut to the first that starts from it on.

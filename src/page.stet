@@ -1,13 +1,13 @@
 // Splits a sketch into pages, and turns each page's drawing into steps.
 import unicode
 import ./distance { Distance, Notation }
-import ./drawing { Drawing, Tip, follows_ruler }
+import ./drawing { Drawing, follows_ruler }
 import ./job { Length }
 import ./mistake { Mistake }
 import ./row { Note }
 import ./ruler { Ruler }
 import ./seams { Fill }
-import ./step { Step, has_no_guides, is_unbroken }
+import ./step { Piece, Step, has_no_guides, is_unbroken }
 import ./tags
 
 // `line` is the line number of the page's markers.
@@ -15,8 +15,8 @@ pub data Page {
   line: Int,
   notation: Notation,
   steps: List<Step>,
-  first_tips: List<Tip>,
-  last_tips: List<Tip>,
+  first_tips: List<Piece>,
+  last_tips: List<Piece>,
 } where steps.size > 0 and is_unbroken(steps)
 
 pub fn Page.from(self) -> Distance { @steps[0].from }
@@ -146,14 +146,14 @@ fn finish(take drawing: Drawing, fills: [Fill], reach: Length) -> Page {
 
   for fill in fills { drawing.fill_edge(fill.line, fill.column, fill.pattern) }
 
-  var steps = drawing.steps()
-  tags.carry(edit steps, reach)
+  var steps = drawing.steps(), last_tips = drawing.tips(drawing.ruler.last_column())
+  tags.carry(edit steps, edit last_tips, reach)
 
   Page {
     line: drawing.line,
     notation: drawing.ruler.notation,
     steps,
     first_tips: drawing.tips(drawing.ruler.first_column),
-    last_tips: drawing.tips(drawing.ruler.last_column()),
+    last_tips,
   }
 }

@@ -82,7 +82,7 @@ fn inherited_ink(steps: [Step], index: Int, at: Int) -> Ink? {
 
   // Where two lines merge, prefer the one whose pattern is drawn next.
   before = steps[index - 1]
-  sources = before.arriving(piece.row_in).map(other => before.pieces[other])
+  sources = step.sources(piece, before).map(other => before.pieces[other])
   next_inks = steps.get(index + 1)
       .map(after => after.leaving(piece.row_out).map(other => after.pieces[other].ink))
     else []

@@ -88,6 +88,17 @@ pub fn Step.arriving(self, row: Int) -> List<Int> {
   List.filled_by(end - start, index => start + index)
 }
 
+// Returns the positions of the pieces in the step before that one of this step's may continue. A
+// link between two pages that has a tag only continues a line with that tag.
+pub fn Step.sources(self, piece: Piece, before: Step) -> List<Int> {
+  var found = before.arriving(piece.row_in)
+  if @is_join() and piece.tag_in_force is some(tag) {
+    found.retain(at => before.pieces[at].tag_in_force == tag)
+  }
+
+  found
+}
+
 // For each piece of `steps[index]`, returns the position of the piece that it continues in the step
 // before. Where lines fork or merge, a stripe keeps its pattern if it can, and then its direction.
 pub fn predecessors(steps: [Step], index: Int) -> List<Int?> {
@@ -98,7 +109,7 @@ pub fn predecessors(steps: [Step], index: Int) -> List<Int?> {
 
   var pairs = List<(Int, Int)>()
   for later, piece in step.pieces {
-    for earlier in before.arriving(piece.row_in) { pairs.push((earlier, later)) }
+    for earlier in step.sources(piece, before) { pairs.push((earlier, later)) }
   }
 
   pairs.sort_by(((earlier, later)) => difference(before.pieces[earlier], step.pieces[later]))

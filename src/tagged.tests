@@ -4,16 +4,17 @@ import ./made_up { letter }
 import ./pattern { Color }
 
 // Two rows, whose lower one goes on as a solid line. T is the line's tag, and U is the other color.
-// A column is 10 ft, so the tests' reach is ten of them.
-pub table LeadIn | upper: Str     | lower: Str           | keeps_tag: Bool {
-  straight       | ""             | "T ----------------" | true
-  side_road      | ""             | "T ---         ----" | true
-  beyond_reach   | ""             | "T ---          ---" | false
-  new_pattern    | ""             | "T - - -     ------" | false
-  retagged       | ""             | "U -----   T ------" | true
-  shifted        | `T -----\`     | `        \---------` | true
-  forked         | `T -----\- - ` | `        \---------` | true
-  branch         | `T ----------` | `        \---------` | false
+// A column is 10 ft, so the tests' reach is ten of them. The shifts are clear of the gaps, since a
+// missing line shifts with its neighbors.
+pub table LeadIn | upper: Str             | lower: Str              | keeps_tag: Bool {
+  straight       | ""                     | "T -------------------" | true
+  side_road      | ""                     | "T ---         -------" | true
+  beyond_reach   | ""                     | "T ---          ------" | false
+  new_pattern    | ""                     | "T - - -     ---------" | false
+  retagged       | ""                     | "U -----   T ---------" | true
+  shifted        | `T --------------\`    | `                 \---` | true
+  forked         | `T --------------\- -` | `                 \---` | true
+  branch         | `T ------------------` | `                 \---` | false
 }
 
 pub data Band { lead_in: LeadIn, tag: Color? }

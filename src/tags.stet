@@ -3,10 +3,10 @@ import ./guides
 import ./job { Length }
 import ./pattern { Color }
 import ./slashes
-import ./step { Ink, Step, has_same_inks, predecessors }
+import ./step { Ink, Piece, Step, has_same_inks, predecessors }
 
-// Gives each piece its `tag_in_force`.
-pub fn carry(edit steps: [Step], reach: Length) {
+// Gives each piece of a page, and each tip at its end, its `tag_in_force`.
+pub fn carry(edit steps: [Step], edit tips: [Piece], reach: Length) {
   claim steps.size == (old steps).size
     and every i in 0..steps.size { has_same_inks(steps[i].pieces, (old steps)[i].pieces) }
 
@@ -24,7 +24,11 @@ pub fn carry(edit steps: [Step], reach: Length) {
     run_of_step.push(runs.size - 1)
   }
 
+  last = steps[steps.size - 1]
+  runs.push(Step { from: last.to, to: last.to, column: last.column + 1, pieces: tips })
+
   tags = follow(runs, reach)
+  for at, edit tip in tips { tip.tag_in_force = tags[tags.size - 1][at] }
   for index, edit step in steps {
     for at, edit piece in step.pieces { piece.tag_in_force = tags[run_of_step[index]][at] }
   }
@@ -52,6 +56,8 @@ fn follow(take steps: List<Step>, reach: Length) -> List<List<Color?>> {
         } else if not is_after_gap or before[source].ink == piece.ink {
           line.tag = piece.tag else before[source].tag
         }
+      } else if undecided_trunk(steps, index, piece) is some(source) {
+        line.tag = piece.tag else before[source].tag
       }
 
       lines.push(line)
@@ -63,4 +69,14 @@ fn follow(take steps: List<Step>, reach: Length) -> List<List<Color?>> {
   }
 
   tags
+}
+
+// Returns the line that a branch forks from, if only the next page can show which side of the fork
+// keeps its pattern. Both sides then have its tag.
+fn undecided_trunk(steps: [Step], index: Int, branch: Piece) -> Int? {
+  if branch.ink != :unknown { return none }
+
+  before = try steps.get(index - 1)
+  inks = steps[index].leaving(branch.row_in).map(at => steps[index].pieces[at].ink)
+  before.arriving(branch.row_in).first_where(at => not inks.has(before.pieces[at].ink))
 }
