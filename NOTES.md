@@ -1,37 +1,5 @@
 # Notes
 
-## Open questions
-SPEC.md is a brief, so these were decided here. The owner may want them otherwise.
-- **What do the plans look like?** No sample was given, so the notation is this program's own.
-  Whatever it doesn't recognize is refused, with its line and column.
-- **How long is a dash?** A drawn dash is taken as a symbol, since a column may stand for any
-  distance. Real dashes follow a cycle that the user can set.
-- **Which page is right when a repeated stretch differs?** The earlier one is counted, and the
-  difference is flagged.
-- **Does a turn lane need a taper?** Not at the end where its traffic turns off.
-- **How far may a line be missing before its lane has vanished?** 500 ft or 150 m, unless `--reach`
-  says otherwise. A lane that's dropped and comes back within that looks like a side road, and isn't
-  flagged.
-- **Where is a line that's missing at a page join?** As many rows from the line above it as before,
-  or else from the line below. If no line crosses the join, the pages are lined up by their top
-  tips, or else by the top line of a repeated stretch, or else by their markers. So if a side road
-  spans a join and the next page is spaced differently, the line isn't found again: its lanes are
-  flagged, and it starts a new pass that needs its own tag. A lone line has no lane, so it can turn
-  from yellow to white with no flag. Pairing such lines from the top would mend that, but would hide
-  some lanes that do vanish.
-- **Can one line stop at a join just where another starts?** Pages with as many lines as each other
-  are matched from the top, so that they may be spaced in any way. If a lane is dropped on one side
-  and another added on the other, exactly at the join, the stripes are crossed and nothing is
-  flagged. Drawing their tips, or repeating a stretch that has the change, avoids that. Matching row
-  for row would catch it, but every page would then have to be spaced alike.
-- **Has a branch the color of the line that it forks from?** No. It's white unless it's doubled or
-  tagged, so each side of a yellow median needs its own tag.
-- **Should a change of pattern be refused within two columns of a page's edge?** It's accepted, but
-  one or two marks can't always show their pattern: `===== - - -`, cut at the last `=`, leaves a
-  page that starts `= - - -`. Up to two columns may then be painted in the wrong pattern.
-- **Which paint?** The brief names no colors or rates. White and yellow are totaled apart, at a rate
-  for a 4 in line, with nothing added for waste or for arrows.
-
 ## Rules that must always hold
 1. A mark under a marker is at that marker's distance, and one between two markers is in
    proportion between them, however the markers are spaced.
@@ -45,6 +13,12 @@ SPEC.md is a brief, so these were decided here. The owner may want them otherwis
 8. Where two pages only touch and each tags one line yellow there, it's the same stripe.
 
 ## Other rules
+- The notation is this program's own. Whatever it doesn't recognize is refused, with its line and
+  column.
+- A drawn dash is a symbol, since a column may stand for any distance. Real dashes follow the cycle
+  that the options set.
+- White and yellow are totaled apart, at a rate for a 4 in line, with nothing added for waste or for
+  arrows.
 - Distances are kept to a hundredth and are below a billion. Markers have to be at least a hundredth
   apart for each column between them. Places are written in the style of the first marker.
 - A tab is refused before a marker and in a [note] too, since its width isn't known. A `#` comment
@@ -59,10 +33,14 @@ SPEC.md is a brief, so these were decided here. The owner may want them otherwis
 - Any other line that stops one column short of a join reaches it, as a broken line, if the other
   page has a broken line there to meet it. A lone mark at a join takes its pattern from the other
   page. Both need the lines at the join to pair up, row for row or from the top, whatever their tags.
+- A change of pattern is accepted within two columns of a page's edge, though those columns may
+  then be painted in the wrong pattern.
 - A lone mark is refused, except in a page's first or last column, where it's the tip of a line on
   the neighboring page. `-- -- --`, `//` and lines that cross are refused too.
 - Slashes have the pattern of the line that leads into them, and a branch has the pattern of the
   line that it leads to. At a fork or a merge, the stripe that keeps its pattern goes on.
+- A branch doesn't take the color of the line that it forks from. It's white unless it's doubled or
+  tagged.
 - Lines on neighboring rows are separate passes with no lane between them. So a lane that closes by
   a stepped taper ends where its lines first come side by side.
 - A pass goes on across a gap that's within reach, and keeps its color, if the pattern is the same
@@ -72,22 +50,30 @@ SPEC.md is a brief, so these were decided here. The owner may want them otherwis
 - On its own page, a tag is in force from where it's written for as far as its pass goes on, even
   across a side road. A page doesn't tag a line by doubling it, or by a tag on an earlier page.
 - Pages have to be in order, and a stretch that's missing between two is refused.
-- At a join, lines are matched from the top if both pages have as many. If not, the later page is
-  slid to where the most lines meet, then the most patterns, and then by the least.
+- At a join, lines are matched from the top if both pages have as many, even if one stops just where
+  another starts. If not, the later page is slid to where the most lines meet, then the most
+  patterns, and then by the least.
 - At a join with no repeated stretch, if each page has just one line there that it tags `Y` itself,
   and that matching doesn't pair them, the later page is slid so that they meet. The other lines
   are then matched row for row. A line's tag is the one in force where it meets the join. A tip
   counts as a line, and lines that fork or merge just at the join count as one.
 - If a tagged line forks so near its page's end that the page can't show which side keeps its
   pattern, both sides count as tagged at the join.
-- A repeated stretch's lines and arrows come from the earlier page. The pages are compared by their
-  lines' patterns and order, apart from within a column of a change, a slash or a page's edge. Each
-  page is compared with the one that went furthest before it.
+- A line that's missing at a join is as many rows from the line above it as before, or else from
+  the line below. If no line crosses the join, the pages are lined up by their top tips, or else by
+  the top line of a repeated stretch, or else by their markers. A line that isn't found there again
+  starts a new pass.
+- A repeated stretch's lines and arrows come from the earlier page, and a difference is flagged. The
+  pages are compared by their lines' patterns and order, apart from within a column of a change, a
+  slash or a page's edge. Each page is compared with the one that went furthest before it.
 - Pages also disagree, at those same places, where both tag a line and the tags differ. A line that
   only one of them tags is no difference. Two pages get one flag, at their first difference of
   either kind, and the line still changes color where the earlier page ends.
 - A lane whose lines are side by side on just one side of a join has no taper there, unless its
   slashes run up to the join.
+- A lane is followed where its line is missing, for up to the reach. One that's dropped and comes
+  back within that is taken for a side road, and isn't flagged.
+- A turn lane needs no taper at the end where its traffic turns off.
 - A lane line may stop short of its taper, by up to the reach.
 - A lane with no `<` or `>`, or with both, may be driven either way, so an abrupt start is flagged
   as well as an abrupt end. An abrupt end where traffic only enters is listed as "entry".

@@ -93,8 +93,30 @@ bars. A line runs from the column of its first character to the column of its la
 | `[words]`, or `#` to the end of the line | a note. One that touches a line on both sides, as in `--[Elm]--`, is refused |
 
 Leave at least one row between two lines to make a lane. Each page starts where the one before it
-ends, or earlier. If a line is missing where a page ends, as at a side road, or starts or stops
-within a column of there, space the next page's rows in the same way, so that it's found again.
+ends, or earlier. Pages that repeat a stretch are flagged if its lines differ, or if both tag a line
+and the tags differ. Where pages only touch, and each has just one line there that it tags `Y`,
+those two are one stripe.
+
+## Limits
+These can be misread, so draw around them.
+- **Lines that start and stop just at a join, with no `Y` on both pages to line them up.** If one
+  stops where another starts, the stripes may be crossed. Tag the center line `Y` on both pages, and
+  space their rows alike. Or draw each such line's tip, a single mark at the edge of the page that
+  doesn't have the line, or repeat a stretch that has the change. A lone `Y` on each page outranks
+  the tips, so if those are different lines, tag one's tip `Y` too.
+- **A side road across a join where the rows are spaced anew.** The missing line isn't found again,
+  so its lanes are flagged, and it starts a new pass, which is white unless it's doubled or tagged.
+  Space the next page's rows in the same way, as you should if a line starts or stops within a
+  column of the join. Or cut the pages clear of the side road.
+- **A change of pattern within two columns of a page's edge.** One or two marks can't always show
+  their pattern, so those columns may be painted in the wrong one. Cut the page at least three
+  columns from the change.
+- **A lane that's dropped and comes back within the reach.** It looks like a side road, and isn't
+  flagged. Draw its line on another row when it comes back, or give a `--reach` that's shorter than
+  the gap.
+- **A branch, which needs its own tag.** It doesn't take the color of the line that it forks from.
+  Put `Y` before the branch where it levels out, on a row of its own, or draw it doubled. Each side
+  of a yellow median needs this.
 
 ## Options
 The sketch comes from the file that you name, or from standard input.
@@ -143,16 +165,18 @@ Proved, for every input on which the program doesn't panic:
 Checked at run time: that the columns of each page follow on from one another, that every slash has
 been given a pattern, and the indexes and sums that the compiler couldn't prove safe.
 
-Also only tested: the options, comparing repeated stretches, and the rest of the sheet's text.
+Also only tested: the options, comparing repeated stretches and their tags, and the rest of the sheet's text.
 Besides examples, the tests draw made-up roads, and compare the passes, colors, paint, lanes and
 flags with a plain model:
 - Roads with side roads, tags and arrows, and any dash, gap, coverage and reach. Their lines start,
   stop and change between markers, on pages that are cut, repeated, scaled and spaced at random.
   Where a page is spaced anew inside a side road, only the lines over each place are compared, since
-  the program doesn't follow a missing line there (see NOTES.md).
+  the program doesn't follow a missing line there (see Limits).
 - Roads with tapers, on pages that are cut and repeated at random, but all at one scale. A single
   taper is also cut between pages of different scales.
 - A line that shifts or changes pattern, cut at each column nearby, against the same line on one
-  page. Within two columns of the cut, a change is only checked to be painted (see NOTES.md).
+  page. Within two columns of the cut, a change is only checked to be painted (see Limits).
+- Two pages with any tags, which come to the join through side roads, shifts and forks. Where they
+  touch, the lines that are matched are checked, and where they repeat a stretch, the flag is.
 
 A road of 20,000 pages takes about a second and 300 MB.
