@@ -1,5 +1,5 @@
 #!/bin/sh
-# Runs two very long roads, and one page of 200,000 columns, and checks their totals.
+# Runs three very long roads, and one page of 200,000 columns, and checks their totals.
 set -eu
 
 # Each page repeats 100 ft, adds 400 ft, and has a turn bay whose lane line starts abruptly.
@@ -42,3 +42,17 @@ awk 'BEGIN {
 }' > bays
 timeout 20 "$PROGRAM" bays > out
 grep -E '^white +112,000,000 ft' out
+
+# Each page only touches the last, and has its white line on the other side of the yellow one.
+awk 'BEGIN {
+  for (page = 0; page < 20000; page++) {
+    printf "  |%-39d|%d\n", page * 4000, page * 4000 + 4000
+    white = "W -----------------------------------------"
+    if (page % 2) print white
+    print "Y -----------------------------------------"
+    if (page % 2 == 0) print white
+  }
+}' > slid
+timeout 20 "$PROGRAM" slid > out
+test "$(grep -c 'yellow (line' out)" = 1
+grep -E '^yellow +80,000,000 ft' out
