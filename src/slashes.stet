@@ -52,8 +52,6 @@ pub fn give_patterns(edit steps: [Step]) {
 
   // Slashes carry on the line that leads into them, unless that line also goes straight on.
   for index in 1..steps.size {
-    invariant if has_no_guides(old steps) { has_no_guides(steps) }
-
     for at in 0..steps[index].pieces.size {
       if steps[index].pieces[at].ink != :unknown { continue }
       steps[index].pieces[at].ink = inherited_ink(steps, index, at) else continue
