@@ -32,7 +32,8 @@
 - A broken line that stops one column short of its page's edge, or of a slash, reaches it.
 - Any other line that stops one column short of a join reaches it, as a broken line, if the other
   page has a broken line there to meet it. A lone mark at a join takes its pattern from the other
-  page. Both need the lines at the join to pair up, row for row or from the top, whatever their tags.
+  page. Both need the lines at the join to pair up, row for row or from the top. Tags aren't used
+  for that.
 - A change of pattern is accepted within two columns of a page's edge, though those columns may
   then be painted in the wrong pattern.
 - A lone mark is refused, except in a page's first or last column, where it's the tip of a line on
