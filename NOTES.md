@@ -11,6 +11,10 @@
    page's scale.
 7. A sketch that can't be read is refused with the place of the mistake, and gives no quantities.
 8. Where two pages only touch and each tags one line yellow there, it's the same stripe.
+9. The runs together paint every part of every pass exactly once, so they use just the paint that
+   PAINT lists.
+10. A run in a lane never goes against that lane's traffic.
+11. Between fills, the truck never needs more of a color than its tank holds.
 
 ## Other rules
 - The notation is this program's own. Whatever it doesn't recognize is refused, with its line and
@@ -85,3 +89,16 @@
 - Shoulders and medians are listed as lanes. An arrow that's in no lane is ignored.
 - An arrow in a lane's first or last column is in that lane. If just that column of the lane is on a
   page, the arrow has to be drawn on the page that has the rest.
+- A lane borders only the nearest line on each side. Where that's missing, as at a side road, the
+  lane borders nothing on that side. A turn arrow doesn't stop a lane from being driven.
+- Of lanes that border as much line that no run has, a `>` lane is chosen first, and then the lower
+  number. Of runs that start equally near the truck, the one that was chosen first is driven first.
+- A run is one drive from the first place that it takes to the last, so both sides may be `off` in
+  between. "Driven" counts from the plan's first marker, and has no trip for a refill.
+- Dashes lie in the same places whichever way they're painted, and however a line is split between
+  runs. A timer takes a dash that's cut short as whole. Where PASSES starts a line's dashes again
+  in the same pattern, its run has a `change` row too.
+- The truck starts full, and what's left carries over between runs. It fills both tanks just before
+  the first hundredth that it hasn't the paint for, so ending exactly empty needs no refill. Both
+  sides and both halves draw on the one tank of their color.
+- A tank that paints less than 100 ft or m is refused before the sketch is read.
