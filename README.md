@@ -111,6 +111,12 @@ These can be misread, so draw around them.
 - **A change of pattern within two columns of a page's edge.** One or two marks can't always show
   their pattern, so those columns may be painted in the wrong one. Cut the page at least three
   columns from the change.
+- **A broken line that stops one long column short of a page's edge.** That column is taken for a
+  gap between dashes, however long it is. So the line is painted up to the edge, and its lane isn't
+  flagged there. Add a column, so that the line stops at least two short of the edge.
+- **A lone mark at a join that's slid.** A lone mark, or a gap of one column, is read before the
+  later page is slid to its `Y` line, so it can take its pattern from the wrong line. Draw the line
+  at least three columns onto the page, or put each line on the same row of both pages.
 - **A lane that's dropped and comes back within the reach.** It looks like a side road, and isn't
   flagged. Draw its line on another row when it comes back, or give a `--reach` that's shorter than
   the gap.
