@@ -4,7 +4,7 @@ import ./distance { Distance }
 import ./job { Length }
 import ./matching
 import ./passes { Tracing }
-import ./spaces { Space }
+import ./spaces { Border, Space }
 import ./step { Step, is_unbroken }
 
 pub table Ending | label: Str {
@@ -18,8 +18,16 @@ pub table Ending | label: Str {
 // Either end of a lane. `row` is the sketch's line just inside the lane's upper side.
 pub data End { at: Distance, row: Int, ending: Ending }
 
-// `above` and `below` are the positions of the passes along its sides.
-pub data Lane { start: End, end: End, arrows: List<Arrow>, above: List<Int>, below: List<Int> }
+// `above` and `below` are the positions of the passes along its sides. Its `borders` run from its
+// start to its end.
+pub data Lane {
+  start: End,
+  end: End,
+  arrows: List<Arrow>,
+  above: List<Int>,
+  below: List<Int>,
+  borders: List<Border>,
+}
 
 pub fn Lane.vanishing_ends(self) -> List<End> {
   claim every end: End {
@@ -130,6 +138,7 @@ pub fn find(steps: [Step], tracing: Tracing, reach: Length) -> List<Lane> {
       arrows: Arrow.all.filter(arrow => lane.has(arrow)),
       above: lane.above.keys(),
       below: lane.below.keys(),
+      borders: lane.borders,
     }
   })
 }

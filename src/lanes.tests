@@ -36,6 +36,38 @@ test "a lane opens and closes by tapers, even where its lane line falls short" {
   expect (through.above, through.below, extra.below) == ([0], [1, 2], [1])
 }
 
+// Returns a line for each lane, such as "0-50 1/2, 50-80 1/-", with the passes above and below it.
+fn borders_of(lines: [Str]) -> List<Text> {
+  read_sketch(lines.join("\n")).lanes.map(
+    lane => lane.borders
+      .map(border => {
+        sides = [border.above, border.below].map(side => side.map(pass => "{pass + 1}") else "-")
+        "{border.from / 100}-{border.to / 100} {sides[0]}/{sides[1]}"
+      })
+      .join(", ")
+  )
+}
+
+test "a lane borders its tapers, and nothing where its lane line falls short" {
+  sketch = [
+    `|0        |100      |200`,
+    `---------------------`,
+    "",
+    `--\    - - - -    /--`,
+    `   \             /`,
+    `    \-----------/`,
+  ]
+  expect borders_of(sketch) == [
+    "0-20 1/2, 20-70 1/-, 70-130 1/3, 130-180 1/-, 180-200 1/2",
+    "20-70 -/2, 70-130 3/2, 130-180 -/2",
+  ]
+}
+
+test "a lane borders only the nearer of two lines that are side by side" {
+  sketch = [`|0        |100`, `-----------`, `   -----`, "", `-----------`]
+  expect borders_of(sketch) == ["0-30 1/2, 30-70 3/2, 70-100 1/2"]
+}
+
 test "a lane vanishes when its outer line stops" {
   sketch = [
     `|0        |100      |200`,

@@ -13,7 +13,11 @@ pub fn Span.has_room(self) -> Bool { @bottom - @top >= 2 }
 
 pub fn Span.overlap(self, other: Span) -> Int { min(@bottom, other.bottom) - max(@top, other.top) }
 
-// It covers the steps from `first` to `last`. `above` and `below` are the passes beside it.
+// A length of a space, with the position of the pass that's painted on each side of it there.
+pub data Border { from: Distance, to: Distance, above: Int?, below: Int? }
+
+// It covers the steps from `first` to `last`. `above` and `below` are the passes beside it, even
+// across a gap, and `borders` says where each is painted.
 pub data Space {
   first: Int,
   last: Int,
@@ -22,6 +26,7 @@ pub data Space {
   ever_has_room: Bool,
   above: Set<Int> = Set(),
   below: Set<Int> = Set(),
+  borders: List<Border> = [],
   arrows: List<(Distance, Arrow)> = [],
 }
 
@@ -53,6 +58,13 @@ pub fn find(steps: [Step], tracing: Tracing) -> List<Space> {
       if closing.has_room() { space.ever_has_room = true }
       if tracing.owners[index][upper] is some(pass) { space.above.add(pass) }
       if tracing.owners[index][lower] is some(pass) { space.below.add(pass) }
+      space.add_border(Border {
+        from: step.from,
+        to: step.to,
+        above: if step.pieces[upper].ink == :bare { none } else { tracing.owners[index][upper] },
+        below: if step.pieces[lower].ink == :bare { none } else { tracing.owners[index][lower] },
+      })
+
       space.arrows.append(arrows_within(step, opening, step.from))
       space.arrows.append(arrows_within(step, closing, step.to))
       if closing.top < closing.bottom { still_open[(closing.top, closing.bottom)] = id }
@@ -102,7 +114,19 @@ pub fn Space.append(edit self, next: Space) {
   @closing = next.closing
   @above.add_all(next.above)
   @below.add_all(next.below)
+  for border in next.borders { @add_border(border) }
   @arrows = outermost(@arrows + next.arrows)
+}
+
+// Each border starts where the one before it ends, so it only lengthens one with the same passes.
+fn Space.add_border(edit self, next: Border) {
+  if next.from == next.to { return }
+
+  if edit @borders.last() is some(last) and last.above == next.above and last.below == next.below {
+    last.to = next.to
+  } else {
+    @borders.push(next)
+  }
 }
 
 // Returns the first and the last arrow of each kind. Only these can be nearest to a lane's ends,

@@ -190,6 +190,37 @@ test "wherever a road has fewer lanes than just before or after, as many are fla
   }
 }
 
+test "each lane borders the passes on its two tracks, wherever they're painted" (
+  first: Stretch,
+  rest: List<Stretch>,
+  layout: Layout,
+  settings: Settings,
+) {
+  blocks = lay_out([first] + rest)
+  if not has_lines(blocks) { return }
+
+  reach = settings.reach_feet()
+  found = takeoff.read(draw(blocks, layout, reach), settings.job())
+  passes = model_passes(blocks, reach)
+  borders = found.lanes.flat_map(lane => lane.borders)
+  for index, block in blocks {
+    sides = List
+      .filled_by(tracks, track => track)
+      .filter(track => is_followed(blocks, index, track, reach))
+      .map(
+        track => passes.find_where(
+          pass => pass.track == track and pass.runs.any(run => run.from <= block.from < run.to)
+        )
+      )
+    over = borders.filter(border => border.from < block.to * 100 and block.from * 100 < border.to)
+    expect over.all(border => border.from <= block.from * 100 and block.to * 100 <= border.to)
+    expect over.map(border => (border.above else -1, border.below else -1)).sorted()
+      == List
+        .filled_by(max(sides.size - 1, 0), at => (sides[at] else -1, sides[at + 1] else -1))
+        .sorted()
+  }
+}
+
 type LineCount = Int where 0 <= it <= tracks
 
 // A road that gains and loses lanes on one side only, so that it's plain which lane is which.
