@@ -22,3 +22,5 @@ pub table Pattern   | label: Str          | upper: Stroke | lower: Stroke? {
 pub fn Pattern.is_spaced(self) -> Bool { self is :broken | :double_broken }
 
 pub fn Pattern.is_double(self) -> Bool { @lower is not none }
+
+pub fn Pattern.has_dashes(self) -> Bool { @upper == :broken or @lower == :broken }
