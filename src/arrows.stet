@@ -8,6 +8,12 @@ pub table Arrow | label: Str {
   turn          | "turn"
 }
 
+// The way that traffic goes. `sign` is how its distance changes.
+pub table Way | arrow: Arrow | sign: Int {
+  backward    | :backward    | -1
+  forward     | :forward     | 1
+}
+
 pub table of(glyph: Char) -> Arrow? {
   '>' or '→'               => :forward
   '<' or '←'               => :backward

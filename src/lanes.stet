@@ -1,5 +1,5 @@
 // Strings the spaces between lines into lanes, and judges how each lane starts and ends.
-import ./arrows { Arrow }
+import ./arrows { Arrow, Way }
 import ./distance { Distance }
 import ./job { Length }
 import ./matching
@@ -35,6 +35,15 @@ pub fn Lane.vanishing_ends(self) -> List<End> {
   }
 
   [@start, @end].filter(end => end.ending == :vanishes)
+}
+
+// Returns none unless the lane has just one of `<` and `>`.
+pub fn Lane.traffic(self) -> Way? {
+  match (@arrows.has(:backward), @arrows.has(:forward)) {
+    (true, false) => :backward
+    (false, true) => :forward
+    else => none
+  }
 }
 
 type Side = start | end
