@@ -12,7 +12,9 @@ pub data Stretch { start: Distance, end: Distance, left: Line?, right: Line? } w
 pub fn Stretch.length(self) -> Distance { (@end - @start).abs() }
 
 // Each stretch starts where the one before it ends. There's no `lane` if the road is closed.
-pub data Run { lane: Int?, way: Way, stretches: List<Stretch> } where stretches.size > 0
+// `number` is 0 until the runs are put in order.
+pub data Run { lane: Int?, way: Way, stretches: List<Stretch>, number: Int = 0 }
+  where stretches.size > 0
 
 pub fn Run.start(self) -> Distance { @stretches[0].start }
 pub fn Run.end(self) -> Distance { @stretches[@stretches.size - 1].end }

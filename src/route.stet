@@ -1,0 +1,52 @@
+// Plans the truck's runs, and the order that it drives them in.
+import sorted { SortedSet }
+import ./distance { Distance }
+import ./parts
+import ./runs { Run }
+import ./shares
+import ./takeoff { Takeoff }
+
+// Returns the runs in the order that they're driven.
+pub fn plan(found: Takeoff) -> List<Run> {
+  chosen = shares.divide(parts.cut(found.passes, found.lanes), found.lanes, found.passes.size)
+  var route = chosen.map(share => runs.lay_out(share))
+  number_as_driven(edit route, found.road.from())
+  route.sort_by(run => run.number)
+  route
+}
+
+// The runs come in the order that they were chosen, which settles a tie.
+fn number_as_driven(edit route: [Run], first_marker: Distance) {
+  var waiting =
+    SortedSet.of(List.filled_by(route.size, index => (Int(route[index].start()), index)))
+  var truck = first_marker, number = 0
+  while nearest(waiting, truck) is some((start, index)) {
+    _ = waiting.remove((start, index))
+    number += 1
+    route[index].number = number
+    truck = route[index].end()
+  }
+}
+
+// `waiting` has the start and the position of each run that hasn't been driven.
+fn nearest(waiting: SortedSet<(Int, Int)>, truck: Distance) -> (Int, Int)? {
+  // Look forward from the truck, and from the last start behind it, since runs may share a start.
+  var starts: List<Int> = [truck]
+  if waiting.iter().less_than((truck, 0)).descending().first() is some((behind, _)) {
+    starts.push(behind)
+  }
+
+  firsts: List<(Int, Int)> = starts.filter_map(start => waiting.iter().at_least((start, 0)).first())
+  firsts.min_by(((start, index)) => ((start - truck).abs(), index))
+}
+
+// Returns the whole distance to the last stop, in runs and between them.
+pub fn driven(route: [Run], first_marker: Distance) -> Int {
+  var total = 0, truck = first_marker
+  for run in route {
+    total += (run.start() - truck).abs() + (run.end() - run.start()).abs()
+    truck = run.end()
+  }
+
+  total
+}
