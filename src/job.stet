@@ -6,7 +6,14 @@ pub type Length = Int where 1 <= it <= max_distance
 
 // `coverage` is the length of line that a gallon or a liter paints. `reach` is the furthest
 // that a lane is followed where its line isn't painted.
-pub data Job { units: Units, dash: Length, gap: Length, coverage: Length, reach: Length }
+pub data Job {
+  units: Units,
+  dash: Length,
+  gap: Length,
+  coverage: Length,
+  reach: Length,
+  shows_route: Bool = false,
+}
 
 pub table Units | length: Str | volume: Str {
   feet          | "ft"        | "gal"

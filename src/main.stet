@@ -16,6 +16,7 @@ data Options {
   gap: Length?,       // the space between dashes (30 ft or 9 m)
   coverage: Length?,  // the length that a gallon or a liter paints (320 ft or 26 m)
   reach: Length?,     // how far to follow a lane where its line is missing (500 ft or 150 m)
+  route: Bool,        // plan the truck's runs
 }
 
 Options is cli.Cli { file as "FILE" }
@@ -31,6 +32,7 @@ fn Options.job(self) -> Job {
     gap: @gap?.units else usual.gap,
     coverage: @coverage?.units else usual.coverage,
     reach: @reach?.units else usual.reach,
+    shows_route: @route,
   }
 }
 

@@ -1,12 +1,17 @@
 // Writes the crew's sheet.
 import unicode
-import ./distance { Notation, amount_text }
+import ./arrows { Way }
+import ./distance { Distance, Notation, amount_text }
 import ./job { Job }
 import ./lanes { End, Lane }
 import ./paint
+import ./parts { Line }
 import ./passes { Pass }
+import ./pattern { Pattern }
 import ./repeats { Disagreement }
 import ./road { Road }
+import ./route
+import ./runs
 import ./takeoff { Takeoff }
 
 // True if `sheet` has the flag for each end of a lane that vanishes.
@@ -24,13 +29,14 @@ pub fn write(takeoff: Takeoff) -> Text {
   claim flags_every_lane(result, takeoff)
 
   notation = takeoff.road.notation
-  sections = [
+  var sections: List<Text> = [
     heading(takeoff.road, takeoff.job),
     passes_table(takeoff.passes, notation, takeoff.job),
     lanes_table(takeoff.lanes, notation),
     paint_table(takeoff.passes, takeoff.job),
-    flags(takeoff),
   ]
+  if takeoff.job.shows_route { sections.push(route_table(takeoff)) }
+  sections.push(flags(takeoff))
   sections.join("\n")
 }
 
@@ -93,6 +99,46 @@ fn paint_table(passes: [Pass], job: Job) -> Text {
     "{amount_text(load.volume)} {job.units.volume}",
   ])
   "PAINT\n" + unicode.format_table(rows, [:left, :right, :right])
+}
+
+fn route_table(takeoff: Takeoff) -> Text {
+  notation = takeoff.road.notation
+  planned = route.plan(takeoff)
+  var rows: List<List<Text>> = [["Run", "Lane", "At", "Action", "Left", "Right"]]
+  for run in planned {
+    lane = run.lane.map(position => "{position + 1}") else "closed"
+    for index, stretch in run.stretches {
+      rows.push([
+        if index == 0 { "{run.number}" } else { "" },
+        if index == 0 { "{lane} {run.way.arrow.label}" } else { "" },
+        notation.place(stretch.start),
+        if index == 0 { "start" } else { "change" },
+        side_text(stretch.left, stretch.start, run.way, takeoff.job),
+        side_text(stretch.right, stretch.start, run.way, takeoff.job),
+      ])
+    }
+
+    rows.push(["", "", notation.place(run.end()), "stop"])
+  }
+
+  driven = with_unit(route.driven(planned, takeoff.road.from()), takeoff.job)
+  "ROUTE\n{unicode.format_table(rows, [:left, :left, :right])}Driven: {driven}\n"
+}
+
+fn side_text(side: Line?, at: Distance, way: Way, job: Job) -> Text {
+  line = side else return "off"
+  text = "{line.pass + 1} {line.color.name} {as_driven(line.pattern, way)}"
+  timer = runs.timer(line, at, way, job)
+  if timer == 0 { text } else { "{text} (timer {amount_text(timer)})" }
+}
+
+// The driver's left half comes first.
+table as_driven(pattern: Pattern, way: Way) -> Str {
+  :solid_over_broken | :forward  => "solid/broken"
+  :solid_over_broken | :backward => "broken/solid"
+  :broken_over_solid | :forward  => "broken/solid"
+  :broken_over_solid | :backward => "solid/broken"
+  _                  | _         => pattern.label
 }
 
 fn flags(takeoff: Takeoff) -> Text {
