@@ -4,8 +4,12 @@ import ./distance { max_distance }
 // In hundredths, as a Distance is.
 pub type Length = Int where 1 <= it <= max_distance
 
+// In hundredths of a gallon or a liter.
+pub type Volume = Int where it >= 1
+
 // `coverage` is the length of line that a gallon or a liter paints. `reach` is the furthest
-// that a lane is followed where its line isn't painted.
+// that a lane is followed where its line isn't painted. With a `tank`, which is what the truck
+// holds of each color, the route has refills.
 pub data Job {
   units: Units,
   dash: Length,
@@ -13,6 +17,7 @@ pub data Job {
   coverage: Length,
   reach: Length,
   shows_route: Bool = false,
+  tank: Volume? = none,
 }
 
 pub table Units | length: Str | volume: Str {

@@ -5,6 +5,7 @@ import cli
 import io
 import system
 import ./job { Job }
+import ./refills
 import ./report
 import ./takeoff
 
@@ -17,22 +18,33 @@ data Options {
   coverage: Length?,  // the length that a gallon or a liter paints (320 ft or 26 m)
   reach: Length?,     // how far to follow a lane where its line is missing (500 ft or 150 m)
   route: Bool,        // plan the truck's runs
-}
+  tank: Length?,      // plan them with refills, for this many gallons or liters of each color
+} where is_tank_allowed(tank, coverage, metric), "--tank has to paint at least 100 ft or m"
 
 Options is cli.Cli { file as "FILE" }
 
 type Hundredths = Decimal(2)
 type Length = Hundredths where 0 < it < 1_000_000_000, "has to be above 0 and below a billion"
 
+fn usual_job(is_metric: Bool) -> Job {
+  job.usual(if is_metric { :meters } else { :feet })
+}
+
+fn is_tank_allowed(tank: Length?, coverage: Length?, is_metric: Bool) -> Bool {
+  volume = tank else return true
+  refills.is_big_enough(volume.units, coverage?.units else usual_job(is_metric).coverage)
+}
+
 fn Options.job(self) -> Job {
-  usual = job.usual(if @metric { :meters } else { :feet })
+  usual = usual_job(@metric)
   Job {
     units: usual.units,
     dash: @dash?.units else usual.dash,
     gap: @gap?.units else usual.gap,
     coverage: @coverage?.units else usual.coverage,
     reach: @reach?.units else usual.reach,
-    shows_route: @route,
+    shows_route: @route or @tank is not none,
+    tank: @tank?.units,
   }
 }
 

@@ -68,6 +68,13 @@ spec fn needed(leg: Leg, job: Job) -> Int {
   }
 }
 
+pub fn leg_length(leg: Leg, job: Job) -> Int {
+  claim result == needed(leg, job)
+
+  lower = leg.pattern.lower.map(stroke => stroke_length(stroke, leg.length(), job))
+  stroke_length(leg.pattern.upper, leg.length(), job) + (lower else 0)
+}
+
 spec fn needed_by(pass: Pass, job: Job) -> Int { pass.legs.sum(leg => needed(leg, job)) }
 
 spec fn needed_in(color: Color, passes: [Pass], job: Job) -> Int {
@@ -110,7 +117,7 @@ fn pass_length(pass: Pass, job: Job) -> Int {
   claim result == needed_by(pass, job)
 
   var total = 0
-  for leg in pass.legs { total += halves(leg, job).sum() }
+  for leg in pass.legs { total += leg_length(leg, job) }
 
   total
 }

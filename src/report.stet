@@ -112,7 +112,7 @@ fn route_table(takeoff: Takeoff) -> Text {
         if index == 0 { "{run.number}" } else { "" },
         if index == 0 { "{lane} {run.way.arrow.label}" } else { "" },
         notation.place(stretch.start),
-        if index == 0 { "start" } else { "change" },
+        if stretch.starts_with_refill { "refill" } else if index == 0 { "start" } else { "change" },
         side_text(stretch.left, stretch.start, run.way, takeoff.job),
         side_text(stretch.right, stretch.start, run.way, takeoff.job),
       ])

@@ -2,6 +2,7 @@
 import sorted { SortedSet }
 import ./distance { Distance }
 import ./parts
+import ./refills
 import ./runs { Run }
 import ./shares
 import ./takeoff { Takeoff }
@@ -12,6 +13,7 @@ pub fn plan(found: Takeoff) -> List<Run> {
   var route = chosen.map(share => runs.lay_out(share))
   number_as_driven(edit route, found.road.from())
   route.sort_by(run => run.number)
+  if found.job.tank is some(tank) { refills.add(edit route, tank, found.job) }
   route
 }
 

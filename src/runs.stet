@@ -7,7 +7,13 @@ import ./shares { Share }
 
 // The truck drives from `start` to `end`, and neither side changes on the way. A side that's off
 // has no line.
-pub data Stretch { start: Distance, end: Distance, left: Line?, right: Line? } where start != end
+pub data Stretch {
+  start: Distance,
+  end: Distance,
+  left: Line?,
+  right: Line?,
+  starts_with_refill: Bool = false,
+} where start != end
 
 pub fn Stretch.length(self) -> Distance { (@end - @start).abs() }
 
