@@ -1,11 +1,13 @@
 // These tests make up a road, draw it on pages, and expect to read the same road back.
 import tasks
 import ./helpers { read_sketch }
+import ./job { Job }
 import ./lanes { Ending }
 import ./made_up { Few, Marking }
 import ./paint
 import ./pattern { Pattern }
 import ./report
+import ./route_model { expect_model_route }
 
 type Feet = Int where 1 <= it <= 200
 
@@ -147,6 +149,10 @@ fn page_of(rows: [Text], from: Int, to: Int, padding: Int) -> Text {
   ruler + "\n".repeat(padding) + rows.map(row => "{row[from..to + 1]}\n").join("")
 }
 
+fn upside_down(rows: [Text]) -> List<Text> {
+  rows.reversed().map(row => row.replace("/", "x").replace(`\`, "/").replace("x", `\`))
+}
+
 test "every lane is found, and flagged just if it has no taper, wherever the pages are cut" (
   events: List<Event>,
   cuts: List<Cut>,
@@ -168,15 +174,44 @@ test "every lane is found, and flagged just if it has no taper, wherever the pag
 
   road_end = (rows[0].size - 1) * 10_00
   if has_extra_lane { expected.push((road_end, :plan_edge)) }
-  if is_upside_down {
-    rows = rows.reversed().map(row => row.replace("/", "x").replace(`\`, "/").replace("x", `\`))
-  }
+  if is_upside_down { rows = upside_down(rows) }
 
   found = read_sketch(cut_into_pages(rows, cuts))
   ends = found.lanes.flat_map(lane => [lane.start, lane.end].map(end => (Int(end.at), end.ending)))
   expect ends[..2] == [(0, :plan_edge), (road_end, :plan_edge)]
   expect ends[2..] == expected
   expect found.has_flags() == events.has(:abrupt)
+}
+
+table Traffic | glyphs: Str {
+  unmarked    | "  "
+  backward    | "< "
+  forward     | "> "
+  both        | "<>"
+}
+
+test "the route matches a model where lanes open and close, wherever the pages are cut" (
+  events: List<(Event, Traffic)>,
+  through: Traffic,
+  top: Marking,
+  cuts: List<Cut>,
+  is_upside_down: Bool,
+) {
+  var rows: List<Text> = ["", "", "", "", ""], has_extra_lane = false
+  for (event, traffic) in [(Event.nothing, Traffic.unmarked)] + events {
+    rows[0].add(top.glyphs.repeat(tile_columns / 2))
+    rows[1].add(through.glyphs.pad_start(4).pad_end(tile_columns))
+    for at, part in tile(has_extra_lane, event) { rows[2 + at].add(part.pad_end(tile_columns)) }
+    if event != :nothing { has_extra_lane = not has_extra_lane }
+    if has_extra_lane { rows[3] = "{rows[3][..rows[3].size - 4]}{traffic.glyphs}  " }
+  }
+
+  if is_upside_down { rows = upside_down(rows) }
+
+  var found = read_sketch(cut_into_pages(rows, cuts))
+  found.job.shows_route = true
+  found.job.tank = 77
+  expect_model_route(found)
 }
 
 table Scrawl | text: Str {
@@ -209,6 +244,8 @@ test "any scrawl is either refused or reported on" (pages: List<List<List<Scrawl
   }
 
   expect report.write(found).contains("FLAGS")
+  with_refills = Job { ..found.job, shows_route: true, tank: 32 }
+  expect report.write(Takeoff { ..found, job: with_refills }).contains("Driven")
   for pass in found.passes {
     for at in 1..pass.legs.size { expect pass.legs[at - 1].to <= pass.legs[at].from }
   }

@@ -10,6 +10,7 @@ import ./mistake { Mistake }
 import ./paint
 import ./pattern { Color, Pattern }
 import ./report
+import ./route_model { expect_model_route }
 import ./takeoff
 
 type Feet = Int where 1 <= it <= 40
@@ -219,6 +220,32 @@ test "each lane borders the passes on its two tracks, wherever they're painted" 
         .filled_by(max(sides.size - 1, 0), at => (sides[at] else -1, sides[at + 1] else -1))
         .sorted()
   }
+}
+
+// How many feet more than the least a tank paints, before it's rounded to a volume.
+type Spare = Int where 0 <= it <= 150
+
+test "the route matches a model, with any lanes, arrows, dashes and tank" (
+  first: Stretch,
+  rest: List<Stretch>,
+  usual_arrows: [Arrow; tracks],
+  layout: Layout,
+  settings: Settings,
+  spare: Spare?,
+) {
+  // A block with no arrow of its own gets one, so that many lanes can be driven.
+  var stretches = [first] + rest
+  for index, edit stretch in stretches {
+    track = index % tracks
+    stretch.sign = stretch.sign else Sign { track, arrow: usual_arrows[track] }
+  }
+
+  blocks = lay_out(stretches)
+  if not has_lines(blocks) { return }
+
+  tank = spare.map(feet => ((100 + feet) * 100).ceil_div(settings.coverage))
+  sketch = draw(blocks, layout, settings.reach_feet())
+  expect_model_route(takeoff.read(sketch, Job { ..settings.job(), shows_route: true, tank }))
 }
 
 type LineCount = Int where 0 <= it <= tracks
