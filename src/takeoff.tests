@@ -214,6 +214,25 @@ test "the route matches a model where lanes open and close, wherever the pages a
   expect_model_route(found)
 }
 
+// A line that starts and ends at one of a few places, so that there are many ties, and the traffic
+// below it.
+data Strip { marking: Marking, from: Few, to: Few, traffic: Traffic }
+
+test "the route matches a model where many lanes compete for the same lines" (strips: [Strip; 9]) {
+  var sketch = "|0".pad_end(24) + "|120\n"
+  for strip in strips {
+    glyphs = strip.marking.glyphs
+    line = glyphs.repeat(3 * (strip.to - strip.from).abs() + 3) + glyphs[..1]
+    sketch.add("{" ".repeat(6 * min(strip.from, strip.to))}{line}\n")
+    sketch.add("{"  {strip.traffic.glyphs}  ".repeat(4)}\n")
+  }
+
+  var found = read_sketch(sketch)
+  found.job.shows_route = true
+  found.job.tank = 33
+  expect_model_route(found)
+}
+
 table Scrawl | text: Str {
   solid      | "---"
   dash       | "- "
