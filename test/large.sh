@@ -1,5 +1,5 @@
 #!/bin/sh
-# Runs three very long roads, and one page of 200,000 columns, and checks their totals.
+# Runs very long and very wide roads, and checks their totals and their routes.
 set -eu
 
 # Each page repeats 100 ft, adds 400 ft, and has a turn bay whose lane line starts abruptly.
@@ -56,3 +56,34 @@ awk 'BEGIN {
 timeout 20 "$PROGRAM" slid > out
 test "$(grep -c 'yellow (line' out)" = 1
 grep -E '^yellow +80,000,000 ft' out
+
+# Of 20,000 lanes side by side, every other one gets a run, from alternate ends of the road. The last
+# line takes a trip there and back.
+awk 'BEGIN {
+  print "|0        |1000"
+  for (lane = 0; lane < 20000; lane++) {
+    print "-----------"
+    print lane % 4 < 2 ? "   >" : "   <"
+  }
+  print "-----------"
+}' > abreast
+timeout 20 "$PROGRAM" --route abreast > out
+grep -E '^Driven: 10,002,000 ft' out
+
+# One lane runs past 40,000 bays, which face the other way and get a run each on the way back.
+# The yellow line always runs out first, and takes just 6,000 tanks.
+awk 'BEGIN {
+  for (page = 0; page < 40000; page++) {
+    printf "|%-11d|%d\n", page * 1200, page * 1200 + 1200
+    print "-------------"
+    print " >"
+    print "    ---"
+    print "     <"
+    print "============="
+  }
+}' > facing
+code=0
+timeout 20 "$PROGRAM" --tank 50 facing > out || code=$?
+test "$code" = 1
+grep -E '^Driven: 95,999,600 ft' out
+test "$(grep -c ' refill ' out)" = 5999
