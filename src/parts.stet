@@ -27,14 +27,58 @@ data Neighbor { lane: Int, from: Distance, to: Distance }
 // The lanes on each side of a pass, in order along the road.
 data Neighbors { above: List<Neighbor> = [], below: List<Neighbor> = [] }
 
+// The number of legs that call for `line` over the hundredth that starts `at` a distance.
+pub spec fn legs_over(passes: [Pass], line: Line, at: Int) -> Int {
+  pass = passes.get(line.pass) else return 0
+  if line.color == pass.color() { pass.legs.count(leg => calls_for(leg, line, at)) } else { 0 }
+}
+
+spec fn calls_for(leg: Leg, line: Line, at: Int) -> Bool {
+  leg.from <= at < leg.to
+    and line.pattern == leg.pattern
+    and if leg.pattern is :solid | :double_solid {
+      line.first_dash is none
+    } else {
+      line.first_dash == leg.from
+    }
+}
+
+pub spec fn parts_over(parts: [Part], line: Line, at: Int) -> Int {
+  parts.count(part => part.line == line and part.from <= at < part.to)
+}
+
 pub fn cut(passes: [Pass], lanes: [Lane]) -> List<Part> {
+  claim every line: Line, at: Distance {
+    parts_over(result, line, at) == legs_over(passes, line, at)
+  }
+
   neighbors = find_neighbors(passes.size, lanes)
   var parts = List<Part>()
   for index, pass in passes {
-    color = pass.color()
-    for leg in pass.legs {
-      parts.append(cut_leg(leg, Line(index, color, leg), neighbors[index]))
+    invariant every line: Line, at: Distance {
+      parts_over(parts, line, at) == if line.pass < index { legs_over(passes, line, at) } else { 0 }
     }
+
+    parts.append(cut_pass(index, pass, neighbors[index]))
+  }
+
+  parts
+}
+
+fn cut_pass(index: Int, pass: Pass, neighbors: Neighbors) -> List<Part> {
+  claim every line: Line, at: Distance {
+    parts_over(result, line, at)
+      == if line.pass == index and line.color == pass.color() {
+        pass.legs.count(leg => calls_for(leg, line, at))
+      } else {
+        0
+      }
+  }
+
+  color = pass.color()
+  var parts = List<Part>()
+  for leg in pass.legs {
+    parts.append(cut_leg(leg, Line(index, color, leg), neighbors))
   }
 
   parts
@@ -59,8 +103,16 @@ fn find_neighbors(pass_count: Size, lanes: [Lane]) -> List<Neighbors> {
 }
 
 fn cut_leg(leg: Leg, line: Line, neighbors: Neighbors) -> List<Part> {
+  claim every other: Line, at: Distance {
+    parts_over(result, other, at) == if other == line and leg.from <= at < leg.to { 1 } else { 0 }
+  }
+
   var parts = List<Part>(), from = leg.from
   while from < leg.to {
+    invariant leg.from <= from <= leg.to and every other: Line, at: Distance {
+      parts_over(parts, other, at) == if other == line and leg.from <= at < from { 1 } else { 0 }
+    }
+
     (lane_above, above_until) = lane_at(neighbors.above, from)
     (lane_below, below_until) = lane_at(neighbors.below, from)
     to = min(leg.to, min(above_until, below_until))

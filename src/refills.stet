@@ -5,7 +5,7 @@ import ./paint
 import ./parts { Line }
 import ./passes { Leg }
 import ./pattern { Color }
-import ./runs { Run, Stretch }
+import ./runs { Run, Stretch, runs_over, stretches_over }
 
 // The least that a tank may paint, in feet or meters.
 const shortest_fill = 100_00
@@ -46,21 +46,44 @@ fn side_paint(side: Line?, from: Distance, to: Distance, color: Color, job: Job)
 // The truck starts full, and what's left carries over between runs.
 pub fn add(edit route: [Run], tank: Volume, job: Job) {
   require is_big_enough(tank, job.coverage)
+  claim every line: Line, at: Distance {
+    runs_over(route, line, at) == runs_over(old route, line, at)
+  }
 
   var used = Used {}
   for edit run in route {
-    var driven = List<Stretch>()
-    for stretch in run.stretches { drive(edit driven, edit used, stretch, tank, job) }
-    run.stretches = driven
+    run.stretches = drive_run(run.stretches, edit used, tank, job)
   }
+}
+
+fn drive_run(stretches: [Stretch], edit used: Used, tank: Volume, job: Job) -> List<Stretch> {
+  claim every line: Line, at: Distance {
+    stretches_over(result, line, at) == stretches_over(stretches, line, at)
+  }
+
+  var driven = List<Stretch>()
+  for stretch in stretches { drive(edit driven, edit used, stretch, tank, job) }
+
+  driven
 }
 
 // Adds a stretch to those that have been driven, cut just before each hundredth that the truck
 // hasn't the paint for.
 fn drive(edit driven: List<Stretch>, edit used: Used, stretch: Stretch, tank: Volume, job: Job) {
+  claim every line: Line, at: Distance {
+    stretches_over(driven, line, at)
+      == stretches_over(old driven, line, at) + stretch.count_over(line, at)
+  }
+
   sign = (stretch.end - stretch.start).sign()
   var rest = stretch
   while not used.after(rest, job).fits(tank, job) {
+    invariant rest.end == stretch.end and (rest.end - rest.start).sign() == sign
+    invariant every line: Line, at: Distance {
+      stretches_over(driven, line, at) + rest.count_over(line, at)
+        == stretches_over(old driven, line, at) + stretch.count_over(line, at)
+    }
+
     length = rest.length().partition_point(done => {
       used.after(Stretch { ..rest, end: rest.start + sign * (done + 1) }, job).fits(tank, job)
     })

@@ -1,16 +1,23 @@
 // Plans the truck's runs, and the order that it drives them in.
 import sorted { SortedSet }
 import ./distance { Distance }
-import ./parts
+import ./parts { Line, legs_over }
 import ./refills
-import ./runs { Run }
+import ./runs { Run, runs_over }
 import ./shares
 import ./takeoff { Takeoff }
 
 // Returns the runs in the order that they're driven.
 pub fn plan(found: Takeoff) -> List<Run> {
+  // Each hundredth of each pass is painted once, in its color and pattern and with its dashes where
+  // PASSES has them, and nothing else is.
+  claim every line: Line, at: Distance {
+    runs_over(result, line, at) == legs_over(found.passes, line, at)
+  }
+
   chosen = shares.divide(parts.cut(found.passes, found.lanes), found.lanes, found.passes.size)
-  var route = chosen.map(share => runs.lay_out(share))
+  var route = List<Run>()
+  for share in chosen { route.push(runs.lay_out(share)) }
   number_as_driven(edit route, found.road.from())
   route.sort_by(run => run.number)
   if found.job.tank is some(tank) { refills.add(edit route, tank, found.job) }

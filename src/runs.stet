@@ -1,8 +1,8 @@
 // Lays out a run as its driver meets it.
 import ./arrows { Way }
-import ./distance { Distance }
+import ./distance { Distance, max_distance }
 import ./job { Job }
-import ./parts { Line, Part }
+import ./parts { Line, Part, parts_over }
 import ./shares { Share }
 
 // The truck drives from `start` to `end`, and neither side changes on the way. A side that's off
@@ -25,7 +25,28 @@ pub data Run { lane: Int?, way: Way, stretches: List<Stretch>, number: Int = 0 }
 pub fn Run.start(self) -> Distance { @stretches[0].start }
 pub fn Run.end(self) -> Distance { @stretches[@stretches.size - 1].end }
 
+// The number of sides that paint `line` over the hundredth that starts `at` a distance.
+pub spec fn Stretch.count_over(self, line: Line, at: Int) -> Int {
+  if min(@start, @end) <= at < max(@start, @end) {
+    Int(@left == line) + Int(@right == line)
+  } else {
+    0
+  }
+}
+
+pub spec fn stretches_over(stretches: [Stretch], line: Line, at: Int) -> Int {
+  stretches.sum(stretch => stretch.count_over(line, at))
+}
+
+pub spec fn runs_over(runs: [Run], line: Line, at: Int) -> Int {
+  runs.sum(run => stretches_over(run.stretches, line, at))
+}
+
 pub fn lay_out(share: Share) -> Run {
+  claim every line: Line, at: Distance {
+    stretches_over(result.stretches, line, at) == share.count_over(line, at)
+  }
+
   upper = share.upper.sorted_by(part => part.from)
   lower = share.lower.sorted_by(part => part.from)
   var stretches = along_road(upper, lower)
@@ -39,20 +60,31 @@ pub fn lay_out(share: Share) -> Run {
 // Returns the stretches for going toward the higher markers, when the upper line is on the left.
 fn along_road(upper: [Part], lower: [Part]) -> List<Stretch> {
   require is_in_order(upper), is_in_order(lower)
+  claim every line: Line, at: Distance {
+    stretches_over(result, line, at) == parts_over(upper, line, at) + parts_over(lower, line, at)
+  }
 
-  var places: List<Distance> = (upper + lower).flat_map(part => [part.from, part.to]).sorted()
-  places.dedup()
-
+  parts = upper + lower
+  var start = parts.map(part => part.from).min() else return []
+  stop = parts.map(part => part.to).max() else return []
   var stretches = List<Stretch>()
-  for index in 1..places.size {
-    start = places[index - 1]
-    left = line_at(upper, start)
-    right = line_at(lower, start)
-    if edit stretches.last() is some(last) and last.left == left and last.right == right {
-      last.end = places[index]
-    } else {
-      stretches.push(Stretch { start, end: places[index], left, right })
+  while start < stop {
+    invariant if stretches.last() is some(last) { last.start < last.end == start }
+    invariant every line: Line, at: Distance {
+      stretches_over(stretches, line, at)
+        == if at < start { parts_over(upper, line, at) + parts_over(lower, line, at) } else { 0 }
     }
+
+    (left, left_until) = line_at(upper, start)
+    (right, right_until) = line_at(lower, start)
+    end = min(left_until, right_until)
+    if edit stretches.last() is some(last) and last.left == left and last.right == right {
+      last.end = end
+    } else {
+      stretches.push(Stretch { start, end, left, right })
+    }
+
+    start = end
   }
 
   stretches
@@ -63,10 +95,16 @@ fn is_in_order(side: [Part]) -> Bool {
   every i in 1..side.size { side[i - 1].to <= side[i].from }
 }
 
-// Returns the line over the hundredth that starts `at` a place.
-fn line_at(side: [Part], at: Distance) -> Line? {
-  part = try side.get(side.partition_point(earlier => earlier.to <= at))
-  if part.from <= at { part.line } else { none }
+// Returns the line over the hundredth that starts at a place, and how far that holds.
+fn line_at(side: [Part], place: Distance) -> (Line?, Distance) {
+  proved require is_in_order(side) and place < max_distance
+  claim place < result.1
+  claim every line: Line, at: Distance {
+    if place <= at < result.1 { parts_over(side, line, at) == Int(result.0 == line) }
+  }
+
+  next = side.get(side.partition_point(part => part.to <= place)) else return (none, max_distance)
+  if next.from <= place { (next.line, next.to) } else { (none, next.from) }
 }
 
 fn Stretch.turned(self) -> Stretch {

@@ -1,14 +1,27 @@
 // Chooses the lanes to drive in, and gives each part of each pass to one run.
 import ./arrows { Way }
+import ./distance { Distance }
 import ./lanes { Lane }
-import ./parts { Part }
+import ./parts { Line, Part, parts_over }
 
 // What one run paints. It has no `lane` if the road has to be closed for it. `upper` and `lower`
 // are the parts on each side of the truck, as the page shows them.
 pub data Share { lane: Int?, way: Way, upper: List<Part> = [], lower: List<Part> = [] }
 
+pub spec fn Share.count_over(self, line: Line, at: Int) -> Int {
+  parts_over(@upper, line, at) + parts_over(@lower, line, at)
+}
+
+pub spec fn shares_over(shares: [Share], line: Line, at: Int) -> Int {
+  shares.sum(share => share.count_over(line, at))
+}
+
 // Returns the shares in the order that they're chosen.
 pub fn divide(parts: [Part], lanes: [Lane], pass_count: Size) -> List<Share> {
+  claim every line: Line, at: Distance {
+    shares_over(result, line, at) == parts_over(parts, line, at)
+  }
+
   chosen = choose_lanes(parts, lanes)
   turns = Map.of_pairs(List.filled_by(chosen.size, turn => (chosen[turn], turn)))
   var shares = chosen.map(lane => {
@@ -16,7 +29,12 @@ pub fn divide(parts: [Part], lanes: [Lane], pass_count: Size) -> List<Share> {
   })
 
   shares.grow_by(pass_count, Share { lane: none, way: :forward })
-  for part in parts {
+  prove every share in shares { share.upper.size == 0 and share.lower.size == 0 }
+  for done, part in parts {
+    invariant every line: Line, at: Distance {
+      shares_over(shares, line, at) == parts_over(parts[..done], line, at)
+    }
+
     first_turn = part.lanes().filter_map(lane => turns.get(lane)).min()
     edit share = shares[first_turn else (chosen.size + part.line.pass)]
     is_below = share.lane is not none and share.lane == part.lane_above
