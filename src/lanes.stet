@@ -37,8 +37,15 @@ pub fn Lane.vanishing_ends(self) -> List<End> {
   [@start, @end].filter(end => end.ending == :vanishes)
 }
 
+// True if the lane has an arrow for going `way`, and none for going the other way.
+pub spec fn Lane.is_one_way(self, way: Way) -> Bool {
+  @arrows.has(:forward) == (way == :forward) and @arrows.has(:backward) == (way == :backward)
+}
+
 // Returns none unless the lane has just one of `<` and `>`.
 pub fn Lane.traffic(self) -> Way? {
+  claim every way: Way { (result == way) == @is_one_way(way) }
+
   match (@arrows.has(:backward), @arrows.has(:forward)) {
     (true, false) => :backward
     (false, true) => :forward

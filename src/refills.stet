@@ -1,11 +1,12 @@
 // Finds where the truck has to fill its tanks. Paint is measured by the length that it covers.
+import ./arrows { Way }
 import ./distance { Distance }
 import ./job { Job, Length, Volume }
 import ./paint
 import ./parts { Line }
 import ./passes { Leg }
 import ./pattern { Color }
-import ./runs { Run, Stretch, runs_over, stretches_over }
+import ./runs { Run, Stretch, is_one_drive, runs_over, stretches_over }
 
 // The least that a tank may paint, in feet or meters.
 const shortest_fill = 100_00
@@ -50,6 +51,13 @@ pub fn add(edit route: [Run], tank: Volume, job: Job) {
     runs_over(route, line, at) == runs_over(old route, line, at)
   }
 
+  claim route.size == (old route).size and every i, run in route {
+    before = (old route)[i]
+    run.lane == before.lane
+      and run.way == before.way
+      and if is_one_drive(before.stretches, run.way) { is_one_drive(run.stretches, run.way) }
+  }
+
   var used = Used {}
   for edit run in route {
     run.stretches = drive_run(run.stretches, edit used, tank, job)
@@ -61,8 +69,24 @@ fn drive_run(stretches: [Stretch], edit used: Used, tank: Volume, job: Job) -> L
     stretches_over(result, line, at) == stretches_over(stretches, line, at)
   }
 
+  claim every way: Way {
+    if is_one_drive(stretches, way) { is_one_drive(result, way) }
+  }
+
   var driven = List<Stretch>()
-  for stretch in stretches { drive(edit driven, edit used, stretch, tank, job) }
+  for done, stretch in stretches {
+    invariant if done == 0 {
+      driven.size == 0
+    } else {
+      driven.last()?.end == stretches[done - 1].end
+    }
+
+    invariant every way: Way {
+      if is_one_drive(stretches, way) { is_one_drive(driven, way) }
+    }
+
+    drive(edit driven, edit used, stretch, tank, job)
+  }
 
   driven
 }
@@ -75,10 +99,19 @@ fn drive(edit driven: List<Stretch>, edit used: Used, stretch: Stretch, tank: Vo
       == stretches_over(old driven, line, at) + stretch.count_over(line, at)
   }
 
+  claim driven.last()?.end == stretch.end
+  claim every way: Way {
+    if is_one_drive(old driven + [stretch], way) { is_one_drive(driven, way) }
+  }
+
   sign = (stretch.end - stretch.start).sign()
   var rest = stretch
   while not used.after(rest, job).fits(tank, job) {
     invariant rest.end == stretch.end and (rest.end - rest.start).sign() == sign
+    invariant every way: Way {
+      if is_one_drive(old driven + [stretch], way) { is_one_drive(driven + [rest], way) }
+    }
+
     invariant every line: Line, at: Distance {
       stretches_over(driven, line, at) + rest.count_over(line, at)
         == stretches_over(old driven, line, at) + stretch.count_over(line, at)

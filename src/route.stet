@@ -3,8 +3,8 @@ import sorted { SortedSet }
 import ./distance { Distance }
 import ./parts { Line, legs_over }
 import ./refills
-import ./runs { Run, runs_over }
-import ./shares
+import ./runs { Run, is_one_drive, runs_over }
+import ./shares { is_with_traffic }
 import ./takeoff { Takeoff }
 
 // Returns the runs in the order that they're driven.
@@ -13,6 +13,11 @@ pub fn plan(found: Takeoff) -> List<Run> {
   // PASSES has them, and nothing else is.
   claim every line: Line, at: Distance {
     runs_over(result, line, at) == legs_over(found.passes, line, at)
+  }
+
+  // A run never turns back or skips ahead, and never goes against its lane's traffic.
+  claim every run in result {
+    is_one_drive(run.stretches, run.way) and is_with_traffic(run.lane, run.way, found.lanes)
   }
 
   chosen = shares.divide(parts.cut(found.passes, found.lanes), found.lanes, found.passes.size)

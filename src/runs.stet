@@ -42,7 +42,17 @@ pub spec fn runs_over(runs: [Run], line: Line, at: Int) -> Int {
   runs.sum(run => stretches_over(run.stretches, line, at))
 }
 
+// True if the truck goes `way` in every stretch, and each starts where the one before it ends.
+pub spec fn is_one_drive(stretches: [Stretch], way: Way) -> Bool {
+  every i in 0..stretches.size {
+    (stretches[i].start < stretches[i].end) == (way == :forward)
+      and (i == 0 or stretches[i - 1].end == stretches[i].start)
+  }
+}
+
 pub fn lay_out(share: Share) -> Run {
+  claim result.lane == share.lane and result.way == share.way
+  claim is_one_drive(result.stretches, share.way)
   claim every line: Line, at: Distance {
     stretches_over(result.stretches, line, at) == share.count_over(line, at)
   }
@@ -60,6 +70,7 @@ pub fn lay_out(share: Share) -> Run {
 // Returns the stretches for going toward the higher markers, when the upper line is on the left.
 fn along_road(upper: [Part], lower: [Part]) -> List<Stretch> {
   require is_in_order(upper), is_in_order(lower)
+  claim is_one_drive(result, :forward)
   claim every line: Line, at: Distance {
     stretches_over(result, line, at) == parts_over(upper, line, at) + parts_over(lower, line, at)
   }

@@ -16,11 +16,19 @@ pub spec fn shares_over(shares: [Share], line: Line, at: Int) -> Int {
   shares.sum(share => share.count_over(line, at))
 }
 
+// True if the truck may go `way` in that lane, or on a closed road.
+pub spec fn is_with_traffic(lane: Int?, way: Way, lanes: [Lane]) -> Bool {
+  index = lane else return way == :forward
+  lanes.get(index) is some(driven) and driven.is_one_way(way)
+}
+
 // Returns the shares in the order that they're chosen.
 pub fn divide(parts: [Part], lanes: [Lane], pass_count: Size) -> List<Share> {
   claim every line: Line, at: Distance {
     shares_over(result, line, at) == parts_over(parts, line, at)
   }
+
+  claim every share in result { is_with_traffic(share.lane, share.way, lanes) }
 
   chosen = choose_lanes(parts, lanes)
   turns = Map.of_pairs(List.filled_by(chosen.size, turn => (chosen[turn], turn)))
