@@ -5,7 +5,7 @@ import ./passes { Leg, Pass }
 import ./pattern { Color, Stroke }
 
 // Counts the hundredths of `length` that are under a dash, one at a time.
-spec fn under_dashes(length: Int, dash: Length, gap: Length) -> Int {
+pub spec fn under_dashes(length: Int, dash: Length, gap: Length) -> Int {
   if length <= 0 { return 0 }
   under_dashes(length - 1, dash, gap) + if (length - 1) % (dash + gap) < dash { 1 } else { 0 }
 }

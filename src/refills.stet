@@ -2,7 +2,7 @@
 import ./arrows { Way }
 import ./distance { Distance }
 import ./job { Job, Length, Volume }
-import ./paint
+import ./paint { under_dashes }
 import ./parts { Line }
 import ./passes { Leg }
 import ./pattern { Color }
@@ -15,21 +15,97 @@ pub fn is_big_enough(tank: Volume, coverage: Length) -> Bool {
   paint.volume(shortest_fill, coverage) <= tank
 }
 
+spec fn side_needs(side: Line?, stretch: Stretch, color: Color, job: Job) -> Int {
+  line = side else return 0
+  if line.color != color { return 0 }
+
+  from = min(stretch.start, stretch.end)
+  to = max(stretch.start, stretch.end)
+  first = line.first_dash else from
+  whole = to - from
+  dashes =
+    under_dashes(to - first, job.dash, job.gap) - under_dashes(from - first, job.dash, job.gap)
+  match line.pattern {
+    :solid => whole
+    :broken => dashes
+    :double_solid => 2 * whole
+    :double_broken => 2 * dashes
+    :solid_over_broken | :broken_over_solid => whole + dashes
+  }
+}
+
+spec fn needs(stretch: Stretch, color: Color, job: Job) -> Int {
+  side_needs(stretch.left, stretch, color, job) + side_needs(stretch.right, stretch, color, job)
+}
+
+// What's been needed since the last fill, after some stretches, if it was `carried` before them.
+spec fn since_fill(carried: Int, stretches: [Stretch], color: Color, job: Job) -> Int {
+  last = stretches.last() else return carried
+  before = since_fill(carried, stretches[..stretches.size - 1], color, job)
+  (if last.starts_with_refill { 0 } else { before }) + needs(last, color, job)
+}
+
+// True if that's no more than the tank holds, at the end of each of the stretches.
+spec fn lasts(carried: Int, stretches: [Stretch], color: Color, tank: Volume, job: Job) -> Bool {
+  stretches.size == 0
+    or (since_fill(carried, stretches, color, job) * 100 <= tank * job.coverage
+      and lasts(carried, stretches[..stretches.size - 1], color, tank, job))
+}
+
+spec fn carried_over(route: [Run], color: Color, job: Job) -> Int {
+  last = route.last() else return 0
+  since_fill(carried_over(route[..route.size - 1], color, job), last.stretches, color, job)
+}
+
+// True if, between fills, the truck never needs more of a color than its tank holds.
+pub spec fn never_runs_out(route: [Run], color: Color, tank: Volume, job: Job) -> Bool {
+  last = route.last() else return true
+  earlier = route[..route.size - 1]
+  never_runs_out(earlier, color, tank, job)
+    and lasts(carried_over(earlier, color, job), last.stretches, color, tank, job)
+}
+
 // The paint that's been used since the last fill.
 data Used { white: Int = 0, yellow: Int = 0 }
 
-fn Used.fits(self, tank: Volume, job: Job) -> Bool {
-  paint.volume(max(@white, @yellow), job.coverage) <= tank
+spec fn Used.of_color(self, color: Color) -> Int {
+  if color == :white { @white } else { @yellow }
+}
+
+// True if the truck gets from `before` to this by driving the stretches, and never runs out.
+spec fn Used.follows(self, before: Used, stretches: [Stretch], tank: Volume, job: Job) -> Bool {
+  every color: Color {
+    @of_color(color) == since_fill(before.of_color(color), stretches, color, job)
+      and lasts(before.of_color(color), stretches, color, tank, job)
+  }
+}
+
+spec fn Used.has_paint_for(self, stretch: Stretch, tank: Volume, job: Job) -> Bool {
+  every color: Color {
+    ((if stretch.starts_with_refill { 0 } else { @of_color(color) }) + needs(stretch, color, job))
+        * 100
+      <= tank * job.coverage
+  }
+}
+
+fn Used.can_paint(self, stretch: Stretch, tank: Volume, job: Job) -> Bool {
+  claim result == @has_paint_for(stretch, tank, job)
+
+  used = @after(stretch, job)
+  paint.volume(max(used.white, used.yellow), job.coverage) <= tank
 }
 
 fn Used.after(self, stretch: Stretch, job: Job) -> Used {
+  before = if stretch.starts_with_refill { Used {} } else { self }
   Used {
-    white: @white + paint_for(stretch, :white, job),
-    yellow: @yellow + paint_for(stretch, :yellow, job),
+    white: before.white + paint_for(stretch, :white, job),
+    yellow: before.yellow + paint_for(stretch, :yellow, job),
   }
 }
 
 fn paint_for(stretch: Stretch, color: Color, job: Job) -> Int {
+  claim result == needs(stretch, color, job)
+
   from = min(stretch.start, stretch.end)
   to = max(stretch.start, stretch.end)
   side_paint(stretch.left, from, to, color, job) + side_paint(stretch.right, from, to, color, job)
@@ -58,8 +134,15 @@ pub fn add(edit route: [Run], tank: Volume, job: Job) {
       and if is_one_drive(before.stretches, run.way) { is_one_drive(run.stretches, run.way) }
   }
 
+  claim every color: Color { never_runs_out(route, color, tank, job) }
+
   var used = Used {}
-  for edit run in route {
+  for done, edit run in route {
+    invariant every color: Color {
+      used.of_color(color) == carried_over(route[..done], color, job)
+        and never_runs_out(route[..done], color, tank, job)
+    }
+
     run.stretches = drive_run(run.stretches, edit used, tank, job)
   }
 }
@@ -73,14 +156,12 @@ fn drive_run(stretches: [Stretch], edit used: Used, tank: Volume, job: Job) -> L
     if is_one_drive(stretches, way) { is_one_drive(result, way) }
   }
 
+  claim used.follows(old used, result, tank, job)
+
   var driven = List<Stretch>()
   for done, stretch in stretches {
-    invariant if done == 0 {
-      driven.size == 0
-    } else {
-      driven.last()?.end == stretches[done - 1].end
-    }
-
+    invariant used.follows(old used, driven, tank, job)
+    invariant driven.last()?.end == stretches[..done].last()?.end
     invariant every way: Way {
       if is_one_drive(stretches, way) { is_one_drive(driven, way) }
     }
@@ -104,29 +185,59 @@ fn drive(edit driven: List<Stretch>, edit used: Used, stretch: Stretch, tank: Vo
     if is_one_drive(old driven + [stretch], way) { is_one_drive(driven, way) }
   }
 
-  sign = (stretch.end - stretch.start).sign()
-  var rest = stretch
-  while not used.after(rest, job).fits(tank, job) {
-    invariant rest.end == stretch.end and (rest.end - rest.start).sign() == sign
-    invariant every way: Way {
-      if is_one_drive(old driven + [stretch], way) { is_one_drive(driven + [rest], way) }
-    }
+  claim every first: Used {
+    if (old used).follows(first, old driven, tank, job) { used.follows(first, driven, tank, job) }
+  }
 
+  var rest = stretch
+  while not used.can_paint(rest, tank, job) {
+    invariant rest.end == stretch.end and (rest.start < rest.end) == (stretch.start < stretch.end)
     invariant every line: Line, at: Distance {
       stretches_over(driven, line, at) + rest.count_over(line, at)
         == stretches_over(old driven, line, at) + stretch.count_over(line, at)
     }
 
-    length = rest.length().partition_point(done => {
-      used.after(Stretch { ..rest, end: rest.start + sign * (done + 1) }, job).fits(tank, job)
-    })
+    invariant every way: Way {
+      if is_one_drive(old driven + [stretch], way) { is_one_drive(driven + [rest], way) }
+    }
 
-    place = rest.start + sign * length
-    if length > 0 { driven.push(Stretch { ..rest, end: place }) }
+    invariant every first: Used {
+      if (old used).follows(first, old driven, tank, job) { used.follows(first, driven, tank, job) }
+    }
+
+    place = used.runs_out_at(rest, tank, job)
+    if place != rest.start {
+      painted = Stretch { ..rest, end: place }
+      driven.push(painted)
+      used = used.after(painted, job)
+    }
+
     rest = Stretch { ..rest, start: place, starts_with_refill: true }
-    used = Used {}
   }
 
   driven.push(rest)
   used = used.after(rest, job)
+}
+
+// Returns how far the truck gets in a stretch that it can't finish, by binary search.
+fn Used.runs_out_at(self, stretch: Stretch, tank: Volume, job: Job) -> Distance {
+  claim stretch.start <= result < stretch.end or stretch.end < result <= stretch.start
+  claim result == stretch.start or @has_paint_for(Stretch { ..stretch, end: result }, tank, job)
+
+  var reached = stretch.start, too_far = stretch.end
+  while (too_far - reached).abs() > 1 {
+    invariant stretch.start <= reached < too_far <= stretch.end
+      or stretch.end <= too_far < reached <= stretch.start
+    invariant reached == stretch.start
+      or @has_paint_for(Stretch { ..stretch, end: reached }, tank, job)
+
+    middle = (reached + too_far) / 2
+    if @can_paint(Stretch { ..stretch, end: middle }, tank, job) {
+      reached = middle
+    } else {
+      too_far = middle
+    }
+  }
+
+  reached
 }

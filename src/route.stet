@@ -2,7 +2,8 @@
 import sorted { SortedSet }
 import ./distance { Distance }
 import ./parts { Line, legs_over }
-import ./refills
+import ./pattern { Color }
+import ./refills { never_runs_out }
 import ./runs { Run, is_one_drive, runs_over }
 import ./shares { is_with_traffic }
 import ./takeoff { Takeoff }
@@ -18,6 +19,11 @@ pub fn plan(found: Takeoff) -> List<Run> {
   // A run never turns back or skips ahead, and never goes against its lane's traffic.
   claim every run in result {
     is_one_drive(run.stretches, run.way) and is_with_traffic(run.lane, run.way, found.lanes)
+  }
+
+  // Between fills, the truck never needs more of a color than its tank holds.
+  claim if found.job.tank is some(tank) {
+    every color: Color { never_runs_out(result, color, tank, found.job) }
   }
 
   chosen = shares.divide(parts.cut(found.passes, found.lanes), found.lanes, found.passes.size)
