@@ -60,10 +60,7 @@ pub fn lay_out(share: Share) -> Run {
   upper = share.upper.sorted_by(part => part.from)
   lower = share.lower.sorted_by(part => part.from)
   var stretches = along_road(upper, lower)
-  if share.way == :backward {
-    stretches = stretches.reversed().map(stretch => stretch.turned())
-  }
-
+  if share.way == :backward { stretches = turned_around(stretches) }
   Run { lane: share.lane, way: share.way, stretches }
 }
 
@@ -118,8 +115,22 @@ fn line_at(side: [Part], place: Distance) -> (Line?, Distance) {
   if next.from <= place { (next.line, next.to) } else { (none, next.from) }
 }
 
-fn Stretch.turned(self) -> Stretch {
-  Stretch { start: @end, end: @start, left: @right, right: @left }
+fn turned_around(stretches: [Stretch]) -> List<Stretch> {
+  claim if is_one_drive(stretches, :forward) { is_one_drive(result, :backward) }
+  claim every line: Line, at: Distance {
+    stretches_over(result, line, at) == stretches_over(stretches, line, at)
+  }
+
+  var turned = stretches.map(stretch => {
+    Stretch { start: stretch.end, end: stretch.start, left: stretch.right, right: stretch.left }
+  })
+
+  prove every line: Line, at: Distance {
+    stretches_over(turned, line, at) == stretches_over(stretches, line, at)
+  }
+
+  turned.reverse()
+  turned
 }
 
 // Returns how far a place is into a dash and its gap, for a driver who's going `way`, or 0 if the
