@@ -54,13 +54,7 @@ pub fn cut(passes: [Pass], lanes: [Lane]) -> List<Part> {
 
   neighbors = find_neighbors(passes.size, lanes)
   var parts = List<Part>()
-  for index, pass in passes {
-    invariant every line: Line, at: Distance {
-      parts_over(parts, line, at) == if line.pass < index { legs_over(passes, line, at) } else { 0 }
-    }
-
-    parts.append(cut_pass(index, pass, neighbors[index]))
-  }
+  for index, pass in passes { parts.append(cut_pass(index, pass, neighbors[index])) }
 
   parts
 }

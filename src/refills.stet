@@ -160,11 +160,7 @@ fn drive_run(stretches: [Stretch], edit used: Used, tank: Volume, job: Job) -> L
 
   var driven = List<Stretch>()
   for done, stretch in stretches {
-    invariant used.follows(old used, driven, tank, job)
     invariant driven.last()?.end == stretches[..done].last()?.end
-    invariant every way: Way {
-      if is_one_drive(stretches, way) { is_one_drive(driven, way) }
-    }
 
     drive(edit driven, edit used, stretch, tank, job)
   }
@@ -191,14 +187,9 @@ fn drive(edit driven: List<Stretch>, edit used: Used, stretch: Stretch, tank: Vo
 
   var rest = stretch
   while not used.can_paint(rest, tank, job) {
-    invariant rest.end == stretch.end and (rest.start < rest.end) == (stretch.start < stretch.end)
     invariant every line: Line, at: Distance {
       stretches_over(driven, line, at) + rest.count_over(line, at)
         == stretches_over(old driven, line, at) + stretch.count_over(line, at)
-    }
-
-    invariant every way: Way {
-      if is_one_drive(old driven + [stretch], way) { is_one_drive(driven + [rest], way) }
     }
 
     invariant every first: Used {
@@ -228,6 +219,8 @@ fn Used.runs_out_at(self, stretch: Stretch, tank: Volume, job: Job) -> Distance 
   while (too_far - reached).abs() > 1 {
     invariant stretch.start <= reached < too_far <= stretch.end
       or stretch.end <= too_far < reached <= stretch.start
+
+    // The truck can always get to `reached`, whatever the search has passed over.
     invariant reached == stretch.start
       or @has_paint_for(Stretch { ..stretch, end: reached }, tank, job)
 

@@ -5,7 +5,7 @@ import ./parts { Line, legs_over }
 import ./pattern { Color }
 import ./refills { never_runs_out }
 import ./runs { Run, is_one_drive, runs_over }
-import ./shares { is_with_traffic }
+import ./shares { is_with_traffic, shares_over }
 import ./takeoff { Takeoff }
 
 // Returns the runs in the order that they're driven.
@@ -28,7 +28,15 @@ pub fn plan(found: Takeoff) -> List<Run> {
 
   chosen = shares.divide(parts.cut(found.passes, found.lanes), found.lanes, found.passes.size)
   var route = List<Run>()
-  for share in chosen { route.push(runs.lay_out(share)) }
+  for done, share in chosen {
+    // The runs so far paint just what their shares have.
+    invariant every line: Line, at: Distance {
+      runs_over(route, line, at) == shares_over(chosen[..done], line, at)
+    }
+
+    route.push(runs.lay_out(share))
+  }
+
   number_as_driven(edit route, found.road.from())
   route.sort_by(run => run.number)
   if found.job.tank is some(tank) { refills.add(edit route, tank, found.job) }

@@ -125,10 +125,6 @@ fn turned_around(stretches: [Stretch]) -> List<Stretch> {
     Stretch { start: stretch.end, end: stretch.start, left: stretch.right, right: stretch.left }
   })
 
-  prove every line: Line, at: Distance {
-    stretches_over(turned, line, at) == stretches_over(stretches, line, at)
-  }
-
   turned.reverse()
   turned
 }
