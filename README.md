@@ -2,7 +2,7 @@
 
 Reads a text sketch of a road's lane markings, and prints a sheet for the striping crew: where the
 truck starts, stops and changes pattern, the lanes between the stripes, the paint to load, and any
-lane that vanishes without a taper.
+lane that vanishes without a taper. It can also plan the truck's runs and refills.
 
     stet build
     tmp/main examples/mill-road.txt
@@ -74,6 +74,47 @@ Lane 4 vanishes without a taper at 12+00 (line 18).
 "Line" is a line of the sketch's file. "Painted" leaves out the gaps between dashes, and gives a
 double line's upper half first. Lane 2 has pass 2 above it, and passes 3, 4 and 5 in turn below it.
 
+## Planning the route
+`--route` adds this between PAINT and FLAGS:
+
+```text
+ROUTE
+Run  Lane     At  Action  Left                              Right
+1    2 >    0+00  start   off                               3 white solid
+            1+20  change  off                               off
+            1+80  change  off                               4 white solid
+            2+40  change  off                               off
+            3+00  change  off                               4 white solid
+            6+20  change  off                               off
+            7+40  change  off                               5 white broken
+           12+00  change  off                               5 white solid
+           13+00  stop
+2    1 <   13+00  start   2 yellow broken (timer 30)        1 white solid
+            8+00  change  2 yellow broken/solid (timer 10)  1 white solid
+            2+00  change  2 yellow double solid             1 white solid
+            0+00  stop
+3    3 >    1+20  start   off                               3 white solid
+            2+40  stop
+4    4 >    6+20  start   off                               4 white solid
+           12+00  stop
+Driven: 3,800 ft
+```
+
+- **Runs.** A lane can be driven if it has just one of `<` and `>`. The one that borders the most
+  line that no run has yet gets a run, which takes all of that line and goes with its traffic, and
+  so on. A tie goes to a `>` lane, and then to the lower number. Each pass with line left over then
+  gets a run going `>`, with the line on the left, for which the road is `closed`.
+- **Their order.** The truck begins at the first marker, and always goes on to the run that starts
+  nearest to it. "Driven" includes the trips to the runs.
+- **Left and Right** are the driver's, and give the pass, color and pattern from that row on. In
+  `broken/solid`, the driver's left half is the broken one.
+- **Timers.** Dashes lie in the same places whichever way the truck goes. `(timer 30)` means that
+  the row is 30 ft into a dash and its gap, as the driver meets them. A dash that's cut short counts
+  as whole, and dashes with no timer start right at the row.
+- **Refills.** `--tank N` plans the route for a truck that holds N gallons or liters of each color.
+  It starts full, and fills both tanks just before the first hundredth of a foot or meter that it
+  hasn't the paint for. That place gets a `refill` row, in place of any `start` or `change`.
+
 ## Drawing a sketch
 Each line of markers starts a page. A marker is a bar and a distance, such as `|250`, `|2+50` or
 `|1+250.5`, and they may be spaced in any way. Everything is drawn between a page's first and last
@@ -115,8 +156,8 @@ These can be misread, so draw around them.
   gap between dashes, however long it is. So the line is painted up to the edge, and its lane isn't
   flagged there. Add a column, so that the line stops at least two short of the edge.
 - **A lone mark at a join that's slid.** A lone mark, or a gap of one column, is read before the
-  later page is slid to its `Y` line, so it can take its pattern from the wrong line. Draw the line
-  at least three columns onto the page, or put each line on the same row of both pages.
+  later page is slid to its `Y` line, so it can take its pattern from the wrong line. Have each line
+  reach the edge with at least three columns drawn, or put it on the same row of both pages.
 - **A lane that's dropped and comes back within the reach.** It looks like a side road, and isn't
   flagged. Draw its line on another row when it comes back, or give a `--reach` that's shorter than
   the gap.
@@ -134,6 +175,8 @@ The sketch comes from the file that you name, or from standard input.
 | `--gap N` | the space between dashes | 30 | 9 |
 | `--coverage N` | the length of line that a gallon or a liter paints | 320 | 26 |
 | `--reach N` | how far a lane is followed where its line is missing, and how near its end a turn arrow or the plan's edge has to be | 500 | 150 |
+| `--route` | whether the sheet has the truck's runs | off | off |
+| `--tank N` | the paint that the truck holds of each color, which has to cover at least 100 ft or m. It turns on `--route` | no refills | no refills |
 
 It exits with 0 if nothing is flagged, 1 if something is, 2 if the sketch or an option is refused,
 and 3 if the sheet couldn't be written. A closed pipe, as with `| head`, ends it quietly with 141.
@@ -163,13 +206,20 @@ Proved, for every input on which the program doesn't panic:
   toward it. Each such end has its flag on the sheet. At any scale, an end isn't at the plan's edge
   if a line goes more than the reach beyond it. Finding the lanes and their arrows, and a flag's
   wording, are only tested.
+- **The route.** The planned runs paint each hundredth of each pass exactly once, in its color and
+  pattern and with its dashes laid out from the same place, and paint nothing else. Each run goes
+  one way without a jump, and in a lane that's the way of the only `<` or `>` found there. Between
+  fills, the truck never needs more of a color than its tank holds. Which lines a lane borders, the
+  choice and order of the runs, left and right, that no refill comes early, the timers, adding the
+  runs' paint up to PAINT's totals, and printing the rows, are only tested.
 - **Exit codes.** Once a sketch has been read, the whole sheet is printed, and the code is 1 if a
   lane vanishes or pages were found to disagree, and 0 if not. The exception is a failed write,
   which gives 3, or 141 for a closed pipe. A sketch that's refused gives 2, and no sheet. Which
   sketches are refused, and the place that's named, are only tested.
 
 Checked at run time: that the columns of each page follow on from one another, that every slash has
-been given a pattern, and the indexes and sums that the compiler couldn't prove safe.
+been given a pattern, that a run has only one line at a time on each side, and the indexes and sums
+that the compiler couldn't prove safe.
 
 Also only tested: the options, comparing repeated stretches and their tags, and the rest of the sheet's text.
 Besides examples, the tests draw made-up roads, and compare the passes, colors, paint, lanes and
@@ -184,5 +234,8 @@ flags with a plain model:
   page. Within two columns of the cut, a change is only checked to be painted (see Limits).
 - Two pages with any tags, which come to the join through side roads, shifts and forks. Where they
   touch, the lines that are matched are checked, and where they repeat a stretch, the flag is.
+- The route, on those roads with side roads or tapers and on ones where many lanes tie, against a
+  model that drives a foot at a time and uses up paint by the hundredth.
 
-A road of 20,000 pages takes about a second and 300 MB.
+A road of 20,000 pages takes about a second and 300 MB, with or without its route, and one of 80,000
+lanes about two seconds and 450 MB. Each million refills add about a second and 300 MB.
