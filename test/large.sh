@@ -57,8 +57,8 @@ timeout 20 "$PROGRAM" slid > out
 test "$(grep -c 'yellow (line' out)" = 1
 grep -E '^yellow +80,000,000 ft' out
 
-# Of 20,000 lanes side by side, every other one gets a run, from alternate ends of the road. The last
-# line takes a trip there and back.
+# Of 20,000 lanes side by side, every other one gets a run, from alternate ends of the road. The
+# last line takes a trip there and back.
 awk 'BEGIN {
   print "|0        |1000"
   for (lane = 0; lane < 20000; lane++) {
