@@ -1,5 +1,13 @@
 # Notes
 
+## Open questions
+- **What should `--top-up` do with a run that needs more than a full tank?** Its ticket has the
+  truck fill and then drive the run through, which would break rule 11. So for now the truck fills
+  before that run, and again wherever it runs dry in it, as it does without `--top-up`. It still
+  stops in the lane there, and the sheet's only sign of that is the `refill` row. If the truck is
+  still full before such a run, as it is before the first, it has nothing to fill, so the row says
+  `start`.
+
 ## Rules that must always hold
 1. A mark under a marker is at that marker's distance, and one between two markers is in
    proportion between them, however the markers are spaced.
@@ -15,6 +23,9 @@
    PAINT lists.
 10. A run in a lane never goes against that lane's traffic.
 11. Between fills, the truck never needs more of a color than its tank holds.
+12. `--top-up` changes only where the truck refills. The runs, their order, what they paint,
+    "Driven", the rest of the sheet and the exit code stay the same.
+13. With `--top-up`, the truck never refills for a run that it already has the paint for.
 
 ## Other rules
 - The notation is this program's own. Whatever it doesn't recognize is refused, with its line and
@@ -101,4 +112,8 @@
 - The truck starts full, and what's left carries over between runs. It fills both tanks just before
   the first hundredth that it hasn't the paint for, so ending exactly empty needs no refill. Both
   sides and both halves draw on the one tank of their color.
-- A tank that paints less than 100 ft or m is refused before the sketch is read.
+- With `--top-up`, it also fills both tanks before a run that it's short of either color for, unless
+  both are full. Exactly enough isn't short, and a `closed` run is like any other. So it only fills
+  partway through a run that needs more than a full tank.
+- A tank that paints less than 100 ft or m is refused before the sketch is read, and so is
+  `--top-up` without `--tank`.
