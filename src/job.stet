@@ -9,7 +9,8 @@ pub type Volume = Int where it >= 1
 
 // `coverage` is the length of line that a gallon or a liter paints. `reach` is the furthest
 // that a lane is followed where its line isn't painted. With a `tank`, which is what the truck
-// holds of each color, the route has refills.
+// holds of each color, the route has refills. If the truck `tops_up`, it fills before a run that
+// it hasn't the paint for.
 pub data Job {
   units: Units,
   dash: Length,
@@ -18,6 +19,7 @@ pub data Job {
   reach: Length,
   shows_route: Bool = false,
   tank: Volume? = none,
+  tops_up: Bool = false,
 }
 
 pub table Units | length: Str | volume: Str {

@@ -91,8 +91,19 @@ spec fn Used.has_paint_for(self, stretch: Stretch, tank: Volume, job: Job) -> Bo
 fn Used.can_paint(self, stretch: Stretch, tank: Volume, job: Job) -> Bool {
   claim result == @has_paint_for(stretch, tank, job)
 
-  used = @after(stretch, job)
-  paint.volume(max(used.white, used.yellow), job.coverage) <= tank
+  @after(stretch, job).fits(tank, job)
+}
+
+fn Used.fits(self, tank: Volume, job: Job) -> Bool {
+  paint.volume(max(@white, @yellow), job.coverage) <= tank
+}
+
+// A full truck has nothing to top up, even for a run that needs more than it holds.
+fn Used.needs_top_up(self, stretches: [Stretch], tank: Volume, job: Job) -> Bool {
+  var at_stop = self
+  for stretch in stretches { at_stop = at_stop.after(stretch, job) }
+
+  self != Used {} and not at_stop.fits(tank, job)
 }
 
 fn Used.after(self, stretch: Stretch, job: Job) -> Used {
@@ -143,6 +154,11 @@ pub fn add(edit route: [Run], tank: Volume, job: Job) {
         and never_runs_out(route[..done], color, tank, job)
     }
 
+    if job.tops_up and used.needs_top_up(run.stretches, tank, job) {
+      run.stretches[0].starts_with_refill = true
+    }
+
+    // Even after a top-up, a run that needs more than a full tank has refills on the way.
     run.stretches = drive_run(run.stretches, edit used, tank, job)
   }
 }

@@ -1,6 +1,7 @@
 // A slow model of the ROUTE section, for roads and dashes that are in whole feet. It starts from
 // the passes and the lanes' borders, which have their own models, and goes a foot at a time.
 import ./distance { amount_text }
+import ./job { Job }
 import ./made_up { Marking }
 import ./paint
 import ./passes { Leg }
@@ -133,6 +134,11 @@ fn settings_at(found: Takeoff, foot: Foot) -> List<Text> {
   )
 }
 
+// True if using this much of each color would take more than a tank holds.
+fn is_over_tank(found: Takeoff, white: Int, yellow: Int) -> Bool {
+  found.job.tank is some(tank) and max(white, yellow) * 100 > tank * found.job.coverage
+}
+
 // Returns the section's lines below its heading, with one space between words.
 fn model_rows(found: Takeoff) -> List<Text> {
   notation = found.road.notation
@@ -141,19 +147,23 @@ fn model_rows(found: Takeoff) -> List<Text> {
   while waiting.find_min_by(run => (run.start() - truck).abs()) is some(next) {
     run = waiting.remove(next)
     number += 1
+    whole = Color.all.map(color => run.feet.sum(foot => guns(found, foot, color)) * 100)
+    tops_up = found.job.tops_up
+      and used != [0, 0]
+      and is_over_tank(found, used[0] + whole[0], used[1] + whole[1])
     for index, foot in run.feet {
       needs = [guns(found, foot, :white), guns(found, foot, :yellow)]
       is_change = index > 0 and settings_at(found, foot) != settings_at(found, run.feet[index - 1])
       for hundredth in 0..100 {
-        is_short = found.job.tank is some(tank)
-          and max(used[0] + needs[0], used[1] + needs[1]) * 100 > tank * found.job.coverage
+        is_start = index == 0 and hundredth == 0
+        is_short =
+          (is_start and tops_up) or is_over_tank(found, used[0] + needs[0], used[1] + needs[1])
         if is_short { used = [0, 0] }
         for color in 0..2 {
           used[color] += needs[color]
           total[color] += needs[color]
         }
 
-        is_start = index == 0 and hundredth == 0
         if not (is_short or is_start or (is_change and hundredth == 0)) { continue }
 
         var sides =
@@ -176,12 +186,21 @@ fn model_rows(found: Takeoff) -> List<Text> {
   rows + ["Driven: {driven.with_commas()} ft"]
 }
 
+// If there's a tank, this tries the route both with and without topping up.
 pub fn expect_model_route(found: Takeoff) {
+  expect_model_sheet(found)
+  if found.job.tank is not none {
+    expect_model_sheet(Takeoff { ..found, job: Job { ..found.job, tops_up: true } })
+  }
+}
+
+fn expect_model_sheet(found: Takeoff) {
   (before, some(rest)) = report.write(found).cut_text("\nROUTE\n") else panic("there's a route")
   (section, some(after)) = rest.cut_text("\n\n") else panic("the flags come next")
   expect section.lines()[1..].map(line => line.words().list().join(" ")) == model_rows(found)
 
   var plain = copy found
   plain.job.shows_route = false
+  plain.job.tops_up = false
   expect report.write(plain) == "{before}\n{after}"
 }

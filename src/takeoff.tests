@@ -218,7 +218,7 @@ test "the route matches a model where lanes open and close, wherever the pages a
 // below it.
 data Strip { marking: Marking, from: Few, to: Few, traffic: Traffic }
 
-test "the route matches a model where many lanes compete for the same lines" (strips: [Strip; 9]) {
+fn draw_strips(strips: [Strip]) -> Text {
   var sketch = "|0".pad_end(24) + "|120\n"
   for strip in strips {
     glyphs = strip.marking.glyphs
@@ -227,10 +227,26 @@ test "the route matches a model where many lanes compete for the same lines" (st
     sketch.add("{"  {strip.traffic.glyphs}  ".repeat(4)}\n")
   }
 
-  var found = read_sketch(sketch)
+  sketch
+}
+
+test "the route matches a model where many lanes compete for the same lines" (strips: [Strip; 9]) {
+  var found = read_sketch(draw_strips(strips))
   found.job.shows_route = true
   found.job.tank = 33
   expect_model_route(found)
+}
+
+// The tank paints a round length, as the runs do, so it often has exactly enough.
+type Tens = Int where 10 <= it <= 50
+
+test "the route matches a model where a tank lasts for several runs" (
+  strips: [Strip; 9],
+  tens: Tens,
+) {
+  found = read_sketch(draw_strips(strips))
+  settings = Job { ..found.job, coverage: 100_00, shows_route: true, tank: 10 * tens }
+  expect_model_route(Takeoff { ..found, job: settings })
 }
 
 table Scrawl | text: Str {
