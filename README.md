@@ -114,6 +114,11 @@ Driven: 3,800 ft
 - **Refills.** `--tank N` plans the route for a truck that holds N gallons or liters of each color.
   It starts full, and fills both tanks just before the first hundredth of a foot or meter that it
   hasn't the paint for. That place gets a `refill` row, in place of any `start` or `change`.
+- **Topping up.** With `--top-up` too, the truck fills both tanks before any run that it's short of
+  either color for, and that run's first row says `refill`. Exactly enough needs no refill. So
+  `--tank 5 --top-up` fills before runs 2 and 4 above, where `--tank 5` alone stops at 4+20 in run 2.
+  A run that needs more than a full tank still has refills on the way, wherever the truck runs dry.
+  It gets a top-up first, unless the truck is already full.
 
 ## Drawing a sketch
 Each line of markers starts a page. A marker is a bar and a distance, such as `|250`, `|2+50` or
@@ -177,6 +182,7 @@ The sketch comes from the file that you name, or from standard input.
 | `--reach N` | how far a lane is followed where its line is missing, and how near its end a turn arrow or the plan's edge has to be | 500 | 150 |
 | `--route` | whether the sheet has the truck's runs | off | off |
 | `--tank N` | the paint that the truck holds of each color, which has to cover at least 100 ft or m. It turns on `--route` | no refills | no refills |
+| `--top-up` | whether the truck fills before a run that it hasn't the paint for. It needs `--tank` | off | off |
 
 It exits with 0 if nothing is flagged, 1 if something is, 2 if the sketch or an option is refused,
 and 3 if the sheet couldn't be written. A closed pipe, as with `| head`, ends it quietly with 141.

@@ -19,7 +19,10 @@ data Options {
   reach: Length?,     // how far to follow a lane where its line is missing (500 ft or 150 m)
   route: Bool,        // plan the truck's runs
   tank: Length?,      // plan them with refills, for this many gallons or liters of each color
-} where is_tank_allowed(tank, coverage, metric), "--tank has to paint at least 100 ft or m"
+  top_up: Bool,       // with --tank, fill before a run that the truck hasn't the paint for
+}
+  where is_tank_allowed(tank, coverage, metric), "--tank has to paint at least 100 ft or m",
+    tank is not none or not top_up, "--top-up needs --tank"
 
 Options is cli.Cli { file as "FILE" }
 
@@ -45,6 +48,7 @@ fn Options.job(self) -> Job {
     reach: @reach?.units else usual.reach,
     shows_route: @route or @tank is not none,
     tank: @tank?.units,
+    tops_up: @top_up,
   }
 }
 

@@ -27,6 +27,7 @@ expect_text err 'no such file or folder'
 
 expect_exit 0 "$PROGRAM" --help
 expect_text out usage
+expect_text out --top-up
 
 # A sheet that wasn't written mustn't look like one with no flags.
 if [ -w /dev/full ]; then
