@@ -70,6 +70,12 @@ awk 'BEGIN {
 timeout 20 "$PROGRAM" --route abreast > out
 grep -E '^Driven: 10,002,000 ft' out
 
+# A tank paints 3,200 ft, and each run takes 2,000 but the last, which takes 1,000. So every run but
+# the first and the last gets a top-up, and nothing else on the sheet changes.
+timeout 20 "$PROGRAM" --tank 10 --top-up abreast > topped
+test "$(grep -c ' refill ' topped)" = 9999
+sed 's/ refill / start  /' topped | cmp - out
+
 # One lane runs past 40,000 bays, which face the other way and get a run each on the way back.
 # The yellow line always runs out first, and takes just 6,000 tanks.
 awk 'BEGIN {
@@ -87,3 +93,10 @@ timeout 20 "$PROGRAM" --tank 50 facing > out || code=$?
 test "$code" = 1
 grep -E '^Driven: 95,999,600 ft' out
 test "$(grep -c ' refill ' out)" = 5999
+
+# The first run takes thousands of tanks, so topping up can't spare it its refills.
+code=0
+timeout 20 "$PROGRAM" --tank 50 --top-up facing > topped || code=$?
+test "$code" = 1
+grep -E '^Driven: 95,999,600 ft' topped
+test "$(sed -n '/^ROUTE/,/ stop$/p' topped | cksum)" = "$(sed -n '/^ROUTE/,/ stop$/p' out | cksum)"
