@@ -145,6 +145,17 @@ pub fn add(edit route: [Run], tank: Volume, job: Job) {
       and if is_one_drive(before.stretches, run.way) { is_one_drive(run.stretches, run.way) }
   }
 
+  // Each run still starts and stops where it did, and paints what it did.
+  claim every i, run in route {
+    before = (old route)[i]
+    run.number == before.number
+      and run.start() == before.start()
+      and run.end() == before.end()
+      and every line: Line, at: Distance {
+        stretches_over(run.stretches, line, at) == stretches_over(before.stretches, line, at)
+      }
+  }
+
   claim every color: Color { never_runs_out(route, color, tank, job) }
 
   var used = Used {}
@@ -172,6 +183,8 @@ fn drive_run(stretches: [Stretch], edit used: Used, tank: Volume, job: Job) -> L
     if is_one_drive(stretches, way) { is_one_drive(result, way) }
   }
 
+  claim result.first()?.start == stretches.first()?.start
+  claim result.last()?.end == stretches.last()?.end
   claim used.follows(old used, result, tank, job)
 
   var driven = List<Stretch>()
@@ -192,6 +205,7 @@ fn drive(edit driven: List<Stretch>, edit used: Used, stretch: Stretch, tank: Vo
       == stretches_over(old driven, line, at) + stretch.count_over(line, at)
   }
 
+  claim driven.first()?.start == ((old driven).first()?.start else stretch.start)
   claim driven.last()?.end == stretch.end
   claim every way: Way {
     if is_one_drive(old driven + [stretch], way) { is_one_drive(driven, way) }
