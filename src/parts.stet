@@ -7,6 +7,7 @@ import ./pattern { Color, Pattern }
 // What the truck paints on one side. `pass` is a position. If the line has dashes, `first_dash` is
 // where its leg starts, which fixes them all, whoever paints them and in which direction.
 pub data Line { pass: Int, color: Color, pattern: Pattern, first_dash: Distance? }
+  where (first_dash is not none) == pattern.has_dashes()
 
 pub fn Line.new(pass: Int, color: Color, leg: Leg) -> Line {
   first_dash: Distance? = if leg.pattern.has_dashes() { leg.from } else { none }

@@ -15,13 +15,24 @@ pub fn is_big_enough(tank: Volume, coverage: Length) -> Bool {
   paint.volume(shortest_fill, coverage) <= tank
 }
 
+proof fn dashes_only_grow(shorter: Int, longer: Int, job: Job) {
+  require shorter <= longer
+  claim under_dashes(shorter, job.dash, job.gap) <= under_dashes(longer, job.dash, job.gap)
+  decreases longer - shorter
+
+  if shorter < longer { dashes_only_grow(shorter, longer - 1, job) }
+}
+
 spec fn side_needs(side: Line?, stretch: Stretch, color: Color, job: Job) -> Int {
+  claim result >= 0
+
   line = side else return 0
   if line.color != color { return 0 }
 
   from = min(stretch.start, stretch.end)
   to = max(stretch.start, stretch.end)
   first = line.first_dash else from
+  proof dashes_only_grow(from - first, to - first, job)
   whole = to - from
   dashes =
     under_dashes(to - first, job.dash, job.gap) - under_dashes(from - first, job.dash, job.gap)
@@ -36,6 +47,21 @@ spec fn side_needs(side: Line?, stretch: Stretch, color: Color, job: Job) -> Int
 
 spec fn needs(stretch: Stretch, color: Color, job: Job) -> Int {
   side_needs(stretch.left, stretch, color, job) + side_needs(stretch.right, stretch, color, job)
+}
+
+proof fn cut_keeps_needs(whole: Stretch, first: Stretch, second: Stretch, job: Job) {
+  require first == Stretch { ..whole, end: first.end }
+  require second == Stretch { ..whole, start: first.end, starts_with_refill: true }
+  require whole.start < first.end < whole.end or whole.end < first.end < whole.start
+  claim every color: Color {
+    needs(first, color, job) + needs(second, color, job) == needs(whole, color, job)
+  }
+}
+
+proof fn refill_keeps_needs(stretch: Stretch, starts_with_refill: Bool, job: Job) {
+  claim every color: Color {
+    needs(Stretch { ..stretch, starts_with_refill }, color, job) == needs(stretch, color, job)
+  }
 }
 
 // What's been needed since the last fill, after some stretches, if it was `carried` before them.
@@ -65,6 +91,42 @@ pub spec fn never_runs_out(route: [Run], color: Color, tank: Volume, job: Job) -
     and lasts(carried_over(earlier, color, job), last.stretches, color, tank, job)
 }
 
+spec fn all_need(stretches: [Stretch], color: Color, job: Job) -> Int {
+  stretches.sum(stretch => needs(stretch, color, job))
+}
+
+proof fn needs_no_more(stretches: [Stretch], done: Int, color: Color, job: Job) {
+  require 0 <= done < stretches.size
+  claim all_need(stretches[..done], color, job) + needs(stretches[done], color, job)
+    <= all_need(stretches, color, job)
+}
+
+spec fn has_no_refill(stretches: [Stretch]) -> Bool {
+  every stretch in stretches { not stretch.starts_with_refill }
+}
+
+// True if what's left after the `earlier` runs is enough for all of the stretches.
+spec fn is_enough_left(earlier: [Run], stretches: [Stretch], tank: Volume, job: Job) -> Bool {
+  every color: Color {
+    (carried_over(earlier, color, job) + all_need(stretches, color, job)) * 100
+      <= tank * job.coverage
+  }
+}
+
+spec fn is_one_tankful(stretches: [Stretch], tank: Volume, job: Job) -> Bool {
+  every color: Color { all_need(stretches, color, job) * 100 <= tank * job.coverage }
+}
+
+// True if a run has no refill when there's enough left for it, and none past its start when a full
+// tank is enough.
+pub spec fn refills_only_as_needed(route: [Run], tank: Volume, job: Job) -> Bool {
+  last = route.last() else return true
+  earlier = route[..route.size - 1]
+  refills_only_as_needed(earlier, tank, job)
+    and (if is_enough_left(earlier, last.stretches, tank, job) { has_no_refill(last.stretches) })
+    and (if is_one_tankful(last.stretches, tank, job) { has_no_refill(last.stretches[1..]) })
+}
+
 // The paint that's been used since the last fill.
 data Used { white: Int = 0, yellow: Int = 0 }
 
@@ -77,6 +139,12 @@ spec fn Used.follows(self, before: Used, stretches: [Stretch], tank: Volume, job
   every color: Color {
     @of_color(color) == since_fill(before.of_color(color), stretches, color, job)
       and lasts(before.of_color(color), stretches, color, tank, job)
+  }
+}
+
+spec fn Used.has_paint_for_all(self, stretches: [Stretch], tank: Volume, job: Job) -> Bool {
+  every color: Color {
+    (@of_color(color) + all_need(stretches, color, job)) * 100 <= tank * job.coverage
   }
 }
 
@@ -100,8 +168,17 @@ fn Used.fits(self, tank: Volume, job: Job) -> Bool {
 
 // A full truck has nothing to top up, even for a run that needs more than it holds.
 fn Used.needs_top_up(self, stretches: [Stretch], tank: Volume, job: Job) -> Bool {
+  claim result == (self != Used {} and not @has_paint_for_all(stretches, tank, job))
+
   var at_stop = self
-  for stretch in stretches { at_stop = at_stop.after(stretch, job) }
+  for done, stretch in stretches {
+    invariant every color: Color {
+      at_stop.of_color(color) == @of_color(color) + all_need(stretches[..done], color, job)
+    }
+
+    at_stop.white += paint_for(stretch, :white, job)
+    at_stop.yellow += paint_for(stretch, :yellow, job)
+  }
 
   self != Used {} and not at_stop.fits(tank, job)
 }
@@ -157,6 +234,7 @@ pub fn add(edit route: [Run], tank: Volume, job: Job) {
   }
 
   claim every color: Color { never_runs_out(route, color, tank, job) }
+  claim if job.tops_up { refills_only_as_needed(route, tank, job) }
 
   var used = Used {}
   for done, edit run in route {
@@ -165,11 +243,8 @@ pub fn add(edit route: [Run], tank: Volume, job: Job) {
         and never_runs_out(route[..done], color, tank, job)
     }
 
-    if job.tops_up and used.needs_top_up(run.stretches, tank, job) {
-      run.stretches[0].starts_with_refill = true
-    }
+    invariant if job.tops_up { refills_only_as_needed(route[..done], tank, job) }
 
-    // Even after a top-up, a run that needs more than a full tank has refills on the way.
     run.stretches = drive_run(run.stretches, edit used, tank, job)
   }
 }
@@ -186,12 +261,50 @@ fn drive_run(stretches: [Stretch], edit used: Used, tank: Volume, job: Job) -> L
   claim result.first()?.start == stretches.first()?.start
   claim result.last()?.end == stretches.last()?.end
   claim used.follows(old used, result, tank, job)
+  claim every color: Color {
+    all_need(result, color, job) == all_need(stretches, color, job)
+  }
 
+  claim if (old used).has_paint_for_all(stretches, tank, job) { has_no_refill(result) }
+  claim if job.tops_up and is_one_tankful(stretches, tank, job) {
+    every i in 1..result.size { not result[i].starts_with_refill }
+  }
+
+  // Even after a top-up, a run that needs more than a full tank has refills on the way.
+  tops_up = job.tops_up and used.needs_top_up(stretches, tank, job)
+  spec at_start = if tops_up { Used {} } else { used }
   var driven = List<Stretch>()
   for done, stretch in stretches {
     invariant driven.last()?.end == stretches[..done].last()?.end
 
-    drive(edit driven, edit used, stretch, tank, job)
+    invariant every color: Color {
+      all_need(driven, color, job) == all_need(stretches[..done], color, job)
+    }
+
+    // If the truck sets off with enough, no stretch is cut.
+    invariant if at_start.has_paint_for_all(stretches, tank, job) {
+      driven.size == done
+        and (every i, one in driven { one.starts_with_refill == (tops_up and i == 0) })
+        and every color: Color {
+          used.of_color(color)
+            == if done == 0 {
+              (old used).of_color(color)
+            } else {
+              at_start.of_color(color) + all_need(stretches[..done], color, job)
+            }
+        }
+    }
+
+    prove every color: Color {
+      all_need(stretches[..done], color, job) + needs(stretch, color, job)
+        <= all_need(stretches, color, job)
+    } by {
+      needs_no_more(stretches, done, color, job)
+    }
+
+    proof refill_keeps_needs(stretch, tops_up and done == 0, job)
+    next = Stretch { ..stretch, starts_with_refill: tops_up and done == 0 }
+    drive(edit driven, edit used, next, tank, job)
   }
 
   driven
@@ -207,6 +320,18 @@ fn drive(edit driven: List<Stretch>, edit used: Used, stretch: Stretch, tank: Vo
 
   claim driven.first()?.start == ((old driven).first()?.start else stretch.start)
   claim driven.last()?.end == stretch.end
+  claim every color: Color {
+    all_need(driven, color, job) == all_need(old driven, color, job) + needs(stretch, color, job)
+  }
+
+  claim if (old used).has_paint_for(stretch, tank, job) {
+    driven == old driven + [stretch] and every color: Color {
+      used.of_color(color)
+        == (if stretch.starts_with_refill { 0 } else { (old used).of_color(color) })
+          + needs(stretch, color, job)
+    }
+  }
+
   claim every way: Way {
     if is_one_drive(old driven + [stretch], way) { is_one_drive(driven, way) }
   }
@@ -226,13 +351,25 @@ fn drive(edit driven: List<Stretch>, edit used: Used, stretch: Stretch, tank: Vo
       if (old used).follows(first, old driven, tank, job) { used.follows(first, driven, tank, job) }
     }
 
+    invariant every color: Color {
+      all_need(driven, color, job) + needs(rest, color, job)
+        == all_need(old driven, color, job) + needs(stretch, color, job)
+    }
+
     place = used.runs_out_at(rest, tank, job)
     if place != rest.start {
       painted = Stretch { ..rest, end: place }
+      proof cut_keeps_needs(
+        rest,
+        painted,
+        Stretch { ..rest, start: place, starts_with_refill: true },
+        job,
+      )
       driven.push(painted)
       used = used.after(painted, job)
     }
 
+    proof refill_keeps_needs(rest, true, job)
     rest = Stretch { ..rest, start: place, starts_with_refill: true }
   }
 

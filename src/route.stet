@@ -3,7 +3,7 @@ import sorted { SortedSet }
 import ./distance { Distance }
 import ./parts { Line, legs_over }
 import ./pattern { Color }
-import ./refills { never_runs_out }
+import ./refills { never_runs_out, refills_only_as_needed }
 import ./runs { Run, is_one_drive, runs_over }
 import ./shares { is_with_traffic, shares_over }
 import ./takeoff { Takeoff }
@@ -24,6 +24,12 @@ pub fn plan(found: Takeoff) -> List<Run> {
   // Between fills, the truck never needs more of a color than its tank holds.
   claim if found.job.tank is some(tank) {
     every color: Color { never_runs_out(result, color, tank, found.job) }
+  }
+
+  // A truck that tops up never refills for a run that it has the paint for, and never stops in one
+  // that a full tank would do.
+  claim if found.job.tank is some(tank) and found.job.tops_up {
+    refills_only_as_needed(result, tank, found.job)
   }
 
   chosen = shares.divide(parts.cut(found.passes, found.lanes), found.lanes, found.passes.size)
