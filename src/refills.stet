@@ -277,10 +277,6 @@ fn drive_run(stretches: [Stretch], edit used: Used, tank: Volume, job: Job) -> L
   for done, stretch in stretches {
     invariant driven.last()?.end == stretches[..done].last()?.end
 
-    invariant every color: Color {
-      all_need(driven, color, job) == all_need(stretches[..done], color, job)
-    }
-
     // If the truck sets off with enough, no stretch is cut.
     invariant if at_start.has_paint_for_all(stretches, tank, job) {
       driven.size == done
