@@ -218,6 +218,11 @@ Proved, for every input on which the program doesn't panic:
   fills, the truck never needs more of a color than its tank holds. Which lines a lane borders, the
   choice and order of the runs, left and right, that no refill comes early, the timers, adding the
   runs' paint up to PAINT's totals, and printing the rows, are only tested.
+- **Topping up.** All of that holds with `--top-up` too. The truck then never refills for a run that
+  it has the paint for, and never refills partway through one that a full tank would do. Adding
+  refills, with or without it, leaves each run's place in the order, lane, way, start, stop and
+  paint as they were. Where the refills fall in a run that needs more than a full tank, and that the
+  option changes nothing else on the sheet, are only tested.
 - **Exit codes.** Once a sketch has been read, the whole sheet is printed, and the code is 1 if a
   lane vanishes or pages were found to disagree, and 0 if not. The exception is a failed write,
   which gives 3, or 141 for a closed pipe. A sketch that's refused gives 2, and no sheet. Which
@@ -241,7 +246,7 @@ flags with a plain model:
 - Two pages with any tags, which come to the join through side roads, shifts and forks. Where they
   touch, the lines that are matched are checked, and where they repeat a stretch, the flag is.
 - The route, on those roads with side roads or tapers and on ones where many lanes tie, against a
-  model that drives a foot at a time and uses up paint by the hundredth.
+  model that drives a foot at a time and uses up paint by the hundredth, with and without `--top-up`.
 
 A road of 20,000 pages takes about a second and 300 MB, with or without its route, and one of 80,000
 lanes about two seconds and 450 MB. Each million refills add about a second and 300 MB.
