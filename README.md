@@ -116,9 +116,9 @@ Driven: 3,800 ft
   hasn't the paint for. That place gets a `refill` row, in place of any `start` or `change`.
 - **Topping up.** With `--top-up` too, the truck fills both tanks before any run that it's short of
   either color for, and that run's first row says `refill`. Exactly enough needs no refill. So
-  `--tank 5 --top-up` fills before runs 2 and 4 above, where `--tank 5` alone stops at 4+20 in run 2.
-  A run that needs more than a full tank still has refills on the way, wherever the truck runs dry.
-  It gets a top-up first, unless the truck is already full.
+  `--tank 5 --top-up` fills before runs 2 and 4 above, where `--tank 5` alone stops at 4+20 in
+  run 2. A run that needs more than a full tank still has refills on the way, wherever the truck
+  runs dry. It gets a top-up first, unless the truck is already full.
 
 ## Drawing a sketch
 Each line of markers starts a page. A marker is a bar and a distance, such as `|250`, `|2+50` or
