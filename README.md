@@ -188,51 +188,57 @@ It exits with 0 if nothing is flagged, 1 if something is, 2 if the sketch or an 
 and 3 if the sheet couldn't be written. A closed pipe, as with `| head`, ends it quietly with 141.
 
 ## What's proved, and what's tested
+The proofs are about the lines and lanes that the program finds in a sketch. Finding them is only
+tested. That covers:
+- Reading the drawing: a marker's number, notes, tags, which characters make a line, and in which
+  pattern, including a slash's and a mark's at a page's edge.
+- Following each stripe through joins, forks and merges to make a pass. That decides where its
+  dashes start.
+- Each pass's color. So it's proved that all of the paint is counted, but not that it's counted
+  under the right color.
+- Finding the lanes, with their tapers, their arrows and the lines that they border.
+
+Reading the options, comparing repeated stretches and printing the sheet's text are only tested too.
+
 Proved, for every input on which the program doesn't panic:
-- **Distances.** Each line of markers starts a page, and each bar in it is a marker. A marker's
-  column has its distance, and a column between two is in proportion, rounded down to a hundredth.
-  A page's lines take their distances from its own markers, and so do its arrows as they're read.
-  Reading a marker's number, blanking out notes, and which arrows are kept, are only tested.
+- **Distances.** Each line of markers starts a page, and each bar in it is a marker. A column under
+  a marker is at that marker's distance, and one between two is in proportion, rounded down to a
+  hundredth. A page's lines are measured by its own markers, and so are its arrows as they're
+  read.
 - **Joins.** Joined pages cover the road from the first marker to the furthest, with no hole and no
   overlap. Pages that each start on the one before and go further are always joined. Where two
-  pages only touch, and each is found to tag just one line `Y` there, those two are matched. Finding
-  a line's tag, stringing the two into one pass, and matching the other lines, are only tested.
-- **Passes.** The truck goes over each place once for each line that's there on the first page to
-  draw it, and in that line's pattern if it shows one. Telling which characters make a line, and of
-  which pattern, is only tested, and that includes a gap or a lone mark at a page's edge. So are
-  the pattern that a slash takes on, and how the stretches are strung into passes, which decides
-  where dashes start.
+  pages only touch, and each has just one line there that it tags `Y`, those two are matched.
+  Matching any other lines is only tested.
+- **Passes.** Each place has one pass over it for each line that's there, on the first page to draw
+  it. Those passes have the patterns that the lines show.
 - **Dashes and halves.** Over a stretch in one pattern, a solid line is charged for its length and a
-  broken one for just its dashes, and each half of a double line is charged by its own pattern.
-- **Totals.** Each color's total has every stretch of every pass of that color, and no pass is left
-  out. Its volume is enough, and a hundredth less wouldn't be. Choosing a pass's color, and printing
-  the totals, are only tested.
-- **Flags.** Both ends of each lane that's found are judged. An end vanishes just when it's still
-  open, isn't at the plan's edge, has no turn arrow within reach, and may have traffic driving
-  toward it. Each such end has its flag on the sheet. At any scale, an end isn't at the plan's edge
-  if a line goes more than the reach beyond it. Finding the lanes and their arrows, and a flag's
-  wording, are only tested.
-- **The route.** The planned runs paint each hundredth of each pass exactly once, in its color and
-  pattern and with its dashes laid out from the same place, and paint nothing else. Each run goes
-  one way without a jump, and in a lane that's the way of the only `<` or `>` found there. Between
-  fills, the truck never needs more of a color than its tank holds. Which lines a lane borders, the
-  choice and order of the runs, left and right, that no refill comes early, the timers, adding the
-  runs' paint up to PAINT's totals, and printing the rows, are only tested.
-- **Topping up.** All of that holds with `--top-up` too. The truck then never refills for a run that
-  it has the paint for, and never refills partway through one that a full tank would do. Adding
-  refills, with or without it, leaves each run's place in the order, lane, way, start, stop and
-  paint as they were. Where the refills fall in a run that needs more than a full tank, and that the
-  option changes nothing else on the sheet, are only tested.
-- **Exit codes.** Once a sketch has been read, the whole sheet is printed, and the code is 1 if a
-  lane vanishes or pages were found to disagree, and 0 if not. The exception is a failed write,
-  which gives 3, or 141 for a closed pipe. A sketch that's refused gives 2, and no sheet. Which
-  sketches are refused, and the place that's named, are only tested.
+  broken one for just its dashes. Each half of a double line is charged by its own pattern.
+- **Totals.** Each color's total has all of every pass of that color, and no pass is left out. Its
+  volume is enough, and a hundredth less wouldn't be.
+- **Flags.** Each end of a lane is flagged on the sheet as vanishing if traffic may be driving
+  toward it, unless it has a taper, has a turn arrow within reach, or is at the plan's edge. No
+  other end is judged to vanish. At any scale, an end isn't at the plan's edge if a line goes more
+  than the reach beyond it.
+- **The route.** The runs paint each pass exactly once, in its color and pattern and with its dashes
+  in the same places, and paint nothing else. Each run goes one way without a jump, and never
+  against its lane's arrows. The choice and order of the runs, left and right, the timers, and that
+  the runs' paint adds up to PAINT's totals, are only tested.
+- **Refills.** Between fills, the truck never needs more of a color than its tank holds. Refills
+  don't change a run's place in the order, or its lane, direction, start, stop or paint. That the
+  truck only stops in a run once it's dry is only tested.
+- **Topping up.** The rules for the route and refills hold with `--top-up` too. The truck then never
+  refills for a run that it has the paint for, and only refills partway through one that needs more
+  than a full tank. Where it refills for such a run, and that the option changes nothing else on
+  the sheet, are only tested.
+- **Exit codes.** Once a sketch has been read, and unless a write fails, the whole sheet is printed.
+  The code is 1 if a lane vanishes or pages were found to disagree, and 0 if not. A sketch that's
+  refused gives 2, and no sheet. Which sketches are refused, and the place that's named, are only
+  tested.
 
 Checked at run time: that the columns of each page follow on from one another, that every slash has
 been given a pattern, that a run has only one line at a time on each side, and the indexes and sums
 that the compiler couldn't prove safe.
 
-Also only tested: the options, comparing repeated stretches and their tags, and the rest of the sheet's text.
 Besides examples, the tests draw made-up roads, and compare the passes, colors, paint, lanes and
 flags with a plain model:
 - Roads with side roads, tags and arrows, and any dash, gap, coverage and reach. Their lines start,
