@@ -252,7 +252,8 @@ flags with a plain model:
 - Two pages with any tags, which come to the join through side roads, shifts and forks. Where they
   touch, the lines that are matched are checked, and where they repeat a stretch, the flag is.
 - The route, on those roads with side roads or tapers and on ones where many lanes tie, against a
-  model that drives a foot at a time and uses up paint by the hundredth, with and without `--top-up`.
+  model that drives a foot at a time and uses up paint by the hundredth, with and without
+  `--top-up`.
 
 A road of 20,000 pages takes about a second and 300 MB, with or without its route, and one of 80,000
 lanes about two seconds and 450 MB. Each million refills add about a second and 300 MB.
