@@ -132,3 +132,113 @@ warns of it unless I say so.
 - **README.md's seven limits,** which you've already accepted, are as it describes them. The worst
   are a lane that's dropped for 400 ft with no flag, a broken line painted 1,000 ft past its last
   dash, and lines that are crossed at a join, which made a white lane line yellow.
+
+## 2027-01-09, at 240e637
+I found four more bugs, each on a single page. In three, a lane vanishes under its traffic and isn't
+flagged, against rule 6 of NOTES.md. In the other, paint is lost. Each sketch exits with 0 and
+`FLAGS none`. The code hasn't changed since the review above, so its four bugs are still open.
+
+That review looked hardest at joins, colors and `--top-up`, so I looked at lanes and their flags.
+What I tried, on the built program:
+- About 35 sketches by hand: crossroads where the lanes differ on the two sides, center lines that
+  move, side roads beside tapers and shifts, left-hand traffic, and arrows in odd places.
+- 20,000 random two-way roads with bays, tapers and side roads, each against itself mirrored, upside
+  down and cut into two pages. About a tenth were refused, and none panicked. Of those that read
+  alike mirrored and upside down, no cut changed the exit code. Another 322 didn't read alike. In
+  the few of those that I read, a side road had cut a taper or a bay short, and two showed bug 1.
+- One page with 10,000 notes, tags, side roads or bays, 10,000 pages that overlap deeply, and 10,000
+  that lie inside one long page. None took a second.
+
+### Bug 1. A lane is left off the sheet if a later line starts on its row
+The added lane stops dead at 260, and the edge line goes on from one row further in.
+
+```text
+  |0        |100      |200      |300      |400
+  =========================================
+     -->
+  ------\   - - - - - - - - -
+         \       -->          -------------
+          \------------------
+```
+
+**Right:** LANES has a `>` lane from 60 to 260, flagged at 260, with exit code 1. It has a row
+between its lines, an arrow, and no taper at its end. That's the answer if the last line is drawn
+one row higher.
+
+**Seen:** LANES has only the through lane, and nothing is flagged. With `--route`, the road is
+`closed` to paint the missing lane's edge. The same happens across a side road, to a turn bay, and
+to a `<` lane in the mirrored sketch.
+
+### Bug 2. A lane that runs into oncoming traffic isn't flagged, and its run goes the wrong way
+Three lanes become two. The middle one ends at 200, where the center line jumps across it.
+
+```text
+  |0        |100      |200      |300      |400
+  -----------------------------------------
+     <--
+  =====================
+     -->
+
+  - - - - - - - - - -   ===================
+     -->
+  -----------------------------------------
+```
+
+**Right:** the `<` lane runs from 0 to 400, and the middle lane is flagged at 200, since "the lane
+that ends is the one that would meet oncoming traffic" (NOTES.md). That's the answer without the
+blank row.
+
+**Seen:** the `<` lane stops at 200 as an `entry`, and the middle `>` lane runs to 400 on the far
+side of the double yellow. With `--route`, run 1 goes `>` there, with `1 white solid` on its left
+and `5 yellow double solid` on its right. So the truck is sent head-on into traffic, against rule
+10.
+
+The lanes needn't differ in width. Without the blank row, the flag is lost and a run goes the wrong
+way if the road is drawn from its other end (turned half a circle, with its arrows), or upside down,
+for left-hand traffic.
+
+### Bug 3. A dropped lane isn't flagged if one comes back on another row, and then tapers
+```text
+  |0        |100      |200      |300      |400
+  =========================================
+     -->
+  - - - - - - - - - - - - - - - - -/-------
+     -->                          /
+  -----------                    /
+                       ---------/
+```
+
+**Right:** the outer lane is flagged at 100, with exit code 1. README.md's limit on a lane that
+comes back within the reach says to "draw its line on another row", and this does. It is flagged
+when the second lane runs on to the plan's edge, or with `--reach 200`.
+
+**Seen:** one lane from 0 to 330, which ends in a `taper`.
+
+### Bug 4. An arrow on a broken line takes away its paint
+```text
+  |0        |1000     |2000
+  - - - - ->- - - - - -
+```
+
+**Right:** it's refused, as `--------->-----------` is, with "an arrow goes between lines". Or else
+it's one line of 2,000 ft, which takes 500 ft of paint. The owner had a note over a line refused for
+this same harm.
+
+**Seen:** the dashes on both sides of the arrow are dropped, so nothing is painted from 600 to 1200,
+and PAINT has white 350 ft. A `v` on a lane line does the same, with no flag if the hole is within
+the reach, and makes the lane above a turn lane.
+
+### For the owner to decide
+These follow README.md or NOTES.md, or could be meant, but could hurt a crew. I saw each, and
+nothing on the sheet warns of it unless I say so.
+- **Two lanes that meet head-on are one lane.** Where the middle of three lanes is `>` before a
+  crossroads and `<` after it, with no turn arrow, it's listed as `< >` from edge to edge. Neither
+  stream has a lane to go on in. Should a lane whose arrows point at each other be flagged?
+- **A yellow edge that tapers into a solid bay line is white from there on.** That's an ordinary
+  left-turn bay on a divided road, and it left 280 ft of a 400 ft yellow edge white. Likewise, where
+  `=-=-=` forks into `=====` and a straight `-----`, the white bay line is yellow. README.md's limit
+  only speaks of the branch.
+- **A side road isn't bridged where the whole road shifts a row beside it.** The lane is flagged on
+  both sides though it doesn't end, and the rest of its edge line gets a `closed` run.
+- **Pages aren't compared by their arrows.** If a repeated stretch has `-->` on page 1 and `<--` on
+  page 2, the run goes `>` through all of page 2.
