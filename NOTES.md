@@ -1,13 +1,5 @@
 # Notes
 
-## Open questions
-- **What should `--top-up` do with a run that needs more than a full tank?** Its ticket has the
-  truck fill and then drive the run through, which would break rule 11. So for now the truck fills
-  before that run, and again wherever it runs dry in it, as it does without `--top-up`. It still
-  stops in the lane there, and the sheet's only sign of that is the `refill` row. If the truck is
-  still full before such a run, as it is before the first, it has nothing to fill, so the row says
-  `start`.
-
 ## Rules that must always hold
 1. A mark under a marker is at that marker's distance, and one between two markers is in
    proportion between them, however the markers are spaced.
@@ -113,7 +105,9 @@
   the first hundredth that it hasn't the paint for, so ending exactly empty needs no refill. Both
   sides and both halves draw on the one tank of their color.
 - With `--top-up`, it also fills both tanks before a run that it's short of either color for, unless
-  both are full. Exactly enough isn't short, and a `closed` run is like any other. So it only fills
-  partway through a run that needs more than a full tank.
+  both are full. Exactly enough isn't short, and a `closed` run is like any other.
+- With `--top-up`, a run that needs more than a full tank still has a refill wherever the truck runs
+  dry in it. The truck stops in the lane there, and the sheet's only sign of that is the `refill`
+  row. If it's still full before such a run, as it is before the first, that row says `start`.
 - A tank that paints less than 100 ft or m is refused before the sketch is read, and so is
   `--top-up` without `--tank`.
