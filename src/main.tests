@@ -1010,3 +1010,125 @@ test "--top-up is refused without --tank" with scenarios {
     expect refused.exit_code == 2 and refused.stdout == "" and refused.stderr.contains("--tank")
   })
 }
+
+fn expect_flagged_sheet(arguments: Str, input: Str, sheet: Str) {
+  with_tool(() => {
+    expect run_command(arguments, input: input) == CommandResult { exit_code: 1, stdout: sheet }
+  })
+}
+
+test "a lane that the center line jumps across is flagged, and isn't driven head-on"
+    with scenarios {
+  input = """
+      |0        |100      |200      |300      |400
+      -----------------------------------------
+         <--
+      =====================
+         -->
+
+      - - - - - - - - - -   ===================
+         -->
+      -----------------------------------------
+    """
+  sheet = """
+    From 0 to 400: 400 ft on 1 page
+    Dashes 10 ft, gaps 30 ft
+    1 gal paints 320 ft
+
+    PASSES
+    Pass                At  Action  Pattern       Length    Painted
+    1 white (line 2)     0  start   solid            400        400
+                       400  stop
+    2 yellow (line 4)    0  start   double solid     200  200 + 200
+                       200  stop
+    3 white (line 7)     0  start   broken           180         50
+                       180  stop
+    4 white (line 9)     0  start   solid            400        400
+                       400  stop
+    5 yellow (line 7)  220  start   double solid     180  180 + 180
+                       400  stop
+
+    LANES
+    Lane  Arrows  From  Start       To  End        Between passes
+    1     <          0  plan edge  400  plan edge  1 and 2/3/5
+    2     >          0  plan edge  200  NO TAPER   2 and 3
+    3     >          0  plan edge  400  plan edge  3/5 and 4
+
+    PAINT
+    white   850 ft  2.66 gal
+    yellow  760 ft  2.38 gal
+
+    ROUTE
+    Run  Lane   At  Action  Left                   Right
+    1    3 >     0  start   3 white broken         4 white solid
+               180  change  off                    4 white solid
+               400  stop
+    2    1 <   400  start   5 yellow double solid  1 white solid
+               220  change  off                    1 white solid
+               200  change  2 yellow double solid  1 white solid
+                 0  stop
+    Driven: 800 ft
+
+    FLAGS
+    Lane 2 vanishes without a taper at 200 (line 5).
+
+    """
+  expect_flagged_sheet("--route", input, sheet)
+}
+
+test "a lane that starts where the center line jumps is flagged too" with scenarios {
+  input = """
+      |0        |100      |200      |300      |400
+      -----------------------------------------
+                                         <--
+      =================   W - - - - - - - - - -
+                                         <--
+                          =====================
+                                         -->
+      -----------------------------------------
+    """
+  sheet = """
+    From 0 to 400: 400 ft on 1 page
+    Dashes 10 ft, gaps 30 ft
+    1 gal paints 320 ft
+
+    PASSES
+    Pass                At  Action  Pattern       Length    Painted
+    1 white (line 2)     0  start   solid            400        400
+                       400  stop
+    2 yellow (line 4)    0  start   double solid     160  160 + 160
+                       160  stop
+    3 white (line 8)     0  start   solid            400        400
+                       400  stop
+    4 yellow (line 6)  200  start   double solid     200  200 + 200
+                       400  stop
+    5 white (line 4)   220  start   broken           180         50
+                       400  stop
+
+    LANES
+    Lane  Arrows  From  Start       To  End        Between passes
+    1     <          0  plan edge  400  plan edge  1 and 2/5
+    2     >          0  plan edge  400  plan edge  2/4 and 3
+    3     <        200  NO TAPER   400  plan edge  2/5 and 4
+
+    PAINT
+    white   850 ft  2.66 gal
+    yellow  720 ft  2.25 gal
+
+    ROUTE
+    Run  Lane   At  Action  Left                       Right
+    1    2 >     0  start   2 yellow double solid      3 white solid
+               160  change  off                        3 white solid
+               200  change  4 yellow double solid      3 white solid
+               400  stop
+    2    1 <   400  start   5 white broken (timer 30)  1 white solid
+               220  change  off                        1 white solid
+                 0  stop
+    Driven: 800 ft
+
+    FLAGS
+    Lane 3 vanishes without a taper at 200 (line 5).
+
+    """
+  expect_flagged_sheet("--route", input, sheet)
+}
