@@ -1,4 +1,6 @@
 import ./helpers { read_sketch }
+import ./made_up { Few, Marking }
+import ./strokes { Stroke, View, last_column, line }
 
 // Returns a line for each lane, such as "plan edge 0-150 taper".
 fn lanes_of(lines: [Str]) -> List<Text> {
@@ -437,4 +439,72 @@ test "a lane that stops short is flagged, unless that's by one column and within
 
   found = read_sketch("|0        |{10 * feet}\n{rows.join("\n")}")
   expect found.has_flags() == (short_by > 1 or short_by * feet > 100)
+}
+
+// Three or four lanes lose one at column 20, where the center line stops. It goes on from the row
+// of the lane line below it, which stops a little short of that, or starts a little late, or both.
+data Jump {
+  widths: [Width; 4],
+  center: Center,
+  has_fourth_lane: Bool,
+  yellow: Marking,
+  short_by: Few,
+  late_by: Few,
+  is_at_crossroads: Bool,
+  is_left_hand: Bool,
+  has_arrows: [Bool; 4],
+  turn_lane: Few?,
+}
+
+type Center = Int where 1 <= it <= 2
+
+fn Jump.lane_count(self) -> Int {
+  if @has_fourth_lane or @center == 2 { 4 } else { 3 }
+}
+
+// The arrows are all before the jump, so they can't show which lane goes on.
+fn Jump.strokes(self) -> List<Stroke> {
+  var strokes = List<Stroke>(), row = 0
+  for index in 0..=@lane_count() {
+    if index == @center {
+      strokes.push(line(row, 0, 20, @yellow.glyphs, :yellow))
+    } else if index == @center + 1 {
+      stop = 20 - 2 * min(@short_by, 2)
+      strokes.push(line(row, 0, stop, "- ", :white))
+      strokes.push(line(row, stop + 4 + 2 * @late_by, last_column, @yellow.glyphs, :yellow))
+    } else if @is_at_crossroads {
+      strokes.extend([line(row, 0, 17, "-"), line(row, 24, last_column, "-")])
+    } else {
+      strokes.push(line(row, 0, last_column, "-"))
+    }
+
+    if index == @lane_count() { break }
+
+    way = if (index < @center) == @is_left_hand { ">" } else { "<" }
+    if @has_arrows[index] { strokes.push(Stroke { row: row + 1, from: 3, marks: way }) }
+    if @turn_lane == index { strokes.push(Stroke { row: row + 1, from: 14, marks: "v" }) }
+    row += @widths[index] + 1
+  }
+
+  strokes
+}
+
+test "where the center line jumps across a lane, every other lane goes on, on its own side" (
+  jump: Jump,
+  view: View,
+) {
+  found = read_sketch(view.draw(jump.strokes()))
+  is_yellow = found.passes.map(pass => pass.color() == :yellow)
+  for lane in found.lanes {
+    is_ever_below = lane.borders.any(border => border.above is some(pass) and is_yellow[pass])
+    is_ever_above = lane.borders.any(border => border.below is some(pass) and is_yellow[pass])
+    expect not (is_ever_below and is_ever_above)
+  }
+
+  [short] = found.lanes.filter(lane => lane.end.at - lane.start.at < 400_00) else panic("one ends")
+  end = if view.is_mirrored { short.start } else { short.end }
+  is_entry = jump.has_arrows[jump.center] and jump.is_left_hand
+  expect found.lanes.size == jump.lane_count() and end.at == view.place(20)
+  expect end.ending
+    == if is_entry { :entry } else if jump.turn_lane == jump.center { :turn } else { :vanishes }
 }

@@ -1,0 +1,74 @@
+// Draws a road from a list of strokes, from either end, either way up, and on one page or two.
+// Nothing here calls the program.
+import ./made_up { letter }
+import ./pattern { Color }
+
+// A column is 10 ft, so the tests' reach is ten of them.
+pub const last_column = 40
+
+// Some characters on one row. Each page that has any of them writes the `tag`.
+pub data Stroke { row: Int, from: Int, marks: Text, tag: Color? = none }
+
+fn Stroke.to(self) -> Int { @from + @marks.size - 1 }
+
+// A line of `glyphs`, such as "- ", from one column to another.
+pub fn line(row: Int, from: Int, to: Int, glyphs: Str, tag: Color? = none) -> Stroke {
+  Stroke { row, from, marks: glyphs.repeat(last_column + 1)[..to - from + 1], tag }
+}
+
+pub type Column = Int where 0 <= it <= last_column
+
+// The first page ends at `column`, and the second starts `repeats` columns before that.
+pub data Cut { column: Column, repeats: Column }
+
+pub data View { is_mirrored: Bool = false, is_upside_down: Bool = false, cut: Cut? = none }
+
+// Returns the distance at which a column of the strokes is drawn.
+pub fn View.place(self, column: Int) -> Int {
+  10_00 * if @is_mirrored { last_column - column } else { column }
+}
+
+pub fn View.draw(self, strokes: [Stroke]) -> Text {
+  bottom = strokes.map(stroke => stroke.row).max() else 0
+  turned = strokes.map(stroke => @turn(stroke, bottom))
+
+  // A page needs room for its markers.
+  if @cut is some(cut) and 5 <= cut.column <= last_column - 5 {
+    return page(turned, bottom, 0, cut.column)
+      + page(turned, bottom, max(cut.column - cut.repeats, 0), last_column)
+  }
+
+  page(turned, bottom, 0, last_column)
+}
+
+fn View.turn(self, take stroke: Stroke, bottom: Int) -> Stroke {
+  if @is_upside_down { stroke.row = bottom - stroke.row }
+  if @is_mirrored != @is_upside_down { stroke.marks = swapped(stroke.marks, "/", `\`) }
+  if @is_mirrored {
+    stroke.from = last_column - stroke.to()
+    stroke.marks = swapped(stroke.marks, "<", ">").char_list().reversed().map(c => "{c}").join("")
+  }
+
+  stroke
+}
+
+fn swapped(text: Str, a: Str, b: Str) -> Text { text.replace(a, "x").replace(b, a).replace("x", b) }
+
+fn page(strokes: [Stroke], bottom: Int, first: Int, last: Int) -> Text {
+  var rows = List.filled<Text>(bottom + 1, " ".repeat(last - first + 3))
+  for stroke in strokes {
+    from = max(stroke.from, first)
+    to = min(stroke.to(), last)
+    if from > to { continue }
+
+    edit row = rows[stroke.row]
+    write(edit row, from - first + 2, stroke.marks[from - stroke.from..to - stroke.from + 1])
+    if stroke.tag is not none {
+      write(edit row, if from <= first + 2 { 0 } else { from - first + 1 }, letter(stroke.tag))
+    }
+  }
+
+  "  {"|{first * 10}".pad_end(last - first)}|{last * 10}\n{rows.join("\n")}\n"
+}
+
+fn write(edit row: Text, at: Int, text: Str) { row = "{row[..at]}{text}{row[at + text.size..]}" }
