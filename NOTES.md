@@ -1,5 +1,11 @@
 # Notes
 
+## Open questions
+- **Should a lane look past the nearest line for a yellow one?** Its ticket goes by the nearest, so
+  the program does. But if the lane line runs on a little past where the center line jumps to its
+  row, or the two yellow lines overlap, that shows no crossing. Without arrows after the jump, a
+  lane can then still be followed across it, as README.md's limits say.
+
 ## Rules that must always hold
 1. A mark under a marker is at that marker's distance, and one between two markers is in
    proportion between them, however the markers are spaced.
@@ -18,6 +24,7 @@
 12. `--top-up` changes only where the truck refills. The runs, their order, what they paint,
     "Driven", the rest of the sheet and the exit code stay the same.
 13. With `--top-up`, the truck never refills for a run that it already has the paint for.
+14. A lane isn't followed across the yellow line where another lane can go on instead.
 
 ## Other rules
 - The notation is this program's own. Whatever it doesn't recognize is refused, with its line and
@@ -87,8 +94,12 @@
   as well as an abrupt end. An abrupt end where traffic only enters is listed as "entry".
 - A lane's start or end is at the plan's edge only if it's within a column of where the whole
   drawing starts or ends, and also within the reach of there. Exactly the reach is within it.
-- When a lane line stops with no taper, the lane that ends is the one that would meet oncoming
-  traffic, or else the one with a turn arrow nearby, or else the narrower, or else the lower.
+- Where a line stops or starts with no taper, the lane that ends or starts is the one whose arrows
+  would meet oncoming traffic, or else the one that would cross the yellow line, or else the one
+  with a turn arrow nearby, or else the narrower, or else the lower.
+- A lane would cross the yellow line if it has one on just one side before that place, and on just
+  the other side after it. That goes by the nearest line along the road that's painted on each side,
+  within the reach, and is the same for left-hand traffic.
 - Shoulders and medians are listed as lanes. An arrow that's in no lane is ignored.
 - An arrow in a lane's first or last column is in that lane. If just that column of the lane is on a
   page, the arrow has to be drawn on the page that has the rest.

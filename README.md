@@ -166,6 +166,11 @@ These can be misread, so draw around them.
 - **A lane that's dropped and comes back within the reach.** It looks like a side road, and isn't
   flagged. Draw its line on another row when it comes back, or give a `--reach` that's shorter than
   the gap.
+- **A line that stops or starts with no taper, with no arrow or yellow line to go by.** The choice
+  of which lane goes on can then be wrong, and its run may go against the traffic. A yellow line
+  only helps if it's the nearest one painted on just one side of the lane before that place, and on
+  just the other side after it. So it doesn't if a white line runs on a little further, or if two
+  yellow ones overlap. Draw each lane's arrow on both sides of the change.
 - **A branch, which needs its own tag.** It doesn't take the color of the line that it forks from.
   Put `Y` before the branch where it levels out, on a row of its own, or draw it doubled. Each side
   of a yellow median needs this.

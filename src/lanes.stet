@@ -6,6 +6,7 @@ import ./matching
 import ./passes { Tracing }
 import ./spaces { Border, Space }
 import ./step { Step, is_unbroken }
+import ./yellow_lines { YellowLines }
 
 pub table Ending | label: Str {
   plan_edge      | "plan edge"
@@ -122,7 +123,7 @@ pub fn find(steps: [Step], tracing: Tracing, reach: Length) -> List<Lane> {
 
   // Both ends of each lane are judged, and every verdict is kept.
   claim if any step in steps { not step.pieces.is_empty() } {
-    chains = chain(steps, spaces.find(steps, tracing), reach)
+    chains = chain(steps, tracing, reach)
     result.size == chains.size
       and every i, lane in chains { has_verdicts(result[i], lane, steps, reach) }
   }
@@ -141,7 +142,7 @@ pub fn find(steps: [Step], tracing: Tracing, reach: Length) -> List<Lane> {
 
   prove every limit: Int { is_drawn_to(steps, limit) == (steps[last_drawn].to <= limit) }
 
-  chain(steps, spaces.find(steps, tracing), reach).map(lane => {
+  chain(steps, tracing, reach).map(lane => {
     from = steps[lane.first].from
     to = steps[lane.last].to
 
@@ -174,12 +175,13 @@ fn judge(lane: Space, side: Side, at: Distance, is_plan_edge: Bool, reach: Lengt
 
 // Where a line starts or stops, the spaces beside it are replaced. This returns each chain of
 // spaces that replace one another as a single space.
-fn chain(steps: [Step], spaces: [Space], reach: Length) -> List<Space> {
+fn chain(steps: [Step], tracing: Tracing, reach: Length) -> List<Space> {
+  yellows = YellowLines.new(steps, tracing, reach)
   var chains = List<Space>(), closed_after = Map<Int, List<Int>>()
-  for opened in spaces.chunks_by(space => space.first) {
+  for opened in spaces.find(steps, tracing).chunks_by(space => space.first) {
     first = opened[0].first
     closed = closed_after.get(first - 1) else []
-    for at, continued in match_spaces(chains, closed, opened, steps[first].from, reach) {
+    for at, continued in match_spaces(chains, closed, opened, steps[first].from, yellows, reach) {
       id = continued else chains.size
       if continued is none { chains.push(opened[at]) } else { chains[id].append(opened[at]) }
       closed_after.get_or_insert(opened[at].last, []).push(id)
@@ -192,13 +194,15 @@ fn chain(steps: [Step], spaces: [Space], reach: Length) -> List<Space> {
 }
 
 // For each space that has opened at `place`, returns the chain that goes on into it. A lane that
-// would meet oncoming traffic is the last to go on. Of the others, one with no turn arrow nearby
-// goes on before one that has, and then the one that's most in line.
+// would meet oncoming traffic is the last to go on, going by its arrows and then by the yellow
+// line. Of the others, one with no turn arrow nearby goes on before one that has, and then the one
+// that's most in line.
 fn match_spaces(
   chains: [Space],
   closed: [Int],
   opened: [Space],
   place: Distance,
+  yellows: YellowLines,
   reach: Length,
 ) -> List<Int?> {
   var pairs = List<(Int, Int)>()
@@ -215,7 +219,8 @@ fn match_spaces(
     before = chains[id]
     after = opened[at]
     turns = Int(before.turns_near(place, reach)) + Int(after.turns_near(place, reach))
-    (are_opposed(before, after), turns, -before.closing.overlap(after.opening), before.closing.top)
+    oncoming = (are_opposed(before, after), yellows.is_crossed(before, after))
+    (oncoming, turns, -before.closing.overlap(after.opening), before.closing.top)
   })
 
   matching.greedy(pairs, opened.size)

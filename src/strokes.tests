@@ -28,6 +28,11 @@ pub fn View.place(self, column: Int) -> Int {
   10_00 * if @is_mirrored { last_column - column } else { column }
 }
 
+// Returns true if the first page ends at a column of the strokes.
+pub fn View.has_edge_at(self, column: Int) -> Bool {
+  @cut is some(cut) and cut.column * 10_00 == @place(column)
+}
+
 pub fn View.draw(self, strokes: [Stroke]) -> Text {
   bottom = strokes.map(stroke => stroke.row).max() else 0
   turned = strokes.map(stroke => @turn(stroke, bottom))
