@@ -1132,3 +1132,44 @@ test "a lane that starts where the center line jumps is flagged too" with scenar
     """
   expect_flagged_sheet("--route", input, sheet)
 }
+
+test "a lane that stops dead is listed, though the edge line goes on from its row" with scenarios {
+  input = """
+      |0        |100      |200      |300      |400
+      =========================================
+         -->
+      ------\\   - - - - - - - - -
+             \\       -->        ---------------
+              \\------------------
+    """
+  sheet = """
+    From 0 to 400: 400 ft on 1 page
+    Dashes 10 ft, gaps 30 ft
+    1 gal paints 320 ft
+
+    PASSES
+    Pass                At  Action  Pattern       Length    Painted
+    1 yellow (line 2)    0  start   double solid     400  400 + 400
+                       400  stop
+    2 white (line 4)     0  start   solid            260        260
+                       260  stop
+    3 white (line 4)   100  start   broken           160         40
+                       260  stop
+    4 white (line 5)   260  start   solid            140        140
+                       400  stop
+
+    LANES
+    Lane  Arrows  From  Start       To  End        Between passes
+    1     >          0  plan edge  400  plan edge  1 and 2/3/4
+    2     >         60  taper      260  NO TAPER   3 and 2
+
+    PAINT
+    white   440 ft  1.38 gal
+    yellow  800 ft   2.5 gal
+
+    FLAGS
+    Lane 2 vanishes without a taper at 260 (line 5).
+
+    """
+  expect_flagged_sheet("", input, sheet)
+}
