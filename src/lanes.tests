@@ -1,6 +1,6 @@
 import ./helpers { read_sketch }
 import ./made_up { Few, Marking }
-import ./strokes { Stroke, View, last_column, line }
+import ./strokes { Stroke, View, last_column, line, slashes }
 
 // Returns a line for each lane, such as "plan edge 0-150 taper".
 fn lanes_of(lines: [Str]) -> List<Text> {
@@ -510,4 +510,72 @@ test "where the center line jumps across a lane, every other lane goes on, on it
   expect found.lanes.size == jump.lane_count() and end.at == view.place(20)
   expect end.ending
     == if is_entry { :entry } else if jump.turn_lane == jump.center { :turn } else { :vanishes }
+}
+
+// A lane is added below a wider one, and its edge stops dead at column 16. A later line is on one
+// of the rows inside it, from that column or further on.
+data DeadEnd {
+  width: Width,
+  has_taper: Bool,
+  lane_line: LaneLine,
+  is_turn_bay: Bool,
+  has_lane_beyond: Bool,
+  inner_row: Width,
+  late_by: Few,
+}
+
+table LaneLine | from: Int | to: Int {
+  whole        | 8         | 16
+  late         | 11        | 16
+  early        | 11        | 14
+  endless      | 11        | last_column
+}
+
+fn DeadEnd.strokes(self) -> List<Stroke> {
+  edge = 7 + @width
+  var strokes: List<Stroke> = [line(0, 0, last_column, "="), line(6, 0, 6, "-")]
+  if @has_taper { strokes.append(slashes(6, 7, @width + 2, 1)) }
+  strokes.push(line(6, @lane_line.from, @lane_line.to, "-"))
+  strokes.push(line(edge, 9 + @width, 16, "-"))
+  strokes.push(Stroke { row: 7, from: 13, marks: if @is_turn_bay { "v" } else { ">" } })
+  if @has_lane_beyond { strokes.push(line(edge + 6, 0, last_column, "-")) }
+
+  // If the lane line goes on, then without a gap the lane would only get narrower.
+  from = 16 + @late_by + Int(@lane_line == :endless)
+  strokes.push(line(6 + min(@inner_row, @width), from, last_column, "-"))
+  strokes
+}
+
+test "a lane that stops dead is listed and flagged, whichever row inside it a later line is on" (
+  road: DeadEnd,
+  view: View,
+) {
+  lanes = read_sketch(view.draw(road.strokes())).lanes.filter(lane => not lane.arrows.is_empty())
+  ends = lanes.map(lane => {
+    (start, end) = if view.is_mirrored { (lane.end, lane.start) } else { (lane.start, lane.end) }
+    (Int(start.at), start.ending == :taper, Int(end.at), end.ending)
+  })
+
+  start = view.place(if road.has_taper { 7 } else { 9 + road.width })
+  ending: Ending = if road.is_turn_bay { :turn } else { :vanishes }
+  expect ends == [(start, road.has_taper, view.place(min(road.lane_line.to, 16)), ending)]
+}
+
+test "a lane is listed and flagged if it lies in the gap of a line on its own row" (
+  gaps: (Few, Few),
+  view: View,
+) {
+  found = read_sketch(view.draw([
+    line(0, 0, last_column, "="),
+    line(4, 18, 22, "-"),
+    line(5, 0, 18 - gaps.0, "-", :yellow),
+    line(5, 22 + gaps.1, last_column, "-", :yellow),
+    line(6, 18, 22, "-"),
+  ]))
+
+  // The line is still one pass, and still the side of the lane that goes on.
+  expect found.passes.size == 4 and found.passes.count(pass => pass.color() == :yellow) == 2
+  expect found.lanes.map(
+    lane => (lane.start.at / 100, lane.end.at / 100, lane.vanishing_ends().size)
+  ) == [(0, 400, 0), (180, 220, 2)]
 }

@@ -16,6 +16,12 @@ pub fn line(row: Int, from: Int, to: Int, glyphs: Str, tag: Color? = none) -> St
   Stroke { row, from, marks: glyphs.repeat(last_column + 1)[..to - from + 1], tag }
 }
 
+// A taper of `count` slashes, which starts on `row`, and goes down if `drop` is 1 or up if it's -1.
+pub fn slashes(row: Int, from: Int, count: Int, drop: Int, tag: Color? = none) -> List<Stroke> {
+  marks = if drop == 1 { `\` } else { "/" }
+  List.filled_by(count, at => Stroke { row: row + drop * at, from: from + at, marks, tag })
+}
+
 pub type Column = Int where 0 <= it <= last_column
 
 // The first page ends at `column`, and the second starts `repeats` columns before that.
