@@ -25,6 +25,8 @@
     "Driven", the rest of the sheet and the exit code stay the same.
 13. With `--top-up`, the truck never refills for a run that it already has the paint for.
 14. A lane isn't followed across the yellow line where another lane can go on instead.
+15. A lane that stops dead is listed and flagged, even if a line starts further along a row inside
+    it.
 
 ## Other rules
 - The notation is this program's own. Whatever it doesn't recognize is refused, with its line and
@@ -89,7 +91,11 @@
 - A lane is followed where its line is missing, for up to the reach. One that's dropped and comes
   back within that is taken for a side road, and isn't flagged.
 - A turn lane needs no taper at the end where its traffic turns off.
-- A lane line may stop short of its taper, by up to the reach.
+- A lane line may stop short of its taper, by up to the reach. It isn't followed there along another
+  lane's only row, or to the taper of a lane that has its own lane line and doesn't come as far as
+  this one. If that leaves a gap in the side of the next lane, that lane ends there too.
+- A line that's missing at a side road doesn't hide a lane that's drawn along its row, unless it has
+  both of that lane's lines beside it where it stops or starts again.
 - A lane with no `<` or `>`, or with both, may be driven either way, so an abrupt start is flagged
   as well as an abrupt end. An abrupt end where traffic only enters is listed as "entry".
 - A lane's start or end is at the plan's edge only if it's within a column of where the whole

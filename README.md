@@ -164,8 +164,8 @@ These can be misread, so draw around them.
   later page is slid to its `Y` line, so it can take its pattern from the wrong line. Have each line
   reach the edge with at least three columns drawn, or put it on the same row of both pages.
 - **A lane that's dropped and comes back within the reach.** It looks like a side road, and isn't
-  flagged. Draw its line on another row when it comes back, or give a `--reach` that's shorter than
-  the gap.
+  flagged. Draw its line on a row that it hasn't run along when it comes back, or give a `--reach`
+  that's shorter than the gap.
 - **A line that stops or starts with no taper, with no arrow or yellow line to go by.** The choice
   of which lane goes on can then be wrong, and its run may go against the traffic. A yellow line
   only helps if it's the nearest one painted on just one side of the lane before that place, and on

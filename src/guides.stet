@@ -2,6 +2,7 @@
 // lane line and its taper. With them in place, a lane is simply the space between two lines.
 import ./distance { Distance, max_distance }
 import ./job { Length }
+import ./overruns
 import ./pattern { Pattern }
 import ./step { Piece, Step, count_lines, drawn_over }
 
@@ -58,17 +59,39 @@ fn mirror(edit steps: List<Step>) {
 fn extend_loose_ends(edit steps: [Step], goal: Goal, reach: Length) {
   claim is_same_road(steps, old steps)
 
-  for start in 1..steps.size {
+  for done in 1..steps.size {
+    // The line that stops nearest to a taper has the first claim on it.
+    start = if goal == :taper { steps.size - done } else { done }
     rows = steps[start - 1].pieces.filter(piece => piece.ink != :bare).map(piece => piece.row_out)
     for row in rows {
       if not steps[start].leaving(row).is_empty() { continue }
 
-      for offset, piece in find_guide(steps[start..], row, goal, reach) {
+      for offset, piece in guide_from(steps[start - 1..], row, goal, reach) {
         edit step = steps[start + offset]
         step.pieces.insert(step.count_above(piece.row_in), piece)
       }
     }
   }
+}
+
+// Returns the guide for a line that stops on `row` at the end of the first step. It never takes
+// the place of a lane that has lines of its own.
+fn guide_from(steps: [Step], row: Int, goal: Goal, reach: Length) -> List<Piece> {
+  claim every piece in result { piece.ink == :bare }
+
+  var guide = find_guide(steps[1..], row, goal, reach)
+  if guide.is_empty() { return guide }
+
+  match goal {
+    :taper => if overruns.is_in_another_lane(guide, steps, reach) { guide.clear() }
+
+    // The line's pass has to go on across the gap, so its guide stays.
+    :same_line => if overruns.lane_in_gap(guide, steps) is some((first, last)) {
+      for edit piece in guide[first..last + 1] { piece.is_inside_lane = true }
+    }
+  }
+
+  guide
 }
 
 // Returns a piece for each step from the first to the goal, or nothing if the goal isn't in reach.

@@ -579,3 +579,45 @@ test "a lane is listed and flagged if it lies in the gap of a line on its own ro
     lane => (lane.start.at / 100, lane.end.at / 100, lane.vanishing_ends().size)
   ) == [(0, 400, 0), (180, 220, 2)]
 }
+
+test "a later line doesn't hide a lane by starting just before the lane stops" {
+  sketch = [
+    `|0        |100      |200`,
+    `---------------------`,
+    "",
+    `--\  - - - -`,
+    `   \      -----------`,
+    `    \-------`,
+  ]
+  expect lanes_of(sketch) == [whole_lane, "taper 20-100 NO TAPER"]
+}
+
+test "a bay with no lane line is still a lane, if the edge comes back where the taper left it" {
+  sketch = [
+    `|0        |100      |200`,
+    `---------------------`,
+    "",
+    `--\         ---------`,
+    `   \   v`,
+    `    \-----`,
+  ]
+  expect lanes_of(sketch) == [whole_lane, "taper 20-90 turn"]
+}
+
+test "one taper may open two lanes, whose lane lines start one after the other" {
+  sketch = [
+    `|0        |100      |200`,
+    `---------------------`,
+    "",
+    `--\   - - - - - - - -`,
+    `   \`,
+    `    \       - - - - -`,
+    `     \`,
+    `      \--------------`,
+  ]
+  expect lanes_of(sketch) == [whole_lane, "taper 20-200 plan edge", "taper 40-200 plan edge"]
+}
+
+test "a gap in the middle one of three lines that are side by side isn't a lane" {
+  expect lanes_of([`|0        |100`, `-----------`, `---     ---`, `-----------`]) == []
+}

@@ -34,9 +34,11 @@ pub data Space {
 pub fn find(steps: [Step], tracing: Tracing) -> List<Space> {
   var spaces = List<Space>(), open = Map<(Int, Int), Int>()
   for index, step in steps {
-    var still_open = Map<(Int, Int), Int>()
-    for lower in 1..step.pieces.size {
-      upper = lower - 1
+    var still_open = Map<(Int, Int), Int>(), side_above: Int? = none
+    for lower in 0..step.pieces.size {
+      if step.pieces[lower].is_inside_lane { continue }
+
+      upper = replace(edit side_above, lower) else continue
       opening = Span { top: step.pieces[upper].row_in, bottom: step.pieces[lower].row_in }
       closing = Span { top: step.pieces[upper].row_out, bottom: step.pieces[lower].row_out }
       if not is_space(steps, index, opening, closing) { continue }

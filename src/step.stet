@@ -9,13 +9,15 @@ import ./pattern { Color, Pattern }
 pub type Ink = paint(Pattern) | unknown | bare
 
 // The part of one line that lies in a step. A row is a line number in the sketch. `tag` is written
-// at this piece, and `tag_in_force` is the one that its own page has given its line so far.
+// at this piece, and `tag_in_force` is the one that its own page has given its line so far. A guide
+// that `is_inside_lane` still carries its pass across a gap, but doesn't bound a lane there.
 pub data Piece {
   row_in: Int,
   row_out: Int,
   ink: Ink,
   tag: Color? = none,
   tag_in_force: Color? = none,
+  is_inside_lane: Bool = false,
 }
 
 pub fn Piece.drop(self) -> Int { @row_out - @row_in }
