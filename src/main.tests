@@ -1173,3 +1173,60 @@ test "a lane that stops dead is listed, though the edge line goes on from its ro
     """
   expect_flagged_sheet("", input, sheet)
 }
+
+test "a yellow line that comes back in another pattern is refused without a tag" with scenarios {
+  input = """
+      |0        |100      |200      |300      |400
+      -----------------------------------------
+         <--
+    Y =====================     - - - - - - - -
+         -->
+      -----------------------------------------
+    """
+  with_tool(() => {
+    expect run_command("", input: input) == refusal(
+      "line 4, column 29: a yellow line comes back here in another pattern, so tag it Y or W"
+    )
+  })
+}
+
+test "with a tag, it's a new pass in that color" with scenarios {
+  input = """
+      |0        |100      |200      |300      |400
+      -----------------------------------------
+         <--
+    Y =====================   Y - - - - - - - -
+         -->
+      -----------------------------------------
+    """
+  sheet = """
+    From 0 to 400: 400 ft on 1 page
+    Dashes 10 ft, gaps 30 ft
+    1 gal paints 320 ft
+
+    PASSES
+    Pass                At  Action  Pattern       Length    Painted
+    1 white (line 2)     0  start   solid            400        400
+                       400  stop
+    2 yellow (line 4)    0  start   double solid     200  200 + 200
+                       200  stop
+    3 white (line 6)     0  start   solid            400        400
+                       400  stop
+    4 yellow (line 4)  260  start   broken           140         40
+                       400  stop
+
+    LANES
+    Lane  Arrows  From  Start       To  End        Between passes
+    1     <          0  plan edge  400  plan edge  1 and 2/4
+    2     >          0  plan edge  400  plan edge  2/4 and 3
+
+    PAINT
+    white   800 ft   2.5 gal
+    yellow  440 ft  1.38 gal
+
+    FLAGS
+    none
+
+    """
+  expect_sheet("", input, sheet)
+}
