@@ -24,6 +24,7 @@ pub table Reason    | message: Str {
   tag_in_line       | "put Y or W in the margin, or before a line starts, and not in place of part of it"
   tag_without_line  | "Y or W needs a line of its own to its right"
   arrow_in_line     | "an arrow goes between lines, and has at most two dashes, as in -->"
+  color_in_doubt    | "a yellow line comes back here in another pattern, so tag it Y or W"
 }
 
 // `index` is the position in the line, counted from 0.

@@ -1,5 +1,7 @@
 import ./helpers { passes_of, read_sketch }
+import ./made_up { Marking }
 import ./mistake { Mistake }
+import ./strokes { Cut, View, last_column, line }
 
 test "a stripe is one pass, through its changes of pattern and of scale" {
   sketch = """
@@ -166,4 +168,32 @@ test "of two tags on a line in a repeated stretch, the later one goes on past it
   first_page = "|0        |100\n----\\\n     ------\n"
   second_page = "  |0        |100 |150\nW ----\\\n     Y -----------"
   expect colors_of(first_page + second_page) == [:yellow]
+}
+
+test "a line that comes back after a yellow one is refused at its first mark, or has a sure color" (
+  markings: (Marking, Marking),
+  tags: (Color?, Color?),
+  cut: Cut?,
+) {
+  (before, after) = markings
+  column = 14 + each(5, 10, 13)
+  sketch = View { cut }.draw([
+    line(0, 0, 14, before.glyphs, tags.0),
+    line(0, column, last_column, after.glyphs, tags.1),
+  ])
+
+  was_yellow = tags.0 == :yellow or (tags.0 is none and before.is_doubled())
+  is_sure = tags.1 is not none or after.is_doubled()
+  if not was_yellow or column > 24 or after == before or is_sure {
+    expect read_sketch(sketch) succeeds
+    return
+  }
+
+  // A tip is a first mark too, but not where the later page repeats the stretch before it.
+  (number, first) = match View { cut }.second_page() {
+    some((from, seam)) if column > seam or column == seam > from => (4, from)
+    else => (2, 0)
+  }
+
+  expect read_sketch(sketch) fails Mistake(number, column - first + 2, :color_in_doubt)
 }

@@ -39,17 +39,23 @@ pub fn View.has_edge_at(self, column: Int) -> Bool {
   @cut is some(cut) and cut.column * 10_00 == @place(column)
 }
 
+// Returns the column where a second page starts, and the one where the first ends. Each page needs
+// room for its markers.
+pub fn View.second_page(self) -> (Int, Int)? {
+  cut = try @cut
+  if 5 <= cut.column <= last_column - 5 {
+    (max(cut.column - cut.repeats, 0), cut.column)
+  } else {
+    none
+  }
+}
+
 pub fn View.draw(self, strokes: [Stroke]) -> Text {
   bottom = strokes.map(stroke => stroke.row).max() else 0
   turned = strokes.map(stroke => @turn(stroke, bottom))
 
-  // A page needs room for its markers.
-  if @cut is some(cut) and 5 <= cut.column <= last_column - 5 {
-    return page(turned, bottom, 0, cut.column)
-      + page(turned, bottom, max(cut.column - cut.repeats, 0), last_column)
-  }
-
-  page(turned, bottom, 0, last_column)
+  (from, seam) = @second_page() else return page(turned, bottom, 0, last_column)
+  page(turned, bottom, 0, seam) + page(turned, bottom, from, last_column)
 }
 
 fn View.turn(self, take stroke: Stroke, bottom: Int) -> Stroke {

@@ -82,6 +82,42 @@ fn model_passes(blocks: [Block], reach: Int) -> List<ModelPass> {
   passes.sorted_by(pass => (pass.runs[0].from, pass.track))
 }
 
+// Returns the first pass that takes up a yellow one's track within reach, in another pattern, and
+// has nothing to show its color.
+fn doubtful_pass(blocks: [Block], reach: Int) -> ModelPass? {
+  passes = model_passes(blocks, reach)
+  passes.first_where(pass => {
+    first = pass.runs[0]
+    pass.tag is none and not pass.is_doubled() and passes.any(before => {
+      last = before.runs[before.runs.size - 1]
+      before.track == pass.track
+        and before.color() == :yellow
+        and 0 < first.from - last.to <= reach
+        and blocks.all(
+          block => not (last.to <= block.from < first.from and block.has_line(pass.track))
+        )
+        and last.marking != first.marking
+    })
+  })
+}
+
+test "a road is refused just if a yellow line comes back with its color in doubt" (
+  first: Stretch,
+  rest: List<Stretch>,
+  layout: Layout,
+  settings: Settings,
+) {
+  blocks = lay_out([first] + rest)
+  if not has_lines(blocks) { return }
+
+  sketch = draw(blocks, layout, settings.reach_feet())
+  if doubtful_pass(blocks, settings.reach_feet()) is none {
+    expect takeoff.read(sketch, settings.job()) succeeds
+  } else {
+    expect takeoff.read(sketch, settings.job()) fails Mistake { reason: :color_in_doubt, .. }
+  }
+}
+
 // Walks a run a foot at a time.
 fn Run.painted_feet(self, settings: Settings) -> Int {
   var painted = 0
