@@ -62,6 +62,9 @@
   a stepped taper ends where its lines first come side by side.
 - A pass goes on across a gap that's within reach, and keeps its color, if the pattern is the same
   on both sides and nothing shows another color. A tag of another color starts a new pass.
+- If a yellow line comes back on its row within the reach in another pattern, and its new pass has
+  no tag and is nowhere doubled, the sketch is refused at the first mark that comes back. Where the
+  pages only touch, that may be the line's tip.
 - A tag on a line's tip, in a page's last column, colors that line on the next page. A tag in a
   later page's repeated stretch only counts for a line that goes on past that stretch.
 - On its own page, a tag is in force from where it's written for as far as its pass goes on, even

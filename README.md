@@ -143,6 +143,9 @@ ends, or earlier. Pages that repeat a stretch are flagged if its lines differ, o
 and the tags differ. Where pages only touch, and each has just one line there that it tags `Y`,
 those two are one stripe.
 
+A yellow line that stops, and comes back within the reach in another pattern, may be either color
+from there. So it's refused, unless it's tagged `Y` or `W` again or is doubled somewhere.
+
 ## Limits
 These can be misread, so draw around them.
 - **Lines that start and stop just at a join, with no `Y` on both pages to line them up.** If one
@@ -171,6 +174,8 @@ These can be misread, so draw around them.
   only helps if it's the nearest one painted on just one side of the lane before that place, and on
   just the other side after it. So it doesn't if a white line runs on a little further, or if two
   yellow ones overlap. Draw each lane's arrow on both sides of the change.
+- **A yellow line that comes back beyond the reach, which needs its own tag.** It's a new pass, and
+  white unless it's doubled or tagged. So is one that comes back on another row.
 - **A branch, which needs its own tag.** It doesn't take the color of the line that it forks from.
   Put `Y` before the branch where it levels out, on a row of its own, or draw it doubled. Each side
   of a yellow median needs this.

@@ -1,5 +1,6 @@
-import ./helpers { passes_of, read_sketch }
+import ./helpers { passes_of, read_sketch, road_of }
 import ./made_up { Few, letter }
+import ./passes { trace }
 import ./tagged { Band, LeadIn, first_page }
 
 test "a stripe is one pass across a join, however the next page is spaced" {
@@ -155,8 +156,7 @@ fn Touching.ends(self) -> (List<(Int, Color?)>, List<(Int, Color?)>) {
 
 // Returns the rows, on the two pages, of each line that crosses a join.
 fn links_of(sketch: Str) -> List<(Int, Int)> {
-  pieces =
-    read_sketch(sketch).road.steps.filter(step => step.is_join()).flat_map(step => step.pieces)
+  pieces = road_of(sketch).steps.filter(step => step.is_join()).flat_map(step => step.pieces)
   pieces.filter(piece => piece.ink != :bare).map(piece => (piece.row_in, piece.row_out))
 }
 
@@ -191,7 +191,7 @@ test "where each page tags one line yellow at a join, one yellow pass goes acros
 
   pages.bands[each(0..4)] = Band { lead_in, tag: :yellow }
   pages.onward[each(0..4)] = Onward { tag: :yellow }
-  legs = read_sketch(pages.sketch()).passes
+  legs = trace(road_of(pages.sketch()).steps).passes
     .filter(pass => pass.color() == :yellow)
     .flat_map(pass => pass.legs.filter(leg => leg.to >= 300_00))
   expect legs.size == 1 and legs[0].from < 300_00 and legs[0].to == 400_00

@@ -75,7 +75,8 @@ pub fn read_all(sketch: Str, reach: Length) -> List<Page> {
   pages
 }
 
-fn read_drawings(sketch: Str) -> List<Drawing> {
+// Returns each page as it's drawn, before any line is extended to an edge or a slash.
+pub fn read_drawings(sketch: Str) -> List<Drawing> {
   claim if succeeds {
     every drawing in result { ruler_on(sketch, drawing.line) == drawing.ruler }
   }

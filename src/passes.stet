@@ -9,8 +9,9 @@ pub data Leg { from: Distance, to: Distance, pattern: Pattern } where from <= to
 pub fn Leg.length(self) -> Distance { @to - @from }
 
 // `row` is the line of the sketch on which the pass starts. The truck stops painting wherever
-// a leg ends before the next one starts.
-pub data Pass { row: Int, tag: Color? = none, legs: List<Leg> = [] }
+// a leg ends before the next one starts. If it starts across a gap from a pass that couldn't go on,
+// it `follows` the pass at that position.
+pub data Pass { row: Int, tag: Color? = none, legs: List<Leg> = [], follows: Int? = none }
 
 pub fn Pass.color(self) -> Color {
   @tag else if @legs.any(leg => leg.pattern.is_double()) { :yellow } else { :white }
@@ -55,7 +56,7 @@ pub fn trace(steps: [Step]) -> Tracing {
       pass_of_stripe.push(index)
     } else {
       pass_of_stripe.push(passes.size)
-      passes.push(stripe.pass)
+      passes.push(Pass { ..stripe.pass, follows: earlier })
     }
   }
 

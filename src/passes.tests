@@ -111,7 +111,7 @@ test "a pass goes on across a gap, if its pattern and its color do" {
   sketch = """
       |0       |90
     Y - -    - -
-      ===    ---
+      ===  W ---
       ---  Y ---
       ---  --===
     """
@@ -196,4 +196,16 @@ test "a line that comes back after a yellow one is refused at its first mark, or
   }
 
   expect read_sketch(sketch) fails Mistake(number, column - first + 2, :color_in_doubt)
+}
+
+test "a tag or a doubled stretch anywhere on the new pass settles its color" {
+  markers = "  |0                  |200\n"
+  expect colors_of(markers + "  =====   - - - =======") == [:yellow, :yellow]
+  expect colors_of(markers + "  =====   ---  W ------") == [:yellow, :white]
+  expect colors_of(markers + "  =====   -------------\n  |200 |250\nY ------") == [:yellow, :yellow]
+}
+
+test "the first mark that comes back may be before the seam, if only the later page has it" {
+  sketch = "|0   |100\n====\n|50       |150\n==  -------"
+  expect passes_of(sketch) fails Mistake { line: 4, column: 5, reason: :color_in_doubt }
 }

@@ -1,4 +1,4 @@
-import ./helpers { pages_of, read_sketch }
+import ./helpers { pages_of, read_sketch, road_of }
 import ./made_up { Few, letter }
 import ./pattern { Color }
 import ./report
@@ -89,7 +89,7 @@ test "pages disagree just if both tag a repeated line and differ, however it got
 
   // The second page's first column isn't compared.
   expected: List<Int> = if differs { [200_00 + 200_00 / columns] } else { [] }
-  expect read_sketch(sketch).road.disagreements.map(found => Int(found.at)) == expected
+  expect road_of(sketch).disagreements.map(found => Int(found.at)) == expected
 }
 
 fn places_flagged(lines: [Str]) -> List<Int> {

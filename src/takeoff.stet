@@ -1,4 +1,5 @@
 // Everything that's worked out from a sketch.
+import ./comebacks
 import ./distance { Distance }
 import ./job { Job }
 import ./joins { first_drawn_over }
@@ -34,6 +35,7 @@ pub fn read(sketch: Str, job: Job) -> Takeoff {
 
   plan = road.read(sketch, job.reach)
   tracing = passes.trace(plan.steps)
+  comebacks.refuse_doubtful(tracing.passes, plan.steps, sketch)
   found = lanes.find(plan.steps, tracing, job.reach)
   Takeoff { job, road: plan, passes: tracing.passes, lanes: found }
 }

@@ -101,6 +101,18 @@ fn doubtful_pass(blocks: [Block], reach: Int) -> ModelPass? {
   })
 }
 
+// Tags each such pass W, as its author would once it was refused.
+fn without_doubts(take blocks: List<Block>, reach: Int) -> List<Block> {
+  while doubtful_pass(blocks, reach) is some(pass) {
+    for edit block in blocks {
+      is_in_pass = pass.runs.any(run => run.from <= block.from < run.to)
+      if is_in_pass and edit block.lines[pass.track] is some(line) { line.tag = :white }
+    }
+  }
+
+  blocks
+}
+
 test "a road is refused just if a yellow line comes back with its color in doubt" (
   first: Stretch,
   rest: List<Stretch>,
@@ -139,7 +151,7 @@ test "passes, colors and paint match a model, with gaps, tags and any settings" 
   layout: Layout,
   settings: Settings,
 ) {
-  blocks = lay_out([first] + rest)
+  blocks = without_doubts(lay_out([first] + rest), settings.reach_feet())
   sketch = draw(blocks, layout, settings.reach_feet())
   if not has_lines(blocks) {
     expect takeoff.read(sketch, settings.job()) fails Mistake { reason: :no_lines, .. }
@@ -172,6 +184,16 @@ test "passes, colors and paint match a model, with gaps, tags and any settings" 
   }
 }
 
+fn all_tagged(take blocks: List<Block>) -> List<Block> {
+  for edit block in blocks {
+    for edit slot in block.lines {
+      if edit slot is some(line) { line.tag = line.tag else :white }
+    }
+  }
+
+  blocks
+}
+
 test "every block gets its lines once, even if the pages are spaced anew inside a gap" (
   first: Stretch,
   rest: List<Stretch>,
@@ -181,7 +203,12 @@ test "every block gets its lines once, even if the pages are spaced anew inside 
   blocks = lay_out([first] + rest)
   if not has_lines(blocks) { return }
 
-  found = takeoff.read(draw(blocks, layout, longest_gap: -1), settings.job())
+  // A missing line may be taken for another track's here, so the model can't say which need tags.
+  sketch = draw(blocks, layout, longest_gap: -1)
+  found = takeoff.read(sketch, settings.job()) catch Mistake { reason: :color_in_doubt, .. } {
+    takeoff.read(draw(all_tagged(blocks), layout, longest_gap: -1), settings.job())
+  }
+
   legs = found.passes.flat_map(pass => pass.legs)
   for block in blocks {
     over = legs.filter(leg => leg.from < block.to * 100 and block.from * 100 < leg.to)
@@ -204,11 +231,12 @@ test "wherever a road has fewer lanes than just before or after, as many are fla
   layout: Layout,
   settings: Settings,
 ) {
-  blocks = lay_out(([first] + rest).map(stretch => Stretch { ..stretch, sign: none }))
+  reach = settings.reach_feet()
+  stretches = ([first] + rest).map(stretch => Stretch { ..stretch, sign: none })
+  blocks = without_doubts(lay_out(stretches), reach)
   drawn = List.filled_by(blocks.size, index => index).filter(at => has_lines(blocks[at..at + 1]))
   if drawn.is_empty() { return }
 
-  reach = settings.reach_feet()
   found = takeoff.read(draw(blocks, layout, reach), settings.job())
   var lanes_before = 0
   for index in drawn[0]..=drawn[drawn.size - 1] {
@@ -233,10 +261,10 @@ test "each lane borders the passes on its two tracks, wherever they're painted" 
   layout: Layout,
   settings: Settings,
 ) {
-  blocks = lay_out([first] + rest)
+  reach = settings.reach_feet()
+  blocks = without_doubts(lay_out([first] + rest), reach)
   if not has_lines(blocks) { return }
 
-  reach = settings.reach_feet()
   found = takeoff.read(draw(blocks, layout, reach), settings.job())
   passes = model_passes(blocks, reach)
   borders = found.lanes.flat_map(lane => lane.borders)
@@ -276,7 +304,7 @@ test "the route matches a model, with any lanes, arrows, dashes and tank" (
     stretch.sign = stretch.sign else Sign { track, arrow: usual_arrows[track] }
   }
 
-  blocks = lay_out(stretches)
+  blocks = without_doubts(lay_out(stretches), settings.reach_feet())
   if not has_lines(blocks) { return }
 
   tank = spare.map(feet => ((100 + feet) * 100).ceil_div(settings.coverage))
