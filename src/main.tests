@@ -1230,3 +1230,95 @@ test "with a tag, it's a new pass in that color" with scenarios {
     """
   expect_sheet("", input, sheet)
 }
+
+test "a lane that closes in a repeated stretch leaves the edge line yellow" with scenarios {
+  input = """
+      |0        |100                |300
+    Y -------------------\\
+         -->              \\
+    W - - - - - - - - - - -\\---------
+         -->
+    W -------------------------------
+
+      |100                |300                |500
+    Y ---------\\
+         -->    \\
+    W - - - - - -\\-----------------------------
+         -->
+    W -----------------------------------------
+    """
+  sheet = """
+    From 0 to 500: 500 ft on 2 pages
+    Dashes 10 ft, gaps 30 ft
+    1 gal paints 320 ft
+
+    PASSES
+    Pass                At  Action  Pattern  Length  Painted
+    1 yellow (line 2)    0  start   solid       500      500
+                       500  stop
+    2 white (line 4)     0  start   broken      210       60
+                       210  stop
+    3 white (line 6)     0  start   solid       500      500
+                       500  stop
+
+    LANES
+    Lane  Arrows  From  Start       To  End        Between passes
+    1     >          0  plan edge  210  taper      1 and 2
+    2     >          0  plan edge  500  plan edge  2/1 and 3
+
+    PAINT
+    white   560 ft  1.75 gal
+    yellow  500 ft  1.57 gal
+
+    FLAGS
+    none
+
+    """
+  expect_sheet("", input, sheet)
+}
+
+test "a lane that opens in a repeated stretch has a white lane line" with scenarios {
+  input = """
+      |0        |100                |300
+                          /----------
+                         /   -->
+    Y ------------------/- - - - - -
+         -->
+      -------------------------------
+
+      |100                |300                |500
+                /------------------------------
+               /   -->
+    Y --------/- - - - - - - - - - - - - - - -
+         -->
+      -----------------------------------------
+    """
+  sheet = """
+    From 0 to 500: 500 ft on 2 pages
+    Dashes 10 ft, gaps 30 ft
+    1 gal paints 320 ft
+
+    PASSES
+    Pass                At  Action  Pattern  Length  Painted
+    1 yellow (line 4)    0  start   solid       500      500
+                       500  stop
+    2 white (line 6)     0  start   solid       500      500
+                       500  stop
+    3 white (line 4)   180  start   broken      320       80
+                       500  stop
+
+    LANES
+    Lane  Arrows  From  Start       To  End        Between passes
+    1     >          0  plan edge  500  plan edge  1/3 and 2
+    2     >        180  taper      500  plan edge  1 and 3
+
+    PAINT
+    white   580 ft  1.82 gal
+    yellow  500 ft  1.57 gal
+
+    FLAGS
+    none
+
+    """
+  expect_sheet("", input, sheet)
+}
