@@ -1,6 +1,7 @@
 import ./helpers { passes_of, read_sketch, road_of }
 import ./made_up { Few, letter }
 import ./passes { trace }
+import ./strokes { Stroke, View, last_column, line, slashes }
 import ./tagged { Band, LeadIn, first_page }
 
 test "a stripe is one pass across a join, however the next page is spaced" {
@@ -238,4 +239,68 @@ test "of two lines that merge just at a join, the one that's yellow on both page
 test "a fork that runs off its page doesn't slide the next, whichever side keeps the tag" {
   earlier = [`Y ------\- -`, `         \`, `          \`, `           \`, `            \`]
   expect links_of(touching(earlier, each([plain, yellow], [yellow, plain]))) == [(2, 8), (6, 9)]
+}
+
+table Plain | glyphs: Str {
+  solid     | "-"
+  broken    | "- "
+  double    | "="
+}
+
+fn Plain.shifted(self, columns: Int) -> Text { @glyphs.repeat(3)[columns % 2..][..2] }
+
+// A line tapers into a straight one at column 20, and one line goes on. From the other end, that's
+// a fork.
+data Merge {
+  tapering: Plain,
+  straight: Plain,
+  onward: Plain,
+  depth: Depth,
+  has_gaps_at_taper: Bool,
+}
+
+type Depth = Int where 1 <= it <= 3
+
+// The stripe that keeps its pattern goes on, or else the straight one.
+fn Merge.does_taper_go_on(self) -> Bool { @onward == @tapering and @onward != @straight }
+
+// `long` is the tag of the stripe that goes on, and `short` is the other's.
+fn Merge.strokes(self, long: Color?, short: Color?) -> List<Stroke> {
+  // A broken line that's straight has a dash beside the taper, or it would stop short of it.
+  gap = Int(@has_gaps_at_taper)
+  start = 20 - @depth
+  tapering = List.filled(1, line(0, 0, start - 1, @tapering.shifted(start + 1 + gap)))
+    + slashes(0, start, @depth, 1)
+  straight = [line(@depth, 0, 19, @straight.shifted(1))]
+  onward = slashes(@depth, 20, 1, 1) + [line(@depth, 21, last_column, @onward.shifted(gap))]
+  (goes_on, stops) = if @does_taper_go_on() {
+    (tapering, straight[..])
+  } else {
+    (straight[..], tapering)
+  }
+
+  (goes_on + onward).map(stroke => Stroke { ..stroke, margin_tag: long })
+    + stops.map(stroke => Stroke { ..stroke, margin_tag: short })
+}
+
+test "each stripe keeps its color through a fork or a merge, wherever the pages are cut" (
+  merge: Merge,
+  tags: (Color, Color),
+  view: View,
+) {
+  // One column at a page's edge can't show a new pattern (see README.md). A tag on a fork that
+  // starts a page, with no stretch repeated, is on both its sides.
+  if view.has_edge_at(19) or view.has_edge_at(21) { return }
+  if view.is_mirrored and view.second_page() == (20, 20) { return }
+
+  // A branch has no room for a tag where it starts.
+  branch = if merge.does_taper_go_on() { merge.straight } else { merge.tapering }
+  untagged: Color = if branch == :double { :yellow } else { :white }
+  strokes = merge.strokes(tags.0, if view.is_mirrored { none } else { tags.1 })
+
+  passes = read_sketch(view.draw(strokes)).passes
+  expect passes
+      .map(pass => (pass.legs.sum(leg => leg.length()) / 100, pass.color()))
+      .sorted_by(pass => pass.0)
+    == [(200, if view.is_mirrored { untagged } else { tags.1 }), (400, tags.0)]
 }

@@ -6,8 +6,9 @@ import ./pattern { Color }
 // A column is 10 ft, so the tests' reach is ten of them.
 pub const last_column = 40
 
-// Some characters on one row. Each page that has any of them writes the `tag`.
-pub data Stroke { row: Int, from: Int, marks: Text, tag: Color? = none }
+// Some characters on one row. Each page that has any of them writes the `tag`, but only one that
+// starts on them writes the `margin_tag`.
+pub data Stroke { row: Int, from: Int, marks: Text, tag: Color? = none, margin_tag: Color? = none }
 
 fn Stroke.to(self) -> Int { @from + @marks.size - 1 }
 
@@ -17,9 +18,9 @@ pub fn line(row: Int, from: Int, to: Int, glyphs: Str, tag: Color? = none) -> St
 }
 
 // A taper of `count` slashes, which starts on `row`, and goes down if `drop` is 1 or up if it's -1.
-pub fn slashes(row: Int, from: Int, count: Int, drop: Int, tag: Color? = none) -> List<Stroke> {
+pub fn slashes(row: Int, from: Int, count: Int, drop: Int) -> List<Stroke> {
   marks = if drop == 1 { `\` } else { "/" }
-  List.filled_by(count, at => Stroke { row: row + drop * at, from: from + at, marks, tag })
+  List.filled_by(count, at => Stroke { row: row + drop * at, from: from + at, marks })
 }
 
 pub type Column = Int where 0 <= it <= last_column
@@ -80,6 +81,7 @@ fn page(strokes: [Stroke], bottom: Int, first: Int, last: Int) -> Text {
 
     edit row = rows[stroke.row]
     write(edit row, from - first + 2, stroke.marks[from - stroke.from..to - stroke.from + 1])
+    if stroke.from <= first { write(edit row, 0, letter(stroke.margin_tag)) }
     if stroke.tag is not none {
       write(edit row, if from <= first + 2 { 0 } else { from - first + 1 }, letter(stroke.tag))
     }
