@@ -126,11 +126,8 @@ fn continuation(earlier: Page, later: Page) -> List<Step> {
   yellow = yellow_rows(earlier, later)
   pieces = ends
     .filter(((left, right)) => left.ink != :bare and right.ink != :bare)
-    .map(((left, right)) => Piece {
-      row_in: left.row,
-      row_out: right.row,
-      ink: :unknown,
-      tag_in_force: if yellow == (left.row, right.row) { :yellow } else { none },
+    .flat_map(((left, right)) => {
+      links(earlier.last_step(), left.row, right.row, yellow == (left.row, right.row))
     })
 
   rest.insert(0, Step {
@@ -142,6 +139,18 @@ fn continuation(earlier: Page, later: Page) -> List<Step> {
   })
 
   rest
+}
+
+// Returns a link for each line that ends a page on `row_in`, so that lines which merge just there
+// are told apart as they would be on one page. Only a yellow one can be the page's lone yellow
+// line.
+fn links(last: Step, row_in: Int, row_out: Int, is_lone_yellow: Bool) -> List<Piece> {
+  claim every link in result { link.ink == :unknown }
+
+  last.arriving(row_in)
+    .map(at => last.pieces[at])
+    .filter(piece => not is_lone_yellow or piece.tag_in_force == :yellow)
+    .map(piece => Piece { row_in, row_out, ink: :unknown, drop_before: i8(piece.drop()) })
 }
 
 // The pages' rows line up as their tips do, or else as their repeated stretch or their markers do.

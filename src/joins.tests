@@ -78,6 +78,11 @@ test "two lines may merge exactly at the join" {
   expect passes_of(sketch.join("\n")) == ["line 2: broken 0-60", "line 4: solid 0-100"]
 }
 
+test "of two solid lines that merge just at a join, the straight one goes on" {
+  sketch = [`|0    |60`, `----\`, `     \`, `------\`, `|60 |100`, `-----`]
+  expect passes_of(sketch.join("\n")) == ["line 2: solid 0-60", "line 4: solid 0-100"]
+}
+
 expect passes_of("|0 |30\n----\n |31 |40\n ----") fails Mistake {
   line: 3,
   column: 2,

@@ -80,11 +80,13 @@ fn inherited_ink(steps: [Step], index: Int, at: Int) -> Ink? {
 
   // Where two lines merge, prefer the one whose pattern is drawn next.
   before = steps[index - 1]
-  sources = step.sources(piece, before).map(other => before.pieces[other])
+  sources = piece.sources(before).map(other => before.pieces[other])
   next_inks = steps.get(index + 1)
       .map(after => after.leaving(piece.row_out).map(other => after.pieces[other].ink))
     else []
-  sources.min_by(source => (not next_inks.has(source.ink), source.drop() != piece.drop()))?.ink
+  sources.min_by(
+    source => (not next_inks.has(source.ink), source.heading() != piece.heading())
+  )?.ink
 }
 
 fn inherit_from_after(edit step: Step, after: Step) {
@@ -95,7 +97,7 @@ fn inherit_from_after(edit step: Step, after: Step) {
     if piece.ink != :unknown { continue }
 
     source = after.leaving(piece.row_out)
-        .min_by(other => after.pieces[other].drop() != piece.drop())
+        .min_by(other => after.pieces[other].heading() != piece.heading())
       else continue
     piece.ink = after.pieces[source].ink
   }

@@ -11,6 +11,7 @@ pub type Ink = paint(Pattern) | unknown | bare
 // The part of one line that lies in a step. A row is a line number in the sketch. `tag` is written
 // at this piece, and `tag_in_force` is the one that its own page has given its line so far. A guide
 // that `is_inside_lane` still carries its pass across a gap, but doesn't bound a lane there.
+// A link between two pages has the drop of the piece that it continues, as its `drop_before`.
 pub data Piece {
   row_in: Int,
   row_out: Int,
@@ -18,9 +19,15 @@ pub data Piece {
   tag: Color? = none,
   tag_in_force: Color? = none,
   is_inside_lane: Bool = false,
+  drop_before: i8? = none,
 }
 
 pub fn Piece.drop(self) -> Int { @row_out - @row_in }
+
+// The way that a piece's line is going. A link's own drop only says how its pages are laid out.
+pub fn Piece.heading(self) -> Int {
+  if @drop_before is some(drop) { drop } else { @drop() }
+}
 
 pub data PlacedArrow { row: Int, at: Distance, arrow: Arrow }
 
@@ -90,14 +97,10 @@ pub fn Step.arriving(self, row: Int) -> List<Int> {
   List.filled_by(end - start, index => start + index)
 }
 
-// Returns the positions of the pieces in the step before that one of this step's may continue. A
-// link between two pages that has a tag only continues a line with that tag.
-pub fn Step.sources(self, piece: Piece, before: Step) -> List<Int> {
-  var found = before.arriving(piece.row_in)
-  if @is_join() and piece.tag_in_force is some(tag) {
-    found.retain(at => before.pieces[at].tag_in_force == tag)
-  }
-
+// Returns the positions of the pieces in the step before that this one may continue.
+pub fn Piece.sources(self, before: Step) -> List<Int> {
+  var found = before.arriving(@row_in)
+  if @drop_before is some(drop) { found.retain(at => before.pieces[at].drop() == drop) }
   found
 }
 
@@ -111,7 +114,7 @@ pub fn predecessors(steps: [Step], index: Int) -> List<Int?> {
 
   var pairs = List<(Int, Int)>()
   for later, piece in step.pieces {
-    for earlier in step.sources(piece, before) { pairs.push((earlier, later)) }
+    for earlier in piece.sources(before) { pairs.push((earlier, later)) }
   }
 
   pairs.sort_by(((earlier, later)) => difference(before.pieces[earlier], step.pieces[later]))
@@ -119,5 +122,5 @@ pub fn predecessors(steps: [Step], index: Int) -> List<Int?> {
 }
 
 fn difference(a: Piece, b: Piece) -> (Bool, Bool, Bool) {
-  (a.ink == :bare or b.ink == :bare, a.ink != b.ink, a.drop() != b.drop())
+  (a.ink == :bare or b.ink == :bare, a.ink != b.ink, a.heading() != b.heading())
 }
