@@ -27,6 +27,7 @@
 14. A lane isn't followed across the yellow line where another lane can go on instead.
 15. A lane that stops dead is listed and flagged, even if a line starts further along a row inside
     it.
+16. A fork or a merge in a repeated stretch changes no stripe's color.
 
 ## Other rules
 - The notation is this program's own. Whatever it doesn't recognize is refused, with its line and
@@ -68,6 +69,7 @@
   pages only touch, that may be the line's tip.
 - A tag on a line's tip, in a page's last column, colors that line on the next page. A tag in a
   later page's repeated stretch only counts for a line that goes on past that stretch.
+  If the page starts in a taper, the earlier page shows which line a tag in its margin is on.
 - On its own page, a tag is in force from where it's written for as far as its pass goes on, even
   across a side road. A page doesn't tag a line by doubling it, or by a tag on an earlier page.
 - Pages have to be in order, and a stretch that's missing between two is refused.

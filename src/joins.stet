@@ -4,10 +4,11 @@ import ./mistake { Mistake }
 import ./page { Page }
 import ./pattern { Color, Pattern }
 import ./repeats { Disagreement }
+import ./slashes
 import ./step {
   Ink, Piece, Step, count_lines, drawn_over, has_no_guides, has_same_inks, is_unbroken,
-  predecessors,
 }
+import ./tags
 
 pub data Joined { steps: List<Step>, disagreements: List<Disagreement> }
 
@@ -111,7 +112,11 @@ fn continuation(earlier: Page, later: Page) -> List<Step> {
   seam = earlier.to()
   first_new =
     later.steps.find_where(step => step.to > seam) else panic("the later page goes further")
-  var rest = copy with_tags_carried(later.steps, first_new)[first_new..]
+  var rest = copy later.steps[first_new..]
+  if later.from() < seam {
+    retag(edit rest[0].pieces, tags_at_seam(earlier, later, first_new))
+  }
+
   ends = meeting_ends(earlier, later, first_new)
   carry_tags_from_tips(edit rest[0].pieces, ends)
   rest[0].from = seam
@@ -192,9 +197,9 @@ proof fn cut_at_seam(
 fn carry_tags_from_tips(edit pieces: [Piece], ends: [(End, End)]) {
   claim has_same_inks(pieces, old pieces)
 
-  tags = Map.of(ends, ((left, right)) => (right.row, left.tag))
+  by_row = Map.of(ends, ((left, right)) => (right.row, left.tag))
   for edit piece in pieces {
-    if piece.tag is none and tags.get(piece.row_in) is some(tag) { piece.tag = tag }
+    if piece.tag is none and by_row.get(piece.row_in) is some(tag) { piece.tag = tag }
   }
 }
 
@@ -239,25 +244,54 @@ fn only_row(rows: [Int]) -> Int? {
   if rows.all(row => row == first) { first } else { none }
 }
 
-// A tag in the margin is in the repeated stretch, so it has to be moved along before that's
-// dropped.
-fn with_tags_carried(take steps: List<Step>, up_to: Int) -> List<Step> {
-  claim result.size == (old steps).size
-  claim every i in 0..result.size {
-    result[i].from == (old steps)[i].from
-      and result[i].to == (old steps)[i].to
-      and has_same_inks(result[i].pieces, (old steps)[i].pieces)
-  }
+fn retag(edit pieces: [Piece], colors: [Color?]) {
+  claim has_same_inks(pieces, old pieces)
 
-  for index in 1..=up_to {
-    for at, continued in predecessors(steps, index) {
-      earlier = continued else continue
-      steps[index].pieces[at].tag =
-        steps[index].pieces[at].tag else steps[index - 1].pieces[earlier].tag
+  for at, edit piece in pieces { piece.tag = colors[at] }
+}
+
+// A tag in the margin is in the repeated stretch, so it has to be moved along before that's
+// dropped. Returns the tag of each piece of the later page's first new step.
+fn tags_at_seam(earlier: Page, later: Page, first_new: Int) -> List<Color?> {
+  lead = lead_in(earlier, later) else return tags.moved_to(copy later.steps, first_new)
+
+  // In these two steps, the lead has the margin's tags, and knows better what a lone mark is.
+  var steps = List.filled(1, lead) + later.steps
+  for index, step in later.steps.first_items(2) {
+    for at, piece in step.pieces {
+      if steps[index].arriving(piece.row_in).is_empty() { continue }
+
+      edit led = steps[index + 1].pieces[at]
+      led.tag = none
+      if index == 0 and step.leaving(piece.row_in).size == 1 { led.ink = :unknown }
     }
   }
 
-  steps
+  tags.moved_to(steps, first_new + 1)
+}
+
+// A page that starts at a taper can't show which line its slashes belong to, or which side of a
+// fork its margin's tag is for. For such a page, this returns the earlier one's step that leads
+// into it, with the later page's rows and tags.
+fn lead_in(earlier: Page, later: Page) -> Step? {
+  has_slash =
+    later.steps.first_items(2).any(step => step.pieces.any(piece => piece.ink == :unknown))
+  if not has_slash or earlier.from() == later.from() { return none }
+
+  var drawn = copy earlier.steps
+  slashes.give_patterns(edit drawn)
+  before = drawn[drawn.partition_point(step => step.to < later.from())]
+  first = later.steps[0]
+  ends = match_ends(ends_out(before), ends_in(first), later.line - earlier.line)
+  pieces = ends.flat_map(((left, right)) => {
+    tag = first.pieces[first.count_above(right.row)].tag
+    before.arriving(left.row).map(at => {
+      piece = before.pieces[at]
+      Piece { row_in: right.row - piece.drop(), row_out: right.row, ink: piece.ink, tag }
+    })
+  })
+
+  Step { ..before, pieces }
 }
 
 // Where a line meets the seam. Lines that fork or merge there have one end between them.

@@ -309,3 +309,25 @@ test "each stripe keeps its color through a fork or a merge, wherever the pages 
       .sorted_by(pass => pass.0)
     == [(200, if view.is_mirrored { untagged } else { tags.1 }), (400, tags.0)]
 }
+
+test "a repeated tag doesn't color a lane line whose taper runs off the later page" {
+  sketch = [
+    `  |0        |100`,
+    `Y -------\- -`,
+    `          \`,
+    `           \`,
+    `            \`,
+    `  |50    |120`,
+    `Y --\- - -`,
+    `     \`,
+    `      \`,
+    `       \`,
+    `        \`,
+    `         \`,
+    `  |120 |170`,
+    `   - - -`,
+    "\n\n\n",
+    `  \-----`,
+  ]
+  expect read_sketch(sketch.join("\n")).passes.map(pass => pass.color()) == [:yellow, :white]
+}

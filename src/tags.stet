@@ -34,6 +34,29 @@ pub fn carry(edit steps: [Step], edit tips: [Piece], reach: Length) {
   }
 }
 
+// Moves each written tag along its line as far as `steps[last]`, and returns that step's tags. The
+// slashes need their patterns first, since those decide which way a line goes at a fork or a merge.
+pub fn moved_to(take steps: List<Step>, last: Int) -> List<Color?> {
+  slashes.give_patterns(edit steps)
+  for index in 1..=last {
+    for at, continued in predecessors(steps, index) {
+      source = continued else continue
+
+      // If the page can't show which side of a fork goes on, the tag mustn't color the wrong one.
+      piece = steps[index].pieces[at]
+      branches = steps[index].leaving(piece.row_in).map(other => steps[index].pieces[other])
+      if branches.size > 1
+          and branches.any(branch => undecided_trunk(steps, index, branch) is not none) {
+        continue
+      }
+
+      steps[index].pieces[at].tag = piece.tag else steps[index - 1].pieces[source].tag
+    }
+  }
+
+  steps[last].pieces.map(piece => piece.tag)
+}
+
 // A line's tag, and the ink that it was last drawn in.
 data Line { tag: Color?, ink: Ink }
 
