@@ -1322,3 +1322,15 @@ test "a lane that opens in a repeated stretch has a white lane line" with scenar
     """
   expect_sheet("", input, sheet)
 }
+
+test "an arrow on a broken line is refused" with scenarios {
+  input = """
+      |0        |1000     |2000
+      - - - - ->- - - - - -
+    """
+  with_tool(() => {
+    expect run_command("", input: input) == refusal(
+      "line 2, column 12: an arrow goes between lines, and has at most two dashes, as in -->"
+    )
+  })
+}
