@@ -1,4 +1,5 @@
 import ./drawing { Drawing }
+import ./made_up { Marking }
 
 table letter(cell: Cell) -> Str {
   :blank                    => " "
@@ -64,4 +65,48 @@ test "an arrow's shaft isn't a line" {
   expect letters(" --> <- -^ v \\→") == "             /"
   expect letters(" ----->") fails Mistake { column: 7, reason: :arrow_in_line, .. }
   expect letters(" ==v==") fails Mistake { column: 4, reason: :arrow_in_line, .. }
+}
+
+table Head | glyph: Str {
+  forward  | ">"
+  backward | "←"
+  turn     | "v"
+}
+
+test "an arrow that's written over the middle of any line is refused at its head" (
+  marking: Marking,
+  head: Head,
+) {
+  line = " " + marking.glyphs.repeat(7)
+  column = each(4..11)
+  expect letters("{line[..column]}{head.glyph}{line[column + 1..]}") fails Mistake(
+    2,
+    column,
+    :arrow_in_line,
+  )
+}
+
+// What's on one side of an arrow, from the arrow outward.
+table Neighbor  | text: Str | is_line_beside: Bool {
+  solid         | " ___"    | true
+  broken        | " - -"    | true
+  double        | " = ="    | true
+  further_off   | "  --"    | false
+  slash         | "/---"    | false
+  spaced_slash  | " /--"    | false
+  another_arrow | " -v-"    | false
+  nothing       | "    "    | false
+}
+
+test "an arrow and its dashes are refused just if a line is one space away on both sides" (
+  sides: (Neighbor, Neighbor),
+) {
+  (arrow, head) = each(("^", 0), ("-->", 2), ("<--", 0), ("->-", 1), ("<->", 0))
+  left = sides.0.text.char_list().reversed().map(glyph => "{glyph}").join("")
+  row = " {left}{arrow}{sides.1.text}"
+  if sides.0.is_line_beside and sides.1.is_line_beside {
+    expect letters(row) fails Mistake(2, 5 + head, :arrow_in_line)
+  } else {
+    expect letters(row) == letters(" {left}{" ".repeat(arrow.size)}{sides.1.text}")
+  }
 }
