@@ -43,6 +43,8 @@
 - A note, or several end to end, that touches a line's `-`, `_` or `=` on both sides in its own row
   is refused at its first `[`. An arrow's dashes aren't a line's. With a space on either side of
   it, a note is a gap in the line.
+- An arrow, with any dashes of its own, is refused at its head if its row has a line's `-`, `_` or
+  `=` just one space away on both sides. Another arrow's dashes aren't a line's.
 - Length is measured along the road, so a taper adds nothing for its slant.
 - A broken line starts with a whole dash after each start or change of pattern, and keeps its rhythm
   across page joins. A last dash is cut short.

@@ -138,10 +138,12 @@ bars. A line runs from the column of its first character to the column of its la
 | `^` `v` `↑` `↓` | a turn lane |
 | `[words]`, or `#` to the end of the line | a note. One that touches a line on both sides, as in `--[Elm]--`, is refused |
 
-Leave at least one row between two lines to make a lane. Each page starts where the one before it
-ends, or earlier. Pages that repeat a stretch are flagged if its lines differ, or if both tag a line
-and the tags differ. Where pages only touch, and each has just one line there that it tags `Y`,
-those two are one stripe.
+Leave at least one row between two lines to make a lane, and put its arrows there. One that's on a
+line, as in `--->---` or `- - > - -`, is refused.
+
+Each page starts where the one before it ends, or earlier. Pages that repeat a stretch are flagged
+if its lines differ, or if both tag a line and the tags differ. Where pages only touch, and each has
+just one line there that it tags `Y`, those two are one stripe.
 
 A yellow line that stops, and comes back within the reach in another pattern, may be either color
 from there. So it's refused, unless it's tagged `Y` or `W` again or is doubled somewhere.

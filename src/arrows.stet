@@ -23,15 +23,23 @@ pub table of(glyph: Char) -> Arrow? {
 
 const max_shaft = 2
 
-// Blanks out the dashes in arrows such as `-->` and `<-`, which would otherwise be painted.
+// The columns of an arrow with its dashes, and of its first head.
+data Drawn { start: Int, end: Int, head: Int }
+
+// Blanks out the dashes in arrows such as `-->` and `<-`, which would otherwise be painted. An
+// arrow that stands in a line is refused, since it would leave a hole there.
 pub fn remove_shafts(edit glyphs: [Char], line: Int) {
-  var start = 0
+  var start = 0, found = List<Drawn>()
   while start < glyphs.size {
     size = glyphs[start..].find_where(glyph => glyph is ' ' | '/' | '\\') else (glyphs.size - start)
     edit word = glyphs[start..start + size]
     if word.find_where(glyph => of(glyph) is not none) is some(head) {
       if word.count(glyph => glyph == '-') > max_shaft or word.any(glyph => glyph is '=' | '_') {
         fail Mistake(line, start + head, :arrow_in_line)
+      }
+
+      if word.all(glyph => glyph == '-' or of(glyph) is not none) {
+        found.push(Drawn { start, end: start + size, head: start + head })
       }
 
       for edit glyph in word {
@@ -41,4 +49,16 @@ pub fn remove_shafts(edit glyphs: [Char], line: Int) {
 
     start += size + 1
   }
+
+  // This comes last, so that one arrow's dashes aren't taken for a line beside another.
+  for arrow in found {
+    if has_line_past(glyphs, arrow.start - 1, -1) and has_line_past(glyphs, arrow.end, 1) {
+      fail Mistake(line, arrow.head, :arrow_in_line)
+    }
+  }
+}
+
+// Returns true if a column is a space, and the next one to that `side` is part of a line.
+fn has_line_past(glyphs: [Char], column: Int, side: Int) -> Bool {
+  glyphs.get(column) == ' ' and glyphs.get(column + side) is some('-' | '_' | '=')
 }
