@@ -54,7 +54,7 @@
   page. Both need the lines at the join to pair up, row for row or from the top. Tags aren't used
   for that.
 - A change of pattern is accepted within two columns of a page's edge, though those columns may
-  then be painted in the wrong pattern.
+  then be painted in the wrong pattern. At a fork or a merge, the wrong stripe may then go on.
 - A lone mark is refused, except in a page's first or last column, where it's the tip of a line on
   the neighboring page. `-- -- --`, `//` and lines that cross are refused too.
 - Slashes have the pattern of the line that leads into them, and a branch has the pattern of the

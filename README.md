@@ -160,8 +160,8 @@ These can be misread, so draw around them.
   Space the next page's rows in the same way, as you should if a line starts or stops within a
   column of the join. Or cut the pages clear of the side road.
 - **A change of pattern within two columns of a page's edge.** One or two marks can't always show
-  their pattern, so those columns may be painted in the wrong one. Cut the page at least three
-  columns from the change.
+  their pattern, so those columns may be painted in the wrong one. At a fork or a merge, that can
+  send the wrong stripe on, with its color. Cut the page at least three columns from the change.
 - **A broken line that stops one long column short of a page's edge.** That column is taken for a
   gap between dashes, however long it is. So the line is painted up to the edge, and its lane isn't
   flagged there. Add a column, so that the line stops at least two short of the edge.

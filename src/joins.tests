@@ -293,10 +293,8 @@ test "each stripe keeps its color through a fork or a merge, wherever the pages 
   tags: (Color, Color),
   view: View,
 ) {
-  // One column at a page's edge can't show a new pattern (see README.md). A tag on a fork that
-  // starts a page, with no stretch repeated, is on both its sides.
-  if view.has_edge_at(19) or view.has_edge_at(21) { return }
-  if view.is_mirrored and view.second_page() == (20, 20) { return }
+  // If no stretch is repeated, a tag on a page's first mark is on both sides of a fork there.
+  if view.is_mirrored and view.second_page() is some((19, 19) | (20, 20)) { return }
 
   // A branch has no room for a tag where it starts.
   branch = if merge.does_taper_go_on() { merge.straight } else { merge.tapering }

@@ -55,6 +55,8 @@ fn End.pattern_beside(self, partner: End) -> Pattern? {
   pattern = try partner.pattern
   is_shown = match @approach {
     :whole => false
+    // One that's just across a slash from another mark has been taken for a dash.
+    :lone if @pattern is some(own) and own.is_spaced() and partner.approach == :whole => true
     :lone => pattern is not :solid | :double_solid
     :short | :corner => pattern.is_spaced()
   }

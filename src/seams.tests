@@ -101,3 +101,8 @@ test "a strip reads the same when it's cut beside a change or a shift, however i
   expect columns_of(pages, blurred) == columns_of(whole, blurred)
   expect read_sketch(pages).has_flags() == read_sketch(whole).has_flags()
 }
+
+test "a solid line that's cut just past a merge isn't taken for the broken one that it meets" {
+  sketch = [`|0     |70`, `----\`, `     \`, ` - - -\-`, `|50     |130`, `\`, `-\-------`]
+  expect passes_of(sketch.join("\n")) == ["line 2: solid 0-130", "line 4: broken 0-60"]
+}
