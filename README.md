@@ -208,7 +208,8 @@ tested. That covers:
   dashes start.
 - Each pass's color. So it's proved that all of the paint is counted, but not that it's counted
   under the right color.
-- Finding the lanes, with their tapers, their arrows and the lines that they border.
+- Finding the lanes, with their tapers, their arrows and the lines that they border, and which one
+  goes on where a line stops or starts.
 
 Reading the options, comparing repeated stretches and printing the sheet's text are only tested too.
 
@@ -263,7 +264,10 @@ flags with a plain model:
   page. Within two columns of the cut, a change is only checked to be painted (see Limits).
 - Two pages with any tags, which come to the join through side roads, shifts and forks. Where they
   touch, the lines that are matched are checked, and where they repeat a stretch, the flag is.
-- The route, on those roads with side roads or tapers and on ones where many lanes tie, against a
+- A center line that jumps across a lane, a lane that stops dead with a later line on a row inside
+  it, and a tagged fork or merge. Each is drawn from either end, either way up, and on pages of one
+  scale that are cut and repeated at random.
+- The route, on the roads with side roads or tapers and on ones where many lanes tie, against a
   model that drives a foot at a time and uses up paint by the hundredth, with and without
   `--top-up`.
 

@@ -80,6 +80,7 @@ fn follow(take steps: List<Step>, reach: Length) -> List<List<Color?>> {
           line.tag = piece.tag else before[source].tag
         }
       } else if undecided_trunk(steps, index, piece) is some(source) {
+        // Either side may be the one that goes on, so both count as tagged.
         line.tag = piece.tag else before[source].tag
       }
 
@@ -95,7 +96,7 @@ fn follow(take steps: List<Step>, reach: Length) -> List<List<Color?>> {
 }
 
 // Returns the line that a branch forks from, if only the next page can show which side of the fork
-// keeps its pattern. Both sides then have its tag.
+// keeps its pattern.
 fn undecided_trunk(steps: [Step], index: Int, branch: Piece) -> Int? {
   if branch.ink != :unknown { return none }
 

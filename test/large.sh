@@ -100,3 +100,31 @@ timeout 20 "$PROGRAM" --tank 50 --top-up facing > topped || code=$?
 test "$code" = 1
 grep -E '^Driven: 95,999,600 ft' topped
 test "$(sed -n '/^ROUTE/,/ stop$/p' topped | cksum)" = "$(sed -n '/^ROUTE/,/ stop$/p' out | cksum)"
+
+# On each page a lane opens and stops dead, and the edge line goes on from the row inside it.
+awk 'BEGIN {
+  for (page = 0; page < 30000; page++) {
+    printf "|%-29d|%d\n", page * 300, page * 300 + 300
+    print "==============================="
+    print "   >"
+    print "---\\   - - - - -         /-----"
+    print "    \\          ---------/"
+    print "     \\----------"
+  }
+}' > dead_ends
+code=0
+timeout 20 "$PROGRAM" dead_ends > out || code=$?
+test "$code" = 1
+test "$(grep -c 'vanishes without a taper' out)" = 30000
+
+# Only the last of 60,000 pages has a line whose color is in doubt.
+awk 'BEGIN {
+  for (page = 0; page < 60000; page++) {
+    printf "|%-11d|%d\n", page * 120, page * 120 + 120
+    print page < 59999 ? "=============" : "    - - - - -"
+  }
+}' > doubtful
+code=0
+timeout 20 "$PROGRAM" doubtful > out 2> err || code=$?
+test "$code" = 2
+grep -F 'line 120000, column 5: ' err
