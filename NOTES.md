@@ -58,8 +58,8 @@
 - A lone mark is refused, except in a page's first or last column, where it's the tip of a line on
   the neighboring page. `-- -- --`, `//` and lines that cross are refused too.
 - Slashes have the pattern of the line that leads into them, and a branch has the pattern of the
-  line that it leads to. At a fork or a merge, the stripe that keeps its pattern goes on, or else the
-  one that keeps its direction. It's the same at a page join.
+  line that it leads to. At a fork or a merge, the stripe that keeps its pattern goes on, or else
+  the one that keeps its direction. It's the same at a page join.
 - A branch doesn't take the color of the line that it forks from. It's white unless it's doubled or
   tagged.
 - Lines on neighboring rows are separate passes with no lane between them. So a lane that closes by

@@ -255,11 +255,12 @@ fn retag(edit pieces: [Piece], colors: [Color?]) {
 fn tags_at_seam(earlier: Page, later: Page, first_new: Int) -> List<Color?> {
   lead = lead_in(earlier, later) else return tags.moved_to(copy later.steps, first_new)
 
-  // In these two steps, the lead has the margin's tags, and knows better what a lone mark is.
+  // The lead has taken over the margin's tags, and it knows better what a lone mark is.
   var steps = List.filled(1, lead) + later.steps
   for index, step in later.steps.first_items(2) {
+    before = if index == 0 { lead } else { later.steps[0] }
     for at, piece in step.pieces {
-      if steps[index].arriving(piece.row_in).is_empty() { continue }
+      if piece.sources(before).all(source => before.pieces[source].tag != piece.tag) { continue }
 
       edit led = steps[index + 1].pieces[at]
       led.tag = none

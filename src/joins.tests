@@ -329,3 +329,15 @@ test "a repeated tag doesn't color a lane line whose taper runs off the later pa
   ]
   expect read_sketch(sketch.join("\n")).passes.map(pass => pass.color()) == [:yellow, :white]
 }
+
+test "a tag counts where it's written just after a slash that starts a repeated stretch" {
+  sketch = [
+    `  |0        |100`,
+    `  -----\`,
+    `        -----`,
+    `  |50       |150`,
+    `  \`,
+    `Y  ----------`,
+  ]
+  expect read_sketch(sketch.join("\n")).passes.map(pass => pass.color()) == [:yellow]
+}
