@@ -96,7 +96,7 @@ test "a strip reads the same when it's cut beside a change or a shift, however i
   whole = strip.page(0, last_column, 0, 0)
   pages = strip.page(0, cut, 0, 0) + strip.page(cut - overlap, last_column, padding, spacing)
 
-  // A page that has just a mark or two of a pattern can't tell which it is (NOTES.md).
+  // A page that has just a mark or two of a pattern can't tell which it is (README.md).
   blurred: List<Int> = if strip.event is :change(_) { [cut - 2, cut - 1, cut, cut + 1] } else { [] }
   expect columns_of(pages, blurred) == columns_of(whole, blurred)
   expect read_sketch(pages).has_flags() == read_sketch(whole).has_flags()
