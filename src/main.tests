@@ -12,6 +12,17 @@ fn with_tool(scene: fn()) {
   scenarios.run(main, autostart: false, files: [("plan", sketch)], scene)
 }
 
+fn expect_sheet(arguments: Str, input: Str, sheet: Str, exit_code: u8 = 0) {
+  with_tool(() => {
+    expect run_command(arguments, input: input) == CommandResult { exit_code, stdout: sheet }
+  })
+}
+
+fn expect_refusal(arguments: Str, input: Str, message: Str) {
+  refusal = CommandResult { exit_code: 2, stderr: "stripes: {message}\n" }
+  with_tool(() => { expect run_command(arguments, input: input) == refusal })
+}
+
 test "the sheet comes from a file or from standard input" with scenarios {
   sheet = """
     From 0+00 to 5+00: 500 ft on 1 page
@@ -91,19 +102,14 @@ test "a lane that vanishes is flagged" with scenarios {
   })
 }
 
-fn refusal(message: Str) -> CommandResult {
-  CommandResult { exit_code: 2, stderr: "stripes: {message}\n" }
-}
-
 test "what can't be read is refused, with no sheet" with scenarios {
-  with_tool(() => {
-    expect run_command("x") == refusal("\"x\": no such file or folder")
-    expect run_command("", input: "|0 |30\n--x-") == refusal(
-      "line 2, column 3: a drawing can't have this character. Put words in [brackets], and use no tabs"
-    )
-    expect run_command("", input: "|0 |30\n")
-      == refusal("line 1, column 1: the sketch has no lines to paint")
-  })
+  expect_refusal("x", "", "\"x\": no such file or folder")
+  expect_refusal(
+    "",
+    "|0 |30\n--x-",
+    "line 2, column 3: a drawing can't have this character. Put words in [brackets], and use no tabs",
+  )
+  expect_refusal("", "|0 |30\n", "line 1, column 1: the sketch has no lines to paint")
 }
 
 test "a reader that goes away ends the tool with 141" with scenarios {
@@ -118,10 +124,7 @@ const mill_road: [u8] = embed "../examples/mill-road.txt"
 const mill_road_sheet: [u8] = embed "../examples/mill-road.sheet"
 
 test "the README's example" with scenarios {
-  with_tool(() => {
-    run = run_command("", input: mill_road.utf8_lossy())
-    expect run == CommandResult { exit_code: 1, stdout: mill_road_sheet.utf8_lossy() }
-  })
+  expect_sheet("", mill_road.utf8_lossy(), mill_road_sheet.utf8_lossy(), exit_code: 1)
 }
 
 test "a lane that stops one long column before the drawing does is flagged" with scenarios {
@@ -161,9 +164,7 @@ test "a lane that stops one long column before the drawing does is flagged" with
     Lane 2 vanishes without a taper at 90+00 (line 5).
 
     """
-  with_tool(() => {
-    expect run_command("", input: input) == CommandResult { exit_code: 1, stdout: sheet }
-  })
+  expect_sheet("", input, sheet, exit_code: 1)
 }
 
 test "a lane that stops just the reach before the drawing does is at the plan's edge"
@@ -204,18 +205,15 @@ test "a lane that stops just the reach before the drawing does is at the plan's 
     none
 
     """
-  with_tool(() => {
-    expect run_command("--reach 1000", input: input) == CommandResult { stdout: sheet }
-  })
+  expect_sheet("--reach 1000", input, sheet)
 }
 
 test "a note that's written over a line is refused" with scenarios {
-  with_tool(() => {
-    expect run_command("", input: "  |0+00     |10+00    |20+00\nW -----[Oak Bridge]----\n")
-      == refusal(
-        "line 2, column 8: move this note off the line, or leave a space beside it if the line really stops"
-      )
-  })
+  expect_refusal(
+    "",
+    "  |0+00     |10+00    |20+00\nW -----[Oak Bridge]----\n",
+    "line 2, column 8: move this note off the line, or leave a space beside it if the line really stops",
+  )
 }
 
 test "a note may have a space on one side, or stand between arrows" with scenarios {
@@ -251,9 +249,7 @@ test "a note may have a space on one side, or stand between arrows" with scenari
     none
 
     """
-  with_tool(() => {
-    expect run_command("", input: input) == CommandResult { stdout: sheet }
-  })
+  expect_sheet("", input, sheet)
 }
 
 test "pages that tag a repeated line differently are flagged" with scenarios {
@@ -287,9 +283,7 @@ test "pages that tag a repeated line differently are flagged" with scenarios {
     Pages 1 and 2 disagree at 1+10. Page 1 was counted.
 
     """
-  with_tool(() => {
-    expect run_command("", input: input) == CommandResult { exit_code: 1, stdout: sheet }
-  })
+  expect_sheet("", input, sheet, exit_code: 1)
 }
 
 test "the yellow line goes on at a join where one edge line resumes and the other stops"
@@ -344,9 +338,7 @@ test "the yellow line goes on at a join where one edge line resumes and the othe
     Lane 3 vanishes without a taper at 2+00 (line 7).
 
     """
-  with_tool(() => {
-    expect run_command("", input: input) == CommandResult { exit_code: 1, stdout: sheet }
-  })
+  expect_sheet("", input, sheet, exit_code: 1)
 }
 
 test "the yellow line goes on at a join where the rows fit in two ways" with scenarios {
@@ -397,9 +389,7 @@ test "the yellow line goes on at a join where the rows fit in two ways" with sce
     none
 
     """
-  with_tool(() => {
-    expect run_command("", input: input) == CommandResult { stdout: sheet }
-  })
+  expect_sheet("", input, sheet)
 }
 
 test "with no Y on the later page, lines are matched from the top" with scenarios {
@@ -447,15 +437,7 @@ test "with no Y on the later page, lines are matched from the top" with scenario
     none
 
     """
-  with_tool(() => {
-    expect run_command("", input: input) == CommandResult { stdout: sheet }
-  })
-}
-
-fn expect_sheet(arguments: Str, input: Str, sheet: Str) {
-  with_tool(() => {
-    expect run_command(arguments, input: input) == CommandResult { stdout: sheet }
-  })
+  expect_sheet("", input, sheet)
 }
 
 test "the route paints both sides of a lane, with timers for the dashes" with scenarios {
@@ -632,10 +614,7 @@ test "the road is closed for lines that no one-way lane borders" with scenarios 
 const mill_road_route: [u8] = embed "../examples/mill-road.route"
 
 test "the README's example, with its route" with scenarios {
-  with_tool(() => {
-    run = run_command("--route", input: mill_road.utf8_lossy())
-    expect run == CommandResult { exit_code: 1, stdout: mill_road_route.utf8_lossy() }
-  })
+  expect_sheet("--route", mill_road.utf8_lossy(), mill_road_route.utf8_lossy(), exit_code: 1)
 }
 
 test "a refill shows both sides, and what's left carries over to the next run" with scenarios {
@@ -807,10 +786,7 @@ test "Mill Road tops up before runs 2 and 4" with scenarios {
   sheet = mill_road_route.utf8_lossy()
     .replace("2    1 <   13+00  start ", "2    1 <   13+00  refill")
     .replace("4    4 >    6+20  start ", "4    4 >    6+20  refill")
-  with_tool(() => {
-    run = run_command("--tank 5 --top-up", input: mill_road.utf8_lossy())
-    expect run == CommandResult { exit_code: 1, stdout: sheet }
-  })
+  expect_sheet("--tank 5 --top-up", mill_road.utf8_lossy(), sheet, exit_code: 1)
 }
 
 const two_lanes = """
@@ -859,11 +835,8 @@ test "exactly enough needs no top-up, and a hundredth less does" with scenarios 
 
     """
   topped_up = sheet.replace("2    1 <   16+00  start ", "2    1 <   16+00  refill")
-  with_tool(() => {
-    expect run_command("--tank 10 --top-up", input: two_lanes) == CommandResult { stdout: sheet }
-    expect run_command("--route --tank 9.99 --top-up", input: two_lanes)
-      == CommandResult { stdout: topped_up }
-  })
+  expect_sheet("--tank 10 --top-up", two_lanes, sheet)
+  expect_sheet("--route --tank 9.99 --top-up", two_lanes, topped_up)
 }
 
 test "a top-up for yellow counts both halves of a double line" with scenarios {
@@ -1011,12 +984,6 @@ test "--top-up is refused without --tank" with scenarios {
   })
 }
 
-fn expect_flagged_sheet(arguments: Str, input: Str, sheet: Str) {
-  with_tool(() => {
-    expect run_command(arguments, input: input) == CommandResult { exit_code: 1, stdout: sheet }
-  })
-}
-
 test "a lane that the center line jumps across is flagged, and isn't driven head-on"
     with scenarios {
   input = """
@@ -1073,7 +1040,7 @@ test "a lane that the center line jumps across is flagged, and isn't driven head
     Lane 2 vanishes without a taper at 200 (line 5).
 
     """
-  expect_flagged_sheet("--route", input, sheet)
+  expect_sheet("--route", input, sheet, exit_code: 1)
 }
 
 test "a lane that starts where the center line jumps is flagged too" with scenarios {
@@ -1130,7 +1097,7 @@ test "a lane that starts where the center line jumps is flagged too" with scenar
     Lane 3 vanishes without a taper at 200 (line 5).
 
     """
-  expect_flagged_sheet("--route", input, sheet)
+  expect_sheet("--route", input, sheet, exit_code: 1)
 }
 
 test "a lane that stops dead is listed, though the edge line goes on from its row" with scenarios {
@@ -1171,7 +1138,7 @@ test "a lane that stops dead is listed, though the edge line goes on from its ro
     Lane 2 vanishes without a taper at 260 (line 5).
 
     """
-  expect_flagged_sheet("", input, sheet)
+  expect_sheet("", input, sheet, exit_code: 1)
 }
 
 test "a yellow line that comes back in another pattern is refused without a tag" with scenarios {
@@ -1183,11 +1150,11 @@ test "a yellow line that comes back in another pattern is refused without a tag"
          -->
       -----------------------------------------
     """
-  with_tool(() => {
-    expect run_command("", input: input) == refusal(
-      "line 4, column 29: a yellow line comes back here in another pattern, so tag it Y or W"
-    )
-  })
+  expect_refusal(
+    "",
+    input,
+    "line 4, column 29: a yellow line comes back here in another pattern, so tag it Y or W",
+  )
 }
 
 test "with a tag, it's a new pass in that color" with scenarios {
@@ -1328,9 +1295,9 @@ test "an arrow on a broken line is refused" with scenarios {
       |0        |1000     |2000
       - - - - ->- - - - - -
     """
-  with_tool(() => {
-    expect run_command("", input: input) == refusal(
-      "line 2, column 12: an arrow goes between lines, and has at most two dashes, as in -->"
-    )
-  })
+  expect_refusal(
+    "",
+    input,
+    "line 2, column 12: an arrow goes between lines, and has at most two dashes, as in -->",
+  )
 }
