@@ -1,6 +1,6 @@
 // What the command makes of pages that only touch.
 import server/scenarios
-import ../main { expect_sheet }
+import ../main { expect_refusal, expect_sheet }
 
 test "the yellow line goes on at a join where one edge line resumes and the other stops"
     with scenarios {
@@ -154,4 +154,112 @@ test "with no Y on the later page, lines are matched from the top" with scenario
 
     """
   expect_sheet("", input, sheet)
+}
+
+test "a yellow line that merges into a straight white one just at a join stops there"
+    with scenarios {
+  input = """
+      |0        |100      |200
+      ---------------------
+         <--
+    Y ------------------\\
+                         \\
+      --------------------\\
+         <--
+      ---------------------
+
+      |200      |300      |400
+      ---------------------
+         <--
+
+
+      ---------------------
+         <--
+      ---------------------
+    """
+  sheet = """
+    From 0 to 400: 400 ft on 2 pages
+    Dashes 10 ft, gaps 30 ft
+    1 gal paints 320 ft
+
+    PASSES
+    Pass                At  Action  Pattern  Length  Painted
+    1 white (line 2)     0  start   solid       400      400
+                       400  stop
+    2 yellow (line 4)    0  start   solid       200      200
+                       200  stop
+    3 white (line 6)     0  start   solid       400      400
+                       400  stop
+    4 white (line 8)     0  start   solid       400      400
+                       400  stop
+
+    LANES
+    Lane  Arrows  From  Start       To  End        Between passes
+    1     <          0  plan edge  400  plan edge  1 and 2/3
+    2                0  plan edge  200  taper      2 and 3
+    3     <          0  plan edge  400  plan edge  3 and 4
+
+    PAINT
+    white   1,200 ft  3.75 gal
+    yellow    200 ft  0.63 gal
+
+    FLAGS
+    none
+
+    """
+  expect_sheet("", input, sheet)
+}
+
+test "a tag at a line's tip colors the line that starts on the next page" with scenarios {
+  input = """
+      |1+000    |1+100
+      -----------
+
+              Y -
+
+      |1+100    |1+250
+      -----------
+         -->
+      - - - - - -
+    """
+  sheet = """
+    From 1+000 to 1+250: 250 m on 2 pages
+    Dashes 3 m, gaps 9 m
+    1 L paints 26 m
+
+    PASSES
+    Pass                  At  Action  Pattern  Length  Painted
+    1 white (line 2)   1+000  start   solid       250      250
+                       1+250  stop
+    2 yellow (line 9)  1+100  start   broken      150       39
+                       1+250  stop
+
+    LANES
+    Lane  Arrows   From  Start     To  End        Between passes
+    1     >       1+100  entry  1+250  plan edge  1 and 2
+
+    PAINT
+    white   250 m  9.62 L
+    yellow   39 m   1.5 L
+
+    FLAGS
+    none
+
+    """
+  expect_sheet("--metric", input, sheet)
+}
+
+test "a line whose color is in doubt is refused at its tip on the earlier page" with scenarios {
+  input = """
+      |0        |100      |200
+    Y =============       -
+
+      |200      |300
+      -----------
+    """
+  expect_refusal(
+    "",
+    input,
+    "line 2, column 23: a yellow line comes back here in another pattern, so tag it Y or W",
+  )
 }

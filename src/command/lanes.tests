@@ -247,3 +247,92 @@ test "a lane that stops dead is listed, though the edge line goes on from its ro
     """
   expect_sheet("", input, sheet, exit_code: 1)
 }
+
+test "a lane that lies in the gap of a line on its own row is listed and flagged" with scenarios {
+  input = """
+      |0        |100      |200      |300      |400
+      =========================================
+         -->
+
+                        -----
+      -----------------       -----------------
+                        -----
+    """
+  sheet = """
+    From 0 to 400: 400 ft on 1 page
+    Dashes 10 ft, gaps 30 ft
+    1 gal paints 320 ft
+
+    PASSES
+    Pass                At  Action  Pattern       Length    Painted
+    1 yellow (line 2)    0  start   double solid     400  400 + 400
+                       400  stop
+    2 white (line 6)     0  start   solid            160        160
+                       160  stop
+                       240  start   solid            160        160
+                       400  stop
+    3 white (line 5)   180  start   solid             40         40
+                       220  stop
+    4 white (line 7)   180  start   solid             40         40
+                       220  stop
+
+    LANES
+    Lane  Arrows  From  Start       To  End        Between passes
+    1     >          0  plan edge  400  plan edge  1 and 2/3
+    2              180  NO TAPER   220  NO TAPER   3 and 4
+
+    PAINT
+    white   400 ft  1.25 gal
+    yellow  800 ft   2.5 gal
+
+    FLAGS
+    Lane 2 vanishes without a taper at 180 (line 6).
+    Lane 2 vanishes without a taper at 220 (line 6).
+
+    """
+  expect_sheet("", input, sheet, exit_code: 1)
+}
+
+test "a dropped lane is flagged, though one comes back on another row and then tapers"
+    with scenarios {
+  input = """
+      |0        |100      |200      |300      |400
+      =========================================
+         -->
+      - - - - - - - - - - - - - - - - -/-------
+         -->                  -->     /
+      -----------                    /
+                           ---------/
+    """
+  sheet = """
+    From 0 to 400: 400 ft on 1 page
+    Dashes 10 ft, gaps 30 ft
+    1 gal paints 320 ft
+
+    PASSES
+    Pass                At  Action  Pattern       Length    Painted
+    1 yellow (line 2)    0  start   double solid     400  400 + 400
+                       400  stop
+    2 white (line 4)     0  start   broken           330         90
+                       330  stop
+    3 white (line 6)     0  start   solid            100        100
+                       100  stop
+    4 white (line 7)   210  start   solid            190        190
+                       400  stop
+
+    LANES
+    Lane  Arrows  From  Start       To  End        Between passes
+    1     >          0  plan edge  400  plan edge  1 and 2/4
+    2     >          0  plan edge  100  NO TAPER   2 and 3
+    3     >        210  entry      330  taper      2 and 4
+
+    PAINT
+    white   380 ft  1.19 gal
+    yellow  800 ft   2.5 gal
+
+    FLAGS
+    Lane 2 vanishes without a taper at 100 (line 5).
+
+    """
+  expect_sheet("", input, sheet, exit_code: 1)
+}

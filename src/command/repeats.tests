@@ -143,3 +143,86 @@ test "a lane that opens in a repeated stretch has a white lane line" with scenar
     """
   expect_sheet("", input, sheet)
 }
+
+test "a later page that starts in a taper gives each margin tag to its own line" with scenarios {
+  input = """
+      |0        |100      |200
+    Y --------\\
+         -->   \\
+                \\
+    W - - - - - -\\---------
+         -->
+    W ---------------------
+
+      |90       |190      |290
+    Y \\
+       \\
+    W  -\\------------------
+         -->
+    W ---------------------
+    """
+  sheet = """
+    From 0 to 290: 290 ft on 2 pages
+    Dashes 10 ft, gaps 30 ft
+    1 gal paints 320 ft
+
+    PASSES
+    Pass                At  Action  Pattern  Length  Painted
+    1 yellow (line 2)    0  start   solid       290      290
+                       290  stop
+    2 white (line 5)     0  start   broken      110       30
+                       110  stop
+    3 white (line 7)     0  start   solid       290      290
+                       290  stop
+
+    LANES
+    Lane  Arrows  From  Start       To  End        Between passes
+    1     >          0  plan edge  110  taper      1 and 2
+    2     >          0  plan edge  290  plan edge  2/1 and 3
+
+    PAINT
+    white   320 ft     1 gal
+    yellow  290 ft  0.91 gal
+
+    FLAGS
+    none
+
+    """
+  expect_sheet("", input, sheet)
+}
+
+test "a page is compared with the one before it, though an earlier one was counted" with scenarios {
+  input = """
+      |0        |100
+      -----------
+
+      |20       |120
+      -----------
+
+      |40       |140
+      ===========
+    """
+  sheet = """
+    From 0 to 140: 140 ft on 3 pages
+    Dashes 10 ft, gaps 30 ft
+    1 gal paints 320 ft
+
+    PASSES
+    Pass                At  Action  Pattern       Length  Painted
+    1 yellow (line 2)    0  start   solid            120      120
+                       120  change  double solid      20  20 + 20
+                       140  stop
+
+    LANES
+    none
+
+    PAINT
+    white     0 ft    0 gal
+    yellow  160 ft  0.5 gal
+
+    FLAGS
+    Pages 2 and 3 disagree at 50. Page 1 was counted.
+
+    """
+  expect_sheet("", input, sheet, exit_code: 1)
+}

@@ -203,3 +203,52 @@ test "--top-up is refused without --tank" with scenarios {
     expect refused.exit_code == 2 and refused.stdout == "" and refused.stderr.contains("--tank")
   })
 }
+
+test "runs that each need more than a full tank refill on the way, with a timer" with scenarios {
+  input = """
+      |0+00     |10+00    |20+00
+    W ---------------------
+          <--
+    Y - - - - - - - - - - -
+          -->
+    W ---------------------
+    """
+  sheet = """
+    From 0+00 to 20+00: 2,000 ft on 1 page
+    Dashes 10 ft, gaps 30 ft
+    1 gal paints 320 ft
+
+    PASSES
+    Pass                  At  Action  Pattern  Length  Painted
+    1 white (line 2)    0+00  start   solid     2,000    2,000
+                       20+00  stop
+    2 yellow (line 4)   0+00  start   broken    2,000      500
+                       20+00  stop
+    3 white (line 6)    0+00  start   solid     2,000    2,000
+                       20+00  stop
+
+    LANES
+    Lane  Arrows  From  Start         To  End        Between passes
+    1     <       0+00  plan edge  20+00  plan edge  1 and 2
+    2     >       0+00  plan edge  20+00  plan edge  2 and 3
+
+    PAINT
+    white   4,000 ft  12.5 gal
+    yellow    500 ft  1.57 gal
+
+    ROUTE
+    Run  Lane     At  Action  Left                        Right
+    1    2 >    0+00  start   2 yellow broken             3 white solid
+               15+04  refill  2 yellow broken (timer 24)  3 white solid
+               20+00  stop
+    2    1 <   20+00  refill  off                         1 white solid
+                4+96  refill  off                         1 white solid
+                0+00  stop
+    Driven: 4,000 ft
+
+    FLAGS
+    none
+
+    """
+  expect_sheet("--tank 4.7 --top-up", input, sheet)
+}
