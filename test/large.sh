@@ -1,6 +1,7 @@
 #!/bin/sh
 # Runs very long and very wide roads, and checks their totals and their routes.
 set -eu
+. "$(dirname "$0")/helpers.sh"
 
 # Each page repeats 100 ft, adds 400 ft, and has a turn bay whose lane line starts abruptly.
 awk 'BEGIN {
@@ -88,18 +89,15 @@ awk 'BEGIN {
     print "============="
   }
 }' > facing
-code=0
-timeout 20 "$PROGRAM" --tank 50 facing > out || code=$?
-test "$code" = 1
+expect_exit 1 timeout 20 "$PROGRAM" --tank 50 facing
 grep -E '^Driven: 95,999,600 ft' out
 test "$(grep -c ' refill ' out)" = 5999
 
 # The first run takes thousands of tanks, so topping up can't spare it its refills.
-code=0
-timeout 20 "$PROGRAM" --tank 50 --top-up facing > topped || code=$?
-test "$code" = 1
-grep -E '^Driven: 95,999,600 ft' topped
-test "$(sed -n '/^ROUTE/,/ stop$/p' topped | cksum)" = "$(sed -n '/^ROUTE/,/ stop$/p' out | cksum)"
+mv out plain
+expect_exit 1 timeout 20 "$PROGRAM" --tank 50 --top-up facing
+grep -E '^Driven: 95,999,600 ft' out
+test "$(sed -n '/^ROUTE/,/ stop$/p' out | cksum)" = "$(sed -n '/^ROUTE/,/ stop$/p' plain | cksum)"
 
 # On each page a lane opens and stops dead, and the edge line goes on from the row inside it.
 awk 'BEGIN {
@@ -112,9 +110,7 @@ awk 'BEGIN {
     print "     \\----------"
   }
 }' > dead_ends
-code=0
-timeout 20 "$PROGRAM" dead_ends > out || code=$?
-test "$code" = 1
+expect_exit 1 timeout 20 "$PROGRAM" dead_ends
 test "$(grep -c 'vanishes without a taper' out)" = 30000
 
 # Only the last of 60,000 pages has a line whose color is in doubt.
@@ -124,7 +120,5 @@ awk 'BEGIN {
     print page < 59999 ? "=============" : "    - - - - -"
   }
 }' > doubtful
-code=0
-timeout 20 "$PROGRAM" doubtful > out 2> err || code=$?
-test "$code" = 2
-grep -F 'line 120000, column 5: ' err
+expect_exit 2 timeout 20 "$PROGRAM" doubtful
+expect_text err 'line 120000, column 5: '
