@@ -159,7 +159,7 @@ fn links(last: Step, row_in: Int, row_out: Int, is_lone_yellow: Bool) -> List<Pi
 }
 
 // The pages' rows line up as their tips do, or else as their repeated stretch or their markers do.
-fn row_offset(earlier: Page, later: Page, ends: [(End, End)]) -> Int {
+fn row_offset(earlier: Page, later: Page, ends: [(Contact, Contact)]) -> Int {
   if ends.first() is some((left, right)) { return right.row - left.row }
   repeats.row_offset(earlier, later) else (later.line - earlier.line)
 }
@@ -194,7 +194,7 @@ proof fn cut_at_seam(
 }
 
 // A line that starts at the seam may be tagged only at its tip on the earlier page.
-fn carry_tags_from_tips(edit pieces: [Piece], ends: [(End, End)]) {
+fn carry_tags_from_tips(edit pieces: [Piece], ends: [(Contact, Contact)]) {
   claim has_same_inks(pieces, old pieces)
 
   by_row = Map.of(ends, ((left, right)) => (right.row, left.tag))
@@ -204,7 +204,7 @@ fn carry_tags_from_tips(edit pieces: [Piece], ends: [(End, End)]) {
 }
 
 // Returns the end on each page of every line that reaches the seam on both, if only by its tip.
-fn meeting_ends(earlier: Page, later: Page, first_new: Int) -> List<(End, End)> {
+fn meeting_ends(earlier: Page, later: Page, first_new: Int) -> List<(Contact, Contact)> {
   claim if first_new == 0 and yellow_rows(earlier, later) is some(rows) {
     any pair in result { (pair.0.row, pair.1.row) == rows }
   }
@@ -297,40 +297,40 @@ fn lead_in(earlier: Page, later: Page) -> Step? {
 
 // Where a line meets the seam. Lines that fork or merge there have one end between them.
 // A tip is bare, and only a tip has a tag here, since any other tag is on a piece of the road.
-data End { row: Int, ink: Ink, tag: Color? = none }
+data Contact { row: Int, ink: Ink, tag: Color? = none }
 
-spec fn has_row(ends: [End], row: Int) -> Bool {
+spec fn has_row(ends: [Contact], row: Int) -> Bool {
   any end in ends { end.row == row }
 }
 
-fn ends_in(step: Step) -> List<End> {
+fn ends_in(step: Step) -> List<Contact> {
   claim every piece in step.pieces { has_row(result, piece.row_in) }
 
-  var ends = step.pieces.map(piece => End { row: piece.row_in, ink: piece.ink })
+  var ends = step.pieces.map(piece => Contact { row: piece.row_in, ink: piece.ink })
   ends.dedup_by(end => end.row)
   ends
 }
 
-fn ends_out(step: Step) -> List<End> {
+fn ends_out(step: Step) -> List<Contact> {
   claim every piece in step.pieces { has_row(result, piece.row_out) }
 
-  var ends = step.pieces.map(piece => End { row: piece.row_out, ink: piece.ink })
+  var ends = step.pieces.map(piece => Contact { row: piece.row_out, ink: piece.ink })
   ends.dedup_by(end => end.row)
   ends
 }
 
-fn with_tips(ends: [End], tips: [Piece]) -> List<End> {
+fn with_tips(ends: [Contact], tips: [Piece]) -> List<Contact> {
   claim every end in ends { has_row(result, end.row) }
   claim every tip in tips { has_row(result, tip.row_in) }
 
-  (ends + tips.map(tip => End { row: tip.row_in, ink: :bare, tag: tip.tag })).sorted_by(
+  (ends + tips.map(tip => Contact { row: tip.row_in, ink: :bare, tag: tip.tag })).sorted_by(
     end => end.row
   )
 }
 
 // Pairs the lines of two pages. If they have as many as each other, the pages' spacing doesn't
 // matter. If not, the later page is slid up or down to where it fits best.
-fn match_ends(left: [End], right: [End], page_offset: Int) -> List<(End, End)> {
+fn match_ends(left: [Contact], right: [Contact], page_offset: Int) -> List<(Contact, Contact)> {
   if left.size == right.size {
     return List.filled_by(left.size, at => (left[at], right[at]))
   }
@@ -339,7 +339,7 @@ fn match_ends(left: [End], right: [End], page_offset: Int) -> List<(End, End)> {
   row_for_row(left, right, offset)
 }
 
-fn row_for_row(left: [End], right: [End], offset: Int) -> List<(End, End)> {
+fn row_for_row(left: [Contact], right: [Contact], offset: Int) -> List<(Contact, Contact)> {
   claim every end in left {
     if has_row(right, end.row + offset) {
       any pair in result { pair.0.row == end.row and pair.1.row == end.row + offset }
@@ -353,7 +353,7 @@ fn row_for_row(left: [End], right: [End], offset: Int) -> List<(End, End)> {
 data Fit { lines: Int = 0, patterns: Int = 0 }
 
 // The best fit joins the most lines, then keeps the most patterns, and then slides the least.
-fn best_offset(left: [End], right: [End], page_offset: Int) -> Int? {
+fn best_offset(left: [Contact], right: [Contact], page_offset: Int) -> Int? {
   var fits = Map<Int, Fit>()
   for a in left {
     for b in right {

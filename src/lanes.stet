@@ -17,21 +17,21 @@ pub table Ending | label: Str {
 }
 
 // Either end of a lane. `row` is the sketch's line just inside the lane's upper side.
-pub data End { at: Distance, row: Int, ending: Ending }
+pub data LaneEnd { at: Distance, row: Int, ending: Ending }
 
 // `above` and `below` are the positions of the passes along its sides. Its `borders` run from its
 // start to its end.
 pub data Lane {
-  start: End,
-  end: End,
+  start: LaneEnd,
+  end: LaneEnd,
   arrows: List<Arrow>,
   above: List<Int>,
   below: List<Int>,
   borders: List<Border>,
 }
 
-pub fn Lane.vanishing_ends(self) -> List<End> {
-  claim every end: End {
+pub fn Lane.vanishing_ends(self) -> List<LaneEnd> {
+  claim every end: LaneEnd {
     result.has(end) == (end.ending == :vanishes and (end == @start or end == @end))
   }
 
@@ -75,7 +75,7 @@ table ending(is_closed: Bool, is_plan_edge: Bool, is_entry: Bool, has_turn: Bool
 // An end is flagged just when it's open, inside the plan, has no turn arrow within reach, and may
 // have traffic driving toward it.
 spec fn is_judged(
-  end: End,
+  end: LaneEnd,
   lane: Space,
   side: Side,
   at: Distance,
@@ -160,13 +160,13 @@ pub fn find(steps: [Step], tracing: Tracing, reach: Length) -> List<Lane> {
   })
 }
 
-fn judge(lane: Space, side: Side, at: Distance, is_plan_edge: Bool, reach: Length) -> End {
+fn judge(lane: Space, side: Side, at: Distance, is_plan_edge: Bool, reach: Length) -> LaneEnd {
   claim is_judged(result, lane, side, at, is_plan_edge, reach)
 
   span = if side == :start { lane.opening } else { lane.closing }
   is_entry = is_only_entered(lane, side)
   has_turn = lane.turns_near(at, reach)
-  End {
+  LaneEnd {
     at,
     row: span.top + 1,
     ending: ending(not span.has_room(), is_plan_edge, is_entry, has_turn),

@@ -18,7 +18,7 @@ data Options {
   coverage: Length?,  // the length that a gallon or a liter paints (320 ft or 26 m)
   reach: Length?,     // how far to follow a lane where its line is missing (500 ft or 150 m)
   route: Bool,        // plan the truck's runs
-  tank: Length?,      // plan them with refills, for this many gallons or liters of each color
+  tank: Volume?,      // plan them with refills, for this many gallons or liters of each color
   top_up: Bool,       // with --tank, fill before a run that the truck hasn't the paint for
 }
   where is_tank_allowed(tank, coverage, metric), "--tank has to paint at least 100 ft or m",
@@ -27,13 +27,15 @@ data Options {
 Options is cli.Cli { file as "FILE" }
 
 type Hundredths = Decimal(2)
-type Length = Hundredths where 0 < it < 1_000_000_000, "has to be above 0 and below a billion"
+type Amount = Hundredths where 0 < it < 1_000_000_000, "has to be above 0 and below a billion"
+type Length = Amount  // in feet or meters
+type Volume = Amount  // in gallons or liters
 
 fn usual_job(is_metric: Bool) -> Job {
   job.usual(if is_metric { :meters } else { :feet })
 }
 
-fn is_tank_allowed(tank: Length?, coverage: Length?, is_metric: Bool) -> Bool {
+fn is_tank_allowed(tank: Volume?, coverage: Length?, is_metric: Bool) -> Bool {
   volume = tank else return true
   refills.is_big_enough(volume.units, coverage?.units else usual_job(is_metric).coverage)
 }

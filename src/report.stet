@@ -3,7 +3,7 @@ import unicode
 import ./arrows { Way }
 import ./distance { Distance, Notation, amount_text }
 import ./job { Job }
-import ./lanes { End, Lane }
+import ./lanes { Lane, LaneEnd }
 import ./paint
 import ./parts { Line }
 import ./passes { Pass }
@@ -171,6 +171,6 @@ fn disagreement_text(found: Disagreement, notation: Notation) -> Text {
   "{pages} disagree at {notation.place(found.at)}. Page {found.counted_page} was counted."
 }
 
-fn vanishing_text(lane_number: Int, end: End, notation: Notation) -> Text {
+fn vanishing_text(lane_number: Int, end: LaneEnd, notation: Notation) -> Text {
   "Lane {lane_number} vanishes without a taper at {notation.place(end.at)} (line {end.row})."
 }

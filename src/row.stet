@@ -21,9 +21,9 @@ pub data Row { cells: List<Cell>, tags: Map<Int, Color>, arrows: Map<Int, Arrow>
 pub fn Row.at(self, column: Int) -> Cell { @cells.get(column) else :blank }
 
 // Repeats of one of the characters that lines are drawn with.
-data Run { glyph: Char, start: Int, end: Int }
+data Streak { glyph: Char, start: Int, end: Int }
 
-fn Run.size(self) -> Int { @end - @start }
+fn Streak.size(self) -> Int { @end - @start }
 
 // The columns of a [note], or of several end to end. They're blank in the row's text.
 pub data Note { start: Int, end: Int }
@@ -52,17 +52,17 @@ pub fn read(text: Str, notes: [Note], line: Int, ruler: Ruler) -> Row {
     }
   }
 
-  runs = find_runs(glyphs)
-  if find_long_dashes(runs) is some(column) { fail Mistake(line, column, :long_dashes) }
+  streaks = find_streaks(glyphs)
+  if find_long_dashes(streaks) is some(column) { fail Mistake(line, column, :long_dashes) }
 
   var row = Row {
     cells: List.filled(glyphs.size, Cell.blank),
     tags: read_tags(glyphs, line, ruler),
   }
 
-  for index, run in runs {
-    pattern = pattern_of(runs, index, ruler)
-    for column in run.start..run.end { row.cells[column] = :line(pattern) }
+  for index, streak in streaks {
+    pattern = pattern_of(streaks, index, ruler)
+    for column in streak.start..streak.end { row.cells[column] = :line(pattern) }
   }
 
   for column, glyph in glyphs {
@@ -112,49 +112,50 @@ fn read_tags(glyphs: [Char], line: Int, ruler: Ruler) -> Map<Int, Color> {
   tags
 }
 
-fn find_runs(glyphs: [Char]) -> List<Run> {
-  var runs = List<Run>()
+fn find_streaks(glyphs: [Char]) -> List<Streak> {
+  var streaks = List<Streak>()
   for column, glyph in glyphs {
     if not is_line_glyph(glyph) { continue }
     if column > 0 and glyphs[column - 1] == glyph {
-      runs[runs.size - 1].end += 1
+      streaks[streaks.size - 1].end += 1
     } else {
-      runs.push(Run { glyph, start: column, end: column + 1 })
+      streaks.push(Streak { glyph, start: column, end: column + 1 })
     }
   }
 
-  runs
+  streaks
 }
 
 // Finds a line such as `-- -- --`. Its author surely meant a broken line, and reading it as bits of
 // solid line would give the wrong amount of paint.
-fn find_long_dashes(runs: [Run]) -> Int? {
-  for index in 2..runs.size {
-    three = runs[index - 2..index + 1]
+fn find_long_dashes(streaks: [Streak]) -> Int? {
+  for index in 2..streaks.size {
+    three = streaks[index - 2..index + 1]
     first = three[0]
     gap = three[1].start - first.end
-    is_even = three.all(run => run.size() == first.size()) and three[2].start - three[1].end == gap
+    is_even =
+      three.all(streak => streak.size() == first.size()) and three[2].start - three[1].end == gap
     if is_even and 2 <= first.size() <= 4 and 1 <= gap <= 3 { return first.start }
   }
 
   none
 }
 
-fn pattern_of(runs: [Run], index: Int, ruler: Ruler) -> Pattern {
-  run = runs[index]
-  is_double = run.glyph == '='
-  if run.size() == 1 {
-    neighbors = [index - 1, index + 1].filter_map(other => runs.get(other))
+fn pattern_of(streaks: [Streak], index: Int, ruler: Ruler) -> Pattern {
+  streak = streaks[index]
+  is_double = streak.glyph == '='
+  if streak.size() == 1 {
+    neighbors = [index - 1, index + 1].filter_map(other => streaks.get(other))
     for other in neighbors {
-      if other.size() == 1 and spaces_between(run, other) == 0 {
-        if alternation(run.glyph, other.glyph) is some(mixed) { return mixed }
+      if other.size() == 1 and spaces_between(streak, other) == 0 {
+        if alternation(streak.glyph, other.glyph) is some(mixed) { return mixed }
       }
     }
 
     // A page's edge may hide the next dash.
-    is_near_edge = run.start == ruler.first_column + 1 or run.end == ruler.last_column()
-    is_alone = neighbors.all(other => spaces_between(run, other) > 0)
-    if neighbors.any(other => spaces_between(run, other) == 1) or (is_near_edge and is_alone) {
+    is_near_edge = streak.start == ruler.first_column + 1 or streak.end == ruler.last_column()
+    is_alone = neighbors.all(other => spaces_between(streak, other) > 0)
+    if neighbors.any(other => spaces_between(streak, other) == 1) or (is_near_edge and is_alone) {
       return if is_double { :double_broken } else { :broken }
     }
   }
@@ -162,7 +163,7 @@ fn pattern_of(runs: [Run], index: Int, ruler: Ruler) -> Pattern {
   if is_double { :double_solid } else { :solid }
 }
 
-fn spaces_between(a: Run, b: Run) -> Int { max(a.start - b.end, b.start - a.end) }
+fn spaces_between(a: Streak, b: Streak) -> Int { max(a.start - b.end, b.start - a.end) }
 
 // In `=-=-` the upper half never stops, and in `=_=_` the lower half doesn't.
 table alternation(a: Char, b: Char) -> Pattern? {

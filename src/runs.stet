@@ -15,8 +15,6 @@ pub data Stretch {
   starts_with_refill: Bool = false,
 } where start != end
 
-pub fn Stretch.length(self) -> Distance { (@end - @start).abs() }
-
 // Each stretch starts where the one before it ends. There's no `lane` if the road is closed.
 // `number` is 0 until the runs are put in order.
 pub data Run { lane: Int?, way: Way, stretches: List<Stretch>, number: Int = 0 }

@@ -30,11 +30,13 @@ pub fn fills(drawings: [Drawing]) -> List<List<Fill>> {
 // `edge` is where the page ends if `side` is 1, and where it starts if that's -1.
 fn fills_at(drawing: Drawing, edge: Distance, side: Int, other: Drawing) -> List<Fill> {
   column = drawing.ruler.column_at(edge)
-  pairs =
-    pair_up(ends_at(drawing, column, side), ends_at(other, other.ruler.column_at(edge), -side))
+  pairs = pair_up(
+    arrivals_at(drawing, column, side),
+    arrivals_at(other, other.ruler.column_at(edge), -side),
+  )
   pairs.filter_map(((own, partner)) => {
     pattern = try own.pattern_beside(partner)
-    Fill { line: drawing.line + own.row, column, pattern }
+    Fill { line: drawing.line + own.depth, column, pattern }
   })
 }
 
@@ -45,13 +47,14 @@ type Approach =
   | short   // It stops one column before.
   | corner  // It's a slash that stops one column before, and leads to this row.
 
-// `row` counts from the page's markers. A slash or a blank has no pattern.
-data End { row: Int, approach: Approach, pattern: Pattern? }
+// A line that comes up to a column. `depth` is how many lines below its page's markers it's drawn,
+// so two pages that are laid out alike agree on it. A slash or a blank has no pattern.
+data Arrival { depth: Int, approach: Approach, pattern: Pattern? }
 
-fn End.has_mark(self) -> Bool { @approach is :whole | :lone }
+fn Arrival.has_mark(self) -> Bool { @approach is :whole | :lone }
 
-// Returns the pattern that the other page shows this end to have, if its own page doesn't.
-fn End.pattern_beside(self, partner: End) -> Pattern? {
+// Returns the pattern that the other page shows this line to have, if its own page doesn't.
+fn Arrival.pattern_beside(self, partner: Arrival) -> Pattern? {
   pattern = try partner.pattern
   is_shown = match @approach {
     :whole => false
@@ -65,11 +68,11 @@ fn End.pattern_beside(self, partner: End) -> Pattern? {
 }
 
 // Returns the lines that come up to a column, from the left if `side` is 1, or else from the right.
-fn ends_at(drawing: Drawing, column: Int, side: Int) -> List<End> {
-  List.filled_by(drawing.rows.size, index => index + 1).filter_map(row => {
-    line = drawing.line + row
+fn arrivals_at(drawing: Drawing, column: Int, side: Int) -> List<Arrival> {
+  List.filled_by(drawing.rows.size, index => index + 1).filter_map(depth => {
+    line = drawing.line + depth
     pattern: Pattern? = if drawing.at(line, column) is :line(drawn) { drawn } else { none }
-    End { row, approach: try approach(drawing, line, column, side), pattern }
+    Arrival { depth, approach: try approach(drawing, line, column, side), pattern }
   })
 }
 
@@ -93,29 +96,32 @@ fn approach(drawing: Drawing, line: Int, column: Int, side: Int) -> Approach? {
   }
 }
 
-// Pairs two pages' ends row for row, or else from the top, first without the lines that stop short
+// Pairs two pages' lines row for row, or else from the top, first without the lines that stop short
 // and then with them. Returns nothing unless one of those ways accounts for every mark.
-fn pair_up(own: [End], other: [End]) -> List<(End, End)> {
-  by_row = Map.of(other, end => (end.row, end))
+fn pair_up(own: [Arrival], other: [Arrival]) -> List<(Arrival, Arrival)> {
+  by_depth = Map.of(other, arrival => (arrival.depth, arrival))
   ways = [
-    own.filter_map(end => by_row.get(end.row).map(partner => (end, partner))),
-    from_top(own.filter(end => end.has_mark()), other.filter(end => end.has_mark())),
+    own.filter_map(arrival => by_depth.get(arrival.depth).map(partner => (arrival, partner))),
     from_top(
-      own.filter(end => end.approach != :corner),
-      other.filter(end => end.approach != :corner),
+      own.filter(arrival => arrival.has_mark()),
+      other.filter(arrival => arrival.has_mark()),
+    ),
+    from_top(
+      own.filter(arrival => arrival.approach != :corner),
+      other.filter(arrival => arrival.approach != :corner),
     ),
   ]
 
-  marks = own.count(end => end.has_mark()) + other.count(end => end.has_mark())
+  marks = own.count(arrival => arrival.has_mark()) + other.count(arrival => arrival.has_mark())
   ways.first_where(pairs => {
     pairs.sum(((a, b)) => Int(a.goes_on_as(b)) + Int(b.goes_on_as(a))) == marks
   }) else []
 }
 
-fn End.goes_on_as(self, partner: End) -> Bool {
+fn Arrival.goes_on_as(self, partner: Arrival) -> Bool {
   @has_mark() and (partner.has_mark() or partner.pattern_beside(self) is not none)
 }
 
-fn from_top(own: [End], other: [End]) -> List<(End, End)> {
+fn from_top(own: [Arrival], other: [Arrival]) -> List<(Arrival, Arrival)> {
   if own.size == other.size { List.filled_by(own.size, at => (own[at], other[at])) } else { [] }
 }

@@ -31,10 +31,10 @@ fn Settings.job(self) -> Job {
   }
 }
 
-data Run { from: Int, to: Int, marking: Marking }
-data ModelPass { track: Int, tag: Color?, runs: List<Run> }
+data ModelLeg { from: Int, to: Int, marking: Marking }
+data ModelPass { track: Int, tag: Color?, legs: List<ModelLeg> }
 
-fn ModelPass.is_doubled(self) -> Bool { @runs.any(run => run.marking.is_doubled()) }
+fn ModelPass.is_doubled(self) -> Bool { @legs.any(leg => leg.marking.is_doubled()) }
 
 fn ModelPass.color(self) -> Color {
   @tag else if @is_doubled() { :yellow } else { :white }
@@ -45,24 +45,24 @@ fn stripes_of(blocks: [Block], track: Int) -> List<ModelPass> {
   var stripes = List<ModelPass>()
   for painted in blocks.split_where(block => not block.has_line(track)) {
     first = painted.first() else continue
-    var runs = List<Run>()
+    var legs = List<ModelLeg>()
     for same in painted.chunks_by(block => block.lines[track]?.marking) {
       line = same[0].lines[track] else panic("these blocks are painted")
-      runs.push(Run { from: same[0].from, to: same[same.size - 1].to, marking: line.marking })
+      legs.push(ModelLeg { from: same[0].from, to: same[same.size - 1].to, marking: line.marking })
     }
 
-    stripes.push(ModelPass { track, tag: first.lines[track]?.tag, runs })
+    stripes.push(ModelPass { track, tag: first.lines[track]?.tag, legs })
   }
 
   stripes
 }
 
 fn ModelPass.goes_on_into(self, next: ModelPass, reach: Int) -> Bool {
-  last = @runs[@runs.size - 1]
+  last = @legs[@legs.size - 1]
   shown: Color? = next.tag else if next.is_doubled() and @tag is none { :yellow } else { none }
   next.track == @track
-    and next.runs[0].from - last.to <= reach
-    and next.runs[0].marking == last.marking
+    and next.legs[0].from - last.to <= reach
+    and next.legs[0].marking == last.marking
     and (shown is none or shown == @color())
 }
 
@@ -71,7 +71,7 @@ fn model_passes(blocks: [Block], reach: Int) -> List<ModelPass> {
   for track in 0..tracks {
     for stripe in stripes_of(blocks, track) {
       if edit passes.last() is some(pass) and pass.goes_on_into(stripe, reach) {
-        pass.runs.extend(stripe.runs)
+        pass.legs.extend(stripe.legs)
         pass.tag = pass.tag else stripe.tag
       } else {
         passes.push(stripe)
@@ -79,7 +79,7 @@ fn model_passes(blocks: [Block], reach: Int) -> List<ModelPass> {
     }
   }
 
-  passes.sorted_by(pass => (pass.runs[0].from, pass.track))
+  passes.sorted_by(pass => (pass.legs[0].from, pass.track))
 }
 
 // Returns the first pass that takes up a yellow one's track within reach, in another pattern, and
@@ -87,9 +87,9 @@ fn model_passes(blocks: [Block], reach: Int) -> List<ModelPass> {
 fn doubtful_pass(blocks: [Block], reach: Int) -> ModelPass? {
   passes = model_passes(blocks, reach)
   passes.first_where(pass => {
-    first = pass.runs[0]
+    first = pass.legs[0]
     pass.tag is none and not pass.is_doubled() and passes.any(before => {
-      last = before.runs[before.runs.size - 1]
+      last = before.legs[before.legs.size - 1]
       before.track == pass.track
         and before.color() == :yellow
         and 0 < first.from - last.to <= reach
@@ -105,7 +105,7 @@ fn doubtful_pass(blocks: [Block], reach: Int) -> ModelPass? {
 fn without_doubts(take blocks: List<Block>, reach: Int) -> List<Block> {
   while doubtful_pass(blocks, reach) is some(pass) {
     for edit block in blocks {
-      is_in_pass = pass.runs.any(run => run.from <= block.from < run.to)
+      is_in_pass = pass.legs.any(leg => leg.from <= block.from < leg.to)
       if is_in_pass and edit block.lines[pass.track] is some(line) { line.tag = :white }
     }
   }
@@ -130,8 +130,8 @@ test "a road is refused just if a yellow line comes back with its color in doubt
   }
 }
 
-// Walks a run a foot at a time.
-fn Run.painted_feet(self, settings: Settings) -> Int {
+// Walks a leg a foot at a time.
+fn ModelLeg.painted_feet(self, settings: Settings) -> Int {
   var painted = 0
   for foot in 0..@to - @from {
     painted += @marking.solids
@@ -165,12 +165,12 @@ test "passes, colors and paint match a model, with gaps, tags and any settings" 
   expect found.passes.map(pass => pass.color()) == expected.map(pass => pass.color())
   expect found.passes.map(pass => pass.legs.map(leg => (Int(leg.from), Int(leg.to), leg.pattern)))
     == expected.map(
-      pass => pass.runs.map(run => (run.from * 100, run.to * 100, run.marking.pattern))
+      pass => pass.legs.map(leg => (leg.from * 100, leg.to * 100, leg.marking.pattern))
     )
 
   for color in Color.all {
-    runs = expected.filter(pass => pass.color() == color).flat_map(pass => pass.runs)
-    feet = runs.sum(run => run.painted_feet(settings))
+    legs = expected.filter(pass => pass.color() == color).flat_map(pass => pass.legs)
+    feet = legs.sum(leg => leg.painted_feet(settings))
     expect paint.total_length(found.passes, color, found.job) == feet * 100
 
     // The crew loads what the sheet says.
@@ -274,7 +274,7 @@ test "each lane borders the passes on its two tracks, wherever they're painted" 
       .filter(track => is_followed(blocks, index, track, reach))
       .map(
         track => passes.find_where(
-          pass => pass.track == track and pass.runs.any(run => run.from <= block.from < run.to)
+          pass => pass.track == track and pass.legs.any(leg => leg.from <= block.from < leg.to)
         )
       )
     over = borders.filter(border => border.from < block.to * 100 and block.from * 100 < border.to)
