@@ -28,7 +28,7 @@ fn first_mark(pass: Pass, steps: [Step], sketch: Str) -> (Int, Int) {
     tips = drawings.flat_map(drawing => drawing.tips(gap.column))
     for at in gap.arriving(pass.row) {
       row = gap.pieces[at].row_in
-      if tips.any(tip => tip.row_in == row) { return (row, gap.column) }
+      if tips.any(tip => tip.row == row) { return (row, gap.column) }
     }
   }
 

@@ -1,6 +1,6 @@
 // Connects the cells of a page's drawing, to make its steps.
 import ./mistake { Mistake }
-import ./pattern { Pattern }
+import ./pattern { Color, Pattern }
 import ./row { Cell, Row }
 import ./ruler { Ruler }
 import ./step { Ink, Piece, PlacedArrow, Step, has_no_guides }
@@ -239,13 +239,15 @@ fn Drawing.gap_beside_slash(self, line: Int, column: Int, side: Int) -> (Int, In
   none
 }
 
-// Returns the marks in this column that nothing else on the page connects to. Each is the tip of a
-// line that only touches the page, so it's a piece of no length.
-pub fn Drawing.tips(self, column: Int) -> List<Piece> {
+// A mark at a page's edge that nothing else on the page connects to. It's the tip of a line that
+// only touches the page, so it has no length there. Its ink and tags are as a piece's are.
+pub data Tip { row: Int, ink: Ink, tag: Color?, tag_in_force: Color? }
+
+pub fn Drawing.tips(self, column: Int) -> List<Tip> {
   lines = List.filled_by(@rows.size, index => @line + 1 + index)
   lines.filter(line => @at(line, column) != :blank and @is_alone(line, column)).map(line => {
     ink: Ink = if @at(line, column) is :line(pattern) { :paint(pattern) } else { :unknown }
     tag = @rows[@row_index(line)].tags.get(column)
-    Piece { row_in: line, row_out: line, ink, tag, tag_in_force: tag }
+    Tip { row: line, ink, tag, tag_in_force: tag }
   })
 }

@@ -1,5 +1,6 @@
 // Joins pages into one list of steps, in which each stretch of road appears once.
 import ./distance { Distance }
+import ./drawing { Tip }
 import ./mistake { Mistake }
 import ./page { Page }
 import ./pattern { Color, Pattern }
@@ -130,7 +131,7 @@ fn continuation(earlier: Page, later: Page) -> List<Step> {
 
   yellow = yellow_rows(earlier, later)
   pieces = ends
-    .filter(((left, right)) => left.ink != :bare and right.ink != :bare)
+    .filter(((left, right)) => left.form is :line(_) and right.form is :line(_))
     .flat_map(((left, right)) => {
       links(earlier.last_step(), left.row, right.row, yellow == (left.row, right.row))
     })
@@ -197,7 +198,7 @@ proof fn cut_at_seam(
 fn carry_tags_from_tips(edit pieces: [Piece], ends: [(Contact, Contact)]) {
   claim has_same_inks(pieces, old pieces)
 
-  by_row = Map.of(ends, ((left, right)) => (right.row, left.tag))
+  by_row = Map.of(ends, ((left, right)) => (right.row, left.tip_tag()))
   for edit piece in pieces {
     if piece.tag is none and by_row.get(piece.row_in) is some(tag) { piece.tag = tag }
   }
@@ -231,13 +232,16 @@ fn meeting_ends(earlier: Page, later: Page, first_new: Int) -> List<(Contact, Co
 fn yellow_rows(earlier: Page, later: Page) -> (Int, Int)? {
   if later.from() != earlier.to() { return none }
 
-  left = yellows(earlier.last_step().pieces).map(piece => piece.row_out)
-    + yellows(earlier.last_tips).map(tip => tip.row_in)
-  right = yellows(later.steps[0].pieces + later.first_tips).map(piece => piece.row_in)
+  left = yellows(earlier.last_step()).map(piece => piece.row_out) + yellow_tips(earlier.last_tips)
+  right = yellows(later.steps[0]).map(piece => piece.row_in) + yellow_tips(later.first_tips)
   (try only_row(left), try only_row(right))
 }
 
-fn yellows(pieces: [Piece]) -> List<Piece> { pieces.filter(piece => piece.tag_in_force == :yellow) }
+fn yellows(step: Step) -> List<Piece> { step.pieces.filter(piece => piece.tag_in_force == :yellow) }
+
+fn yellow_tips(tips: [Tip]) -> List<Int> {
+  tips.filter(tip => tip.tag_in_force == :yellow).map(tip => tip.row)
+}
 
 fn only_row(rows: [Int]) -> Int? {
   first = try rows.first()
@@ -295,9 +299,20 @@ fn lead_in(earlier: Page, later: Page) -> Step? {
   Step { ..before, pieces }
 }
 
-// Where a line meets the seam. Lines that fork or merge there have one end between them.
-// A tip is bare, and only a tip has a tag here, since any other tag is on a piece of the road.
-data Contact { row: Int, ink: Ink, tag: Color? = none }
+// Where a line meets the seam, on one page. Lines that fork or merge there have one between them.
+data Contact { row: Int, form: Form }
+
+// Only a tip has its tag here, since any other tag is on a piece of the road.
+type Form = line(Ink) | tip(Color?)
+
+fn Contact.tip_tag(self) -> Color? {
+  if @form is :tip(tag) { tag } else { none }
+}
+
+// A tip is too short to show a pattern, so it only looks like another tip.
+fn Contact.looks_like(self, other: Contact) -> Bool {
+  (@form, other.form) is (:tip(_), :tip(_)) or @form == other.form
+}
 
 spec fn has_row(ends: [Contact], row: Int) -> Bool {
   any end in ends { end.row == row }
@@ -306,7 +321,7 @@ spec fn has_row(ends: [Contact], row: Int) -> Bool {
 fn ends_in(step: Step) -> List<Contact> {
   claim every piece in step.pieces { has_row(result, piece.row_in) }
 
-  var ends = step.pieces.map(piece => Contact { row: piece.row_in, ink: piece.ink })
+  var ends = step.pieces.map(piece => Contact { row: piece.row_in, form: :line(piece.ink) })
   ends.dedup_by(end => end.row)
   ends
 }
@@ -314,18 +329,16 @@ fn ends_in(step: Step) -> List<Contact> {
 fn ends_out(step: Step) -> List<Contact> {
   claim every piece in step.pieces { has_row(result, piece.row_out) }
 
-  var ends = step.pieces.map(piece => Contact { row: piece.row_out, ink: piece.ink })
+  var ends = step.pieces.map(piece => Contact { row: piece.row_out, form: :line(piece.ink) })
   ends.dedup_by(end => end.row)
   ends
 }
 
-fn with_tips(ends: [Contact], tips: [Piece]) -> List<Contact> {
+fn with_tips(ends: [Contact], tips: [Tip]) -> List<Contact> {
   claim every end in ends { has_row(result, end.row) }
-  claim every tip in tips { has_row(result, tip.row_in) }
+  claim every tip in tips { has_row(result, tip.row) }
 
-  (ends + tips.map(tip => Contact { row: tip.row_in, ink: :bare, tag: tip.tag })).sorted_by(
-    end => end.row
-  )
+  (ends + tips.map(tip => Contact { row: tip.row, form: :tip(tip.tag) })).sorted_by(end => end.row)
 }
 
 // Pairs the lines of two pages. If they have as many as each other, the pages' spacing doesn't
@@ -359,7 +372,7 @@ fn best_offset(left: [Contact], right: [Contact], page_offset: Int) -> Int? {
     for b in right {
       edit fit = fits.get_or_insert(b.row - a.row, Fit {})
       fit.lines += 1
-      if a.ink == b.ink { fit.patterns += 1 }
+      if a.looks_like(b) { fit.patterns += 1 }
     }
   }
 

@@ -1,13 +1,13 @@
 // Splits a sketch into pages, and turns each page's drawing into steps.
 import unicode
 import ./distance { Distance, Notation }
-import ./drawing { Drawing, follows_ruler }
+import ./drawing { Drawing, Tip, follows_ruler }
 import ./job { Length }
 import ./mistake { Mistake }
 import ./row { Note }
 import ./ruler { Ruler }
 import ./seams { Fill }
-import ./step { Piece, Step, has_no_guides, is_unbroken }
+import ./step { Step, has_no_guides, is_unbroken }
 import ./tags
 
 // `line` is the line number of the page's markers.
@@ -15,8 +15,8 @@ pub data Page {
   line: Int,
   notation: Notation,
   steps: List<Step>,
-  first_tips: List<Piece>,
-  last_tips: List<Piece>,
+  first_tips: List<Tip>,
+  last_tips: List<Tip>,
 } where steps.size > 0 and is_unbroken(steps)
 
 pub fn Page.from(self) -> Distance { @steps[0].from }

@@ -1,4 +1,5 @@
 // Works out which Y or W is in force along each line, going by one page alone.
+import ./drawing { Tip }
 import ./guides
 import ./job { Length }
 import ./pattern { Color }
@@ -6,7 +7,7 @@ import ./slashes
 import ./step { Ink, Piece, Step, has_same_inks, predecessors }
 
 // Gives each piece of a page, and each tip at its end, its `tag_in_force`.
-pub fn carry(edit steps: [Step], edit tips: [Piece], reach: Length) {
+pub fn carry(edit steps: [Step], edit tips: [Tip], reach: Length) {
   claim steps.size == (old steps).size
     and every i in 0..steps.size { has_same_inks(steps[i].pieces, (old steps)[i].pieces) }
 
@@ -24,8 +25,10 @@ pub fn carry(edit steps: [Step], edit tips: [Piece], reach: Length) {
     run_of_step.push(runs.size - 1)
   }
 
+  // A line may come back at its tip after a side road, so the tips are followed as one more step.
   last = steps[steps.size - 1]
-  runs.push(Step { from: last.to, to: last.to, column: last.column + 1, pieces: tips })
+  pieces = tips.map(tip => Piece { row_in: tip.row, row_out: tip.row, ink: tip.ink, tag: tip.tag })
+  runs.push(Step { from: last.to, to: last.to, column: last.column + 1, pieces })
 
   tags = follow(runs, reach)
   for at, edit tip in tips { tip.tag_in_force = tags[tags.size - 1][at] }
