@@ -25,7 +25,9 @@ pub spec fn follows_ruler(steps: [Step], ruler: Ruler) -> Bool {
 
 spec fn Drawing.is_drawn(self, piece: Piece, column: Int) -> Bool {
   any drop in -1..2 {
-    piece.row_out == piece.row_in + drop and @link(piece.row_in, column, drop) == piece.ink
+    piece.row_out == piece.row_in + drop
+      and @link(piece.row_in, column, drop) is some(ink)
+      and piece.kind == :drawn(ink)
   }
 }
 
@@ -94,7 +96,7 @@ pub fn Drawing.steps(self) -> List<Step> {
         fail Mistake(line, column, :lines_cross)
       }
 
-      pieces.push(Piece { row_in: line, row_out: line + drop, ink, tag })
+      pieces.push(Piece { row_in: line, row_out: line + drop, kind: :drawn(ink), tag })
     }
   }
 

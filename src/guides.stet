@@ -62,7 +62,7 @@ fn extend_loose_ends(edit steps: [Step], goal: Goal, reach: Length) {
   for done in 1..steps.size {
     // The line that stops nearest to a taper has the first claim on it.
     start = if goal == :taper { steps.size - done } else { done }
-    rows = steps[start - 1].pieces.filter(piece => piece.ink != :bare).map(piece => piece.row_out)
+    rows = steps[start - 1].pieces.filter(piece => not piece.is_guide()).map(piece => piece.row_out)
     for row in rows {
       if not steps[start].leaving(row).is_empty() { continue }
 
@@ -77,7 +77,7 @@ fn extend_loose_ends(edit steps: [Step], goal: Goal, reach: Length) {
 // Returns the guide for a line that stops on `row` at the end of the first step. It never takes
 // the place of a lane that has lines of its own.
 fn guide_from(steps: [Step], row: Int, goal: Goal, reach: Length) -> List<Piece> {
-  claim every piece in result { piece.ink == :bare }
+  claim every piece in result { piece.is_guide() }
 
   var guide = find_guide(steps[1..], row, goal, reach)
   if guide.is_empty() { return guide }
@@ -87,7 +87,7 @@ fn guide_from(steps: [Step], row: Int, goal: Goal, reach: Length) -> List<Piece>
 
     // The line's pass has to go on across the gap, so its guide stays.
     :same_line => if overruns.lane_in_gap(guide, steps) is some((first, last)) {
-      for edit piece in guide[first..last + 1] { piece.is_inside_lane = true }
+      for edit piece in guide[first..last + 1] { piece.kind = :guide(is_inside_lane: true) }
     }
   }
 
@@ -96,7 +96,7 @@ fn guide_from(steps: [Step], row: Int, goal: Goal, reach: Length) -> List<Piece>
 
 // Returns a piece for each step from the first to the goal, or nothing if the goal isn't in reach.
 fn find_guide(steps: [Step], start_row: Int, goal: Goal, reach: Length) -> List<Piece> {
-  claim every piece in result { piece.ink == :bare }
+  claim every piece in result { piece.is_guide() }
 
   var guide = List<Piece>(), row = start_row, size_when_touched = 0
   for index, step in steps {
@@ -105,7 +105,7 @@ fn find_guide(steps: [Step], start_row: Int, goal: Goal, reach: Length) -> List<
     // The road's outer edge has no lane beyond it to close.
     can_taper = goal == :taper and 0 < step.count_above(row) < step.pieces.size
     row_out = straight_on(step, row) else break
-    guide.push(Piece { row_in: row, row_out, ink: :bare })
+    guide.push(Piece { row_in: row, row_out, kind: :guide(is_inside_lane: false) })
     row = row_out
 
     if not step.arriving(row).is_empty() {

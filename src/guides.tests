@@ -5,7 +5,7 @@ fn guides_of(lines: [Str]) -> List<(Int, Int, Int)> {
   var found = List<(Int, Int, Int)>()
   for step in road.read(lines.join("\n"), 100_00).steps {
     for piece in step.pieces {
-      if piece.ink != :bare or step.is_join() { continue }
+      if not piece.is_guide() or step.is_join() { continue }
       match found.find_where(((row, _, to)) => row == piece.row_in and to == step.from / 100) {
         some(at) => found[at].2 = step.to / 100
         none => found.push((piece.row_in, step.from / 100, step.to / 100))

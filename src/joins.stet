@@ -6,9 +6,7 @@ import ./page { Page }
 import ./pattern { Color, Pattern }
 import ./repeats { Disagreement }
 import ./slashes
-import ./step {
-  Ink, Piece, Step, count_lines, drawn_over, has_no_guides, has_same_inks, is_unbroken,
-}
+import ./step { Piece, Step, count_lines, drawn_over, has_no_guides, has_same_inks, is_unbroken }
 import ./tags
 
 pub data Joined { steps: List<Step>, disagreements: List<Disagreement> }
@@ -151,12 +149,12 @@ fn continuation(earlier: Page, later: Page) -> List<Step> {
 // are told apart as they would be on one page. Only a yellow one can be the page's lone yellow
 // line.
 fn links(last: Step, row_in: Int, row_out: Int, is_lone_yellow: Bool) -> List<Piece> {
-  claim every link in result { link.ink == :unknown }
+  claim every link in result { link.ink() == :unknown }
 
   last.arriving(row_in)
     .map(at => last.pieces[at])
     .filter(piece => not is_lone_yellow or piece.tag_in_force == :yellow)
-    .map(piece => Piece { row_in, row_out, ink: :unknown, drop_before: i8(piece.drop()) })
+    .map(piece => Piece { row_in, row_out, kind: :link(:unknown, i8(piece.drop())) })
 }
 
 // The pages' rows line up as their tips do, or else as their repeated stretch or their markers do.
@@ -268,7 +266,7 @@ fn tags_at_seam(earlier: Page, later: Page, first_new: Int) -> List<Color?> {
 
       edit led = steps[index + 1].pieces[at]
       led.tag = none
-      if index == 0 and step.leaving(piece.row_in).size == 1 { led.ink = :unknown }
+      if index == 0 and step.leaving(piece.row_in).size == 1 { led.set_ink(:unknown) }
     }
   }
 
@@ -280,7 +278,7 @@ fn tags_at_seam(earlier: Page, later: Page, first_new: Int) -> List<Color?> {
 // into it, with the later page's rows and tags.
 fn lead_in(earlier: Page, later: Page) -> Step? {
   has_slash =
-    later.steps.first_items(2).any(step => step.pieces.any(piece => piece.ink == :unknown))
+    later.steps.first_items(2).any(step => step.pieces.any(piece => piece.ink() == :unknown))
   if not has_slash or earlier.from() == later.from() { return none }
 
   var drawn = copy earlier.steps
@@ -292,7 +290,7 @@ fn lead_in(earlier: Page, later: Page) -> Step? {
     tag = first.pieces[first.count_above(right.row)].tag
     before.arriving(left.row).map(at => {
       piece = before.pieces[at]
-      Piece { row_in: right.row - piece.drop(), row_out: right.row, ink: piece.ink, tag }
+      Piece { row_in: right.row - piece.drop(), row_out: right.row, kind: piece.kind, tag }
     })
   })
 
@@ -302,8 +300,9 @@ fn lead_in(earlier: Page, later: Page) -> Step? {
 // Where a line meets the seam, on one page. Lines that fork or merge there have one between them.
 data Contact { row: Int, form: Form }
 
-// Only a tip has its tag here, since any other tag is on a piece of the road.
-type Form = line(Ink) | tip(Color?)
+// A slash has no pattern yet. Only a tip has its tag here, since any other is on a piece of the
+// road.
+type Form = line(Pattern?) | tip(Color?)
 
 fn Contact.tip_tag(self) -> Color? {
   if @form is :tip(tag) { tag } else { none }
@@ -321,7 +320,7 @@ spec fn has_row(ends: [Contact], row: Int) -> Bool {
 fn ends_in(step: Step) -> List<Contact> {
   claim every piece in step.pieces { has_row(result, piece.row_in) }
 
-  var ends = step.pieces.map(piece => Contact { row: piece.row_in, form: :line(piece.ink) })
+  var ends = step.pieces.map(piece => Contact { row: piece.row_in, form: :line(piece.pattern()) })
   ends.dedup_by(end => end.row)
   ends
 }
@@ -329,7 +328,7 @@ fn ends_in(step: Step) -> List<Contact> {
 fn ends_out(step: Step) -> List<Contact> {
   claim every piece in step.pieces { has_row(result, piece.row_out) }
 
-  var ends = step.pieces.map(piece => Contact { row: piece.row_out, form: :line(piece.ink) })
+  var ends = step.pieces.map(piece => Contact { row: piece.row_out, form: :line(piece.pattern()) })
   ends.dedup_by(end => end.row)
   ends
 }

@@ -163,7 +163,7 @@ fn Touching.ends(self) -> (List<(Int, Color?)>, List<(Int, Color?)>) {
 // Returns the rows, on the two pages, of each line that crosses a join.
 fn links_of(sketch: Str) -> List<(Int, Int)> {
   pieces = road_of(sketch).steps.filter(step => step.is_join()).flat_map(step => step.pieces)
-  pieces.filter(piece => piece.ink != :bare).map(piece => (piece.row_in, piece.row_out))
+  pieces.filter(piece => not piece.is_guide()).map(piece => (piece.row_in, piece.row_out))
 }
 
 test "tags only change how pages are matched by sliding a lone yellow line to the other" (

@@ -3,8 +3,8 @@ import ./step { Piece }
 
 test "a line runs from its first character's column to its last one's" {
   [page] = pages_of("|0 |30\n ---\n==\n") else panic("there's one page")
-  single = Piece { row_in: 2, row_out: 2, ink: :paint(:solid) }
-  double = Piece { row_in: 3, row_out: 3, ink: :paint(:double_solid) }
+  single = Piece { row_in: 2, row_out: 2, kind: :drawn(:paint(:solid)) }
+  double = Piece { row_in: 3, row_out: 3, kind: :drawn(:paint(:double_solid)) }
   expect page.steps == [
     Step { from: 0, to: 1000, column: 0, pieces: [double] },
     Step { from: 1000, to: 2000, column: 1, pieces: [single] },

@@ -98,8 +98,8 @@ fn follow_stripes(steps: [Step]) -> (List<Stripe>, List<List<Int?>>) {
 
       piece = step.pieces[at]
       var owner: Int? = if continued is some(before) { owners[index - 1][before] } else { none }
-      if piece.ink != :bare {
-        is_after_gap = continued is some(before) and steps[index - 1].pieces[before].ink == :bare
+      if not piece.is_guide() {
+        is_after_gap = continued is some(before) and steps[index - 1].pieces[before].is_guide()
         owner = add_piece(edit stripes, owner, is_after_gap, step, piece)
       }
 
@@ -123,7 +123,7 @@ fn add_piece(
   claim every at: Distance, pattern: Pattern? {
     stripes_over(stripes, at, pattern)
       == stripes_over(old stripes, at, pattern)
-        + if step.from <= at < step.to and is_line(piece.ink, pattern) { 1 } else { 0 }
+        + if step.from <= at < step.to and is_line(piece.ink(), pattern) { 1 } else { 0 }
   }
 
   var owner = leading else stripes.size
@@ -135,7 +135,7 @@ fn add_piece(
     })
   }
 
-  :paint(pattern) = piece.ink else panic("every slash has been given a pattern")
+  pattern = piece.pattern() else panic("every slash has been given a pattern")
   edit pass = stripes[owner].pass
   pass.add(Leg { from: step.from, to: step.to, pattern })
   pass.tag = pass.tag else piece.tag

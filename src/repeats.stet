@@ -55,7 +55,7 @@ fn steady_pairs(earlier: Page, later: Page) -> List<(Int, Int)> {
   pairs
 }
 
-fn inks(step: Step) -> List<Ink> { step.pieces.map(piece => piece.ink) }
+fn inks(step: Step) -> List<Ink?> { step.pieces.map(piece => piece.ink()) }
 
 fn have_clashing_tags(left: Step, right: Step) -> Bool {
   require left.pieces.size == right.pieces.size

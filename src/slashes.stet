@@ -14,7 +14,7 @@ spec fn is_step_filled_in(step: Step, drawn: Step) -> Bool {
     and step.to == drawn.to
     and step.pieces.size == drawn.pieces.size
     and every at in 0..step.pieces.size {
-      drawn.pieces[at].ink == :unknown or step.pieces[at].ink == drawn.pieces[at].ink
+      drawn.pieces[at].ink() == :unknown or step.pieces[at].ink() == drawn.pieces[at].ink()
     }
 }
 
@@ -53,8 +53,9 @@ pub fn give_patterns(edit steps: [Step]) {
   // Slashes carry on the line that leads into them, unless that line also goes straight on.
   for index in 1..steps.size {
     for at in 0..steps[index].pieces.size {
-      if steps[index].pieces[at].ink != :unknown { continue }
-      steps[index].pieces[at].ink = inherited_ink(steps, index, at) else continue
+      if steps[index].pieces[at].ink() != :unknown { continue }
+      ink = inherited_ink(steps, index, at) else continue
+      steps[index].pieces[at].set_ink(ink)
     }
   }
 
@@ -65,14 +66,12 @@ pub fn give_patterns(edit steps: [Step]) {
 // Fails at the first slash that has been given no pattern.
 pub fn refuse_loose(steps: [Step]) {
   for step in steps {
-    loose = step.pieces.first_where(piece => piece.ink == :unknown) else continue
+    loose = step.pieces.first_where(piece => piece.ink() == :unknown) else continue
     fail Mistake(loose.row_in, step.column, :loose_slashes)
   }
 }
 
 fn inherited_ink(steps: [Step], index: Int, at: Int) -> Ink? {
-  claim if has_no_guides(steps) { result != :bare }
-
   step = steps[index]
   piece = step.pieces[at]
   siblings = step.leaving(piece.row_in)
@@ -82,11 +81,11 @@ fn inherited_ink(steps: [Step], index: Int, at: Int) -> Ink? {
   before = steps[index - 1]
   sources = piece.sources(before).map(other => before.pieces[other])
   next_inks = steps.get(index + 1)
-      .map(after => after.leaving(piece.row_out).map(other => after.pieces[other].ink))
+      .map(after => after.leaving(piece.row_out).map(other => after.pieces[other].ink()))
     else []
-  sources.min_by(
-    source => (not next_inks.has(source.ink), source.heading() != piece.heading())
-  )?.ink
+  sources
+    .min_by(source => (not next_inks.has(source.ink()), not source.is_in_line_with(piece)))
+    ?.ink()
 }
 
 fn inherit_from_after(edit step: Step, after: Step) {
@@ -94,11 +93,11 @@ fn inherit_from_after(edit step: Step, after: Step) {
   claim if has_no_guides([old step, after]) { has_no_guides([step]) }
 
   for edit piece in step.pieces {
-    if piece.ink != :unknown { continue }
+    if piece.ink() != :unknown { continue }
 
     source = after.leaving(piece.row_out)
-        .min_by(other => after.pieces[other].heading() != piece.heading())
+        .min_by(other => not after.pieces[other].is_in_line_with(piece))
       else continue
-    piece.ink = after.pieces[source].ink
+    if after.pieces[source].ink() is some(ink) { piece.set_ink(ink) }
   }
 }

@@ -36,7 +36,7 @@ pub fn find(steps: [Step], tracing: Tracing) -> List<Space> {
   for index, step in steps {
     var still_open = Map<(Int, Int), Int>(), side_above: Int? = none
     for lower in 0..step.pieces.size {
-      if step.pieces[lower].is_inside_lane { continue }
+      if not step.pieces[lower].bounds_lanes() { continue }
 
       upper = replace(edit side_above, lower) else continue
       opening = Span { top: step.pieces[upper].row_in, bottom: step.pieces[lower].row_in }
@@ -63,8 +63,8 @@ pub fn find(steps: [Step], tracing: Tracing) -> List<Space> {
       space.add_border(Border {
         from: step.from,
         to: step.to,
-        above: if step.pieces[upper].ink == :bare { none } else { tracing.owners[index][upper] },
-        below: if step.pieces[lower].ink == :bare { none } else { tracing.owners[index][lower] },
+        above: if step.pieces[upper].is_guide() { none } else { tracing.owners[index][upper] },
+        below: if step.pieces[lower].is_guide() { none } else { tracing.owners[index][lower] },
       })
 
       space.arrows.append(arrows_within(step, opening, step.from))

@@ -4,29 +4,60 @@ import ./distance { Distance }
 import ./matching
 import ./pattern { Color, Pattern }
 
-// A slash doesn't show its pattern, so it's unknown until the pages have been joined. A bare piece
-// is part of a guide, which bounds a lane but isn't painted.
-pub type Ink = paint(Pattern) | unknown | bare
+// A slash or a link doesn't show its pattern, so it's unknown until the pages have been joined.
+pub type Ink = paint(Pattern) | unknown
 
-// The part of one line that lies in a step. A row is a line number in the sketch. `tag` is written
-// at this piece, and `tag_in_force` is the one that its own page has given its line so far. A guide
-// that `is_inside_lane` still carries its pass across a gap, but doesn't bound a lane there.
-// A link between two pages has the drop of the piece that it continues, as its `drop_before`.
+pub type Kind =
+  // A page draws it from one column to the next.
+  | drawn(Ink)
+  // It leads a line from its row on one page to its row on the next, and has no length. It
+  // continues the drawn piece whose drop is `drop_before`.
+  | link(Ink, drop_before: i8)
+  // It isn't painted, but carries a pass across a gap, and bounds a lane unless it's inside one.
+  | guide(is_inside_lane: Bool)
+
+// The part of one line that lies in a step. A row is a line number in the sketch. A drawn piece may
+// have a `tag` written at it, and its `tag_in_force` is the last that its page gave its line.
 pub data Piece {
   row_in: Int,
   row_out: Int,
-  ink: Ink,
+  kind: Kind,
   tag: Color? = none,
   tag_in_force: Color? = none,
-  is_inside_lane: Bool = false,
-  drop_before: i8? = none,
 }
 
+pub fn Piece.is_guide(self) -> Bool { @kind is :guide(_) }
+pub fn Piece.bounds_lanes(self) -> Bool { @kind != :guide(true) }
+
+pub fn Piece.ink(self) -> Ink? {
+  match @kind {
+    :drawn(ink) | :link(ink, _) => ink
+    :guide(_) => none
+  }
+}
+
+pub fn Piece.set_ink(edit self, ink: Ink) {
+  @kind = match @kind {
+    :drawn(_) => :drawn(ink)
+    :link(_, drop_before) => :link(ink, drop_before)
+    :guide(_) => panic("a guide is never painted")
+  }
+}
+
+// Returns none for a guide, and for a piece whose ink is still unknown.
+pub fn Piece.pattern(self) -> Pattern? {
+  if @ink() is some(:paint(pattern)) { pattern } else { none }
+}
+
+// How many rows lower the piece ends than it starts.
 pub fn Piece.drop(self) -> Int { @row_out - @row_in }
 
-// The way that a piece's line is going. A link's own drop only says how its pages are laid out.
-pub fn Piece.heading(self) -> Int {
-  if @drop_before is some(drop) { drop } else { @drop() }
+// Returns true if a line that goes from one of the pieces to the other keeps its direction.
+pub fn Piece.is_in_line_with(self, other: Piece) -> Bool { @heading() == other.heading() }
+
+// A link's own drop only says how its pages are laid out, so it goes the way that its line went.
+fn Piece.heading(self) -> Int {
+  if @kind is :link(_, drop_before) { drop_before } else { @drop() }
 }
 
 pub data PlacedArrow { row: Int, at: Distance, arrow: Arrow }
@@ -59,21 +90,21 @@ pub spec fn drawn_over(steps: [Step], at: Int, pattern: Pattern?) -> Int {
 }
 
 pub spec fn count_lines(pieces: [Piece], pattern: Pattern?) -> Int {
-  pieces.count(piece => is_line(piece.ink, pattern))
+  pieces.count(piece => is_line(piece.ink(), pattern))
 }
 
-pub spec fn is_line(ink: Ink, pattern: Pattern?) -> Bool {
-  if pattern is some(wanted) { ink == :paint(wanted) } else { ink != :bare }
+pub spec fn is_line(ink: Ink?, pattern: Pattern?) -> Bool {
+  if pattern is some(wanted) { ink == :paint(wanted) } else { ink is not none }
 }
 
 pub spec fn has_no_guides(steps: [Step]) -> Bool {
   every step in steps {
-    every piece in step.pieces { piece.ink != :bare }
+    every piece in step.pieces { not piece.is_guide() }
   }
 }
 
 pub spec fn has_same_inks(a: [Piece], b: [Piece]) -> Bool {
-  a.size == b.size and every i in 0..a.size { a[i].ink == b[i].ink }
+  a.size == b.size and every i in 0..a.size { a[i].ink() == b[i].ink() }
 }
 
 pub fn Step.is_join(self) -> Bool { @from == @to }
@@ -100,7 +131,7 @@ pub fn Step.arriving(self, row: Int) -> List<Int> {
 // Returns the positions of the pieces in the step before that this one may continue.
 pub fn Piece.sources(self, before: Step) -> List<Int> {
   var found = before.arriving(@row_in)
-  if @drop_before is some(drop) { found.retain(at => before.pieces[at].drop() == drop) }
+  if @kind is :link(_, drop) { found.retain(at => before.pieces[at].drop() == drop) }
   found
 }
 
@@ -122,5 +153,5 @@ pub fn predecessors(steps: [Step], index: Int) -> List<Int?> {
 }
 
 fn difference(a: Piece, b: Piece) -> (Bool, Bool, Bool) {
-  (a.ink == :bare or b.ink == :bare, a.ink != b.ink, a.heading() != b.heading())
+  (a.is_guide() or b.is_guide(), a.ink() != b.ink(), not a.is_in_line_with(b))
 }

@@ -27,7 +27,13 @@ pub fn carry(edit steps: [Step], edit tips: [Tip], reach: Length) {
 
   // A line may come back at its tip after a side road, so the tips are followed as one more step.
   last = steps[steps.size - 1]
-  pieces = tips.map(tip => Piece { row_in: tip.row, row_out: tip.row, ink: tip.ink, tag: tip.tag })
+  pieces = tips.map(tip => Piece {
+    row_in: tip.row,
+    row_out: tip.row,
+    kind: :drawn(tip.ink),
+    tag: tip.tag,
+  })
+
   runs.push(Step { from: last.to, to: last.to, column: last.column + 1, pieces })
 
   tags = follow(runs, reach)
@@ -61,7 +67,7 @@ pub fn moved_to(take steps: List<Step>, last: Int) -> List<Color?> {
 }
 
 // A line's tag, and the ink that it was last drawn in.
-data Line { tag: Color?, ink: Ink }
+data Line { tag: Color?, ink: Ink? }
 
 // Returns a tag for each piece of each step. One holds from where it's written for as far as its
 // pass would go on, which may be through a fork or across a side road.
@@ -74,12 +80,12 @@ fn follow(take steps: List<Step>, reach: Length) -> List<List<Color?>> {
     var lines = List<Line>(), drawn = List<Color?>()
     for at, continued in predecessors(steps, index) {
       piece = step.pieces[at]
-      var line = Line { tag: piece.tag, ink: piece.ink }
+      var line = Line { tag: piece.tag, ink: piece.ink() }
       if continued is some(source) {
-        is_after_gap = steps[index - 1].pieces[source].ink == :bare
-        if piece.ink == :bare {
+        is_after_gap = steps[index - 1].pieces[source].is_guide()
+        if piece.is_guide() {
           line = before[source]
-        } else if not is_after_gap or before[source].ink == piece.ink {
+        } else if not is_after_gap or before[source].ink == piece.ink() {
           line.tag = piece.tag else before[source].tag
         }
       } else if undecided_trunk(steps, index, piece) is some(source) {
@@ -88,7 +94,7 @@ fn follow(take steps: List<Step>, reach: Length) -> List<List<Color?>> {
       }
 
       lines.push(line)
-      if piece.ink != :bare { drawn.push(line.tag) }
+      if not piece.is_guide() { drawn.push(line.tag) }
     }
 
     tags.push(drawn)
@@ -101,9 +107,9 @@ fn follow(take steps: List<Step>, reach: Length) -> List<List<Color?>> {
 // Returns the line that a branch forks from, if only the next page can show which side of the fork
 // keeps its pattern.
 fn undecided_trunk(steps: [Step], index: Int, branch: Piece) -> Int? {
-  if branch.ink != :unknown { return none }
+  if branch.ink() != :unknown { return none }
 
   before = try steps.get(index - 1)
-  inks = steps[index].leaving(branch.row_in).map(at => steps[index].pieces[at].ink)
-  before.arriving(branch.row_in).first_where(at => not inks.has(before.pieces[at].ink))
+  inks = steps[index].leaving(branch.row_in).map(at => steps[index].pieces[at].ink())
+  before.arriving(branch.row_in).first_where(at => not inks.has(before.pieces[at].ink()))
 }

@@ -49,7 +49,7 @@ fn YellowLines.first_painted(self, space: Space, side: Side) -> Int? {
 
     leaving = step.leaving(row)
     at = try if side == :above { leaving.last() } else { leaving.first() }
-    if step.pieces[at].ink != :bare and not step.is_join() { return @owners[index][at] }
+    if not step.pieces[at].is_guide() and not step.is_join() { return @owners[index][at] }
     row = step.pieces[at].row_out
   }
 
