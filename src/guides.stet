@@ -66,7 +66,7 @@ fn extend_loose_ends(edit steps: [Step], goal: Goal, reach: Length) {
     for row in rows {
       if not steps[start].leaving(row).is_empty() { continue }
 
-      for offset, piece in guide_from(steps[start - 1..], row, goal, reach) {
+      for offset, piece in guide_from(steps[start - 1], steps[start..], row, goal, reach) {
         edit step = steps[start + offset]
         step.pieces.insert(step.count_above(piece.row_in), piece)
       }
@@ -74,19 +74,19 @@ fn extend_loose_ends(edit steps: [Step], goal: Goal, reach: Length) {
   }
 }
 
-// Returns the guide for a line that stops on `row` at the end of the first step. It never takes
-// the place of a lane that has lines of its own.
-fn guide_from(steps: [Step], row: Int, goal: Goal, reach: Length) -> List<Piece> {
+// Returns the guide through `steps` for a line that stops on `row` at the end of the step `before`
+// them. It never takes the place of a lane that has lines of its own.
+fn guide_from(before: Step, steps: [Step], row: Int, goal: Goal, reach: Length) -> List<Piece> {
   claim every piece in result { piece.is_guide() }
 
-  var guide = find_guide(steps[1..], row, goal, reach)
+  var guide = find_guide(steps, row, goal, reach)
   if guide.is_empty() { return guide }
 
   match goal {
-    :taper => if overruns.is_in_another_lane(guide, steps, reach) { guide.clear() }
+    :taper => if overruns.is_in_another_lane(guide, before, steps, reach) { guide.clear() }
 
     // The line's pass has to go on across the gap, so its guide stays.
-    :same_line => if overruns.lane_in_gap(guide, steps) is some((first, last)) {
+    :same_line => if overruns.lane_in_gap(guide, before, steps) is some((first, last)) {
       for edit piece in guide[first..last + 1] { piece.kind = :guide(is_inside_lane: true) }
     }
   }
