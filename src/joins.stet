@@ -1,6 +1,6 @@
 // Joins pages into one list of steps, in which each stretch of road appears once.
+import ./contacts { Contact }
 import ./distance { Distance }
-import ./drawing { Tip }
 import ./mistake { Mistake }
 import ./page { Page }
 import ./pattern { Color, Pattern }
@@ -116,8 +116,8 @@ fn continuation(earlier: Page, later: Page) -> List<Step> {
     retag(edit rest[0].pieces, tags_at_seam(earlier, later, first_new))
   }
 
-  ends = meeting_ends(earlier, later, first_new)
-  carry_tags_from_tips(edit rest[0].pieces, ends)
+  pairs = contacts.at_seam(earlier, later, first_new)
+  carry_tags_from_tips(edit rest[0].pieces, pairs)
   rest[0].from = seam
   rest[0].arrows.retain(placed => placed.at >= seam)
   prove every at: Distance, pattern: Pattern? {
@@ -127,8 +127,8 @@ fn continuation(earlier: Page, later: Page) -> List<Step> {
     cut_at_seam(later.steps, first_new, seam, rest, at, pattern)
   }
 
-  yellow = yellow_rows(earlier, later)
-  pieces = ends
+  yellow = contacts.yellow_rows(earlier, later)
+  pieces = pairs
     .filter(((left, right)) => left.form is :line(_) and right.form is :line(_))
     .flat_map(((left, right)) => {
       links(earlier.last_step(), left.row, right.row, yellow == (left.row, right.row))
@@ -138,7 +138,7 @@ fn continuation(earlier: Page, later: Page) -> List<Step> {
     from: seam,
     to: seam,
     column: earlier.last_step().column + 1,
-    page_offset: row_offset(earlier, later, ends),
+    page_offset: row_offset(earlier, later, pairs),
     pieces,
   })
 
@@ -158,8 +158,8 @@ fn links(last: Step, row_in: Int, row_out: Int, is_lone_yellow: Bool) -> List<Pi
 }
 
 // The pages' rows line up as their tips do, or else as their repeated stretch or their markers do.
-fn row_offset(earlier: Page, later: Page, ends: [(Contact, Contact)]) -> Int {
-  if ends.first() is some((left, right)) { return right.row - left.row }
+fn row_offset(earlier: Page, later: Page, pairs: [(Contact, Contact)]) -> Int {
+  if pairs.first() is some((left, right)) { return right.row - left.row }
   repeats.row_offset(earlier, later) else (later.line - earlier.line)
 }
 
@@ -193,57 +193,13 @@ proof fn cut_at_seam(
 }
 
 // A line that starts at the seam may be tagged only at its tip on the earlier page.
-fn carry_tags_from_tips(edit pieces: [Piece], ends: [(Contact, Contact)]) {
+fn carry_tags_from_tips(edit pieces: [Piece], pairs: [(Contact, Contact)]) {
   claim has_same_inks(pieces, old pieces)
 
-  by_row = Map.of(ends, ((left, right)) => (right.row, left.tip_tag()))
+  by_row = Map.of(pairs, ((left, right)) => (right.row, left.tip_tag()))
   for edit piece in pieces {
     if piece.tag is none and by_row.get(piece.row_in) is some(tag) { piece.tag = tag }
   }
-}
-
-// Returns the end on each page of every line that reaches the seam on both, if only by its tip.
-fn meeting_ends(earlier: Page, later: Page, first_new: Int) -> List<(Contact, Contact)> {
-  claim if first_new == 0 and yellow_rows(earlier, later) is some(rows) {
-    any pair in result { (pair.0.row, pair.1.row) == rows }
-  }
-
-  var left = ends_out(earlier.last_step()), right = ends_in(later.steps[first_new])
-  if later.from() == earlier.to() {
-    // Tips show which lines start or stop at the seam, so they help to line up the rest.
-    left = with_tips(left, earlier.last_tips)
-    right = with_tips(right, later.first_tips)
-  } else if later.steps[first_new].from == earlier.to() {
-    // Both pages draw the step before the seam, so they have the same lines there.
-    right = ends_out(later.steps[first_new - 1])
-  }
-
-  pairs = match_ends(left, right, later.line - earlier.line)
-  rows = yellow_rows(earlier, later) else return pairs
-  prove if first_new == 0 { has_row(left, rows.0) and has_row(right, rows.1) }
-  if pairs.any(((a, b)) => (a.row, b.row) == rows) { return pairs }
-  row_for_row(left, right, rows.1 - rows.0)
-}
-
-// If the pages only touch, and each has just one line there that it tags Y, those are one stripe.
-// Returns its row on each page.
-fn yellow_rows(earlier: Page, later: Page) -> (Int, Int)? {
-  if later.from() != earlier.to() { return none }
-
-  left = yellows(earlier.last_step()).map(piece => piece.row_out) + yellow_tips(earlier.last_tips)
-  right = yellows(later.steps[0]).map(piece => piece.row_in) + yellow_tips(later.first_tips)
-  (try only_row(left), try only_row(right))
-}
-
-fn yellows(step: Step) -> List<Piece> { step.pieces.filter(piece => piece.tag_in_force == :yellow) }
-
-fn yellow_tips(tips: [Tip]) -> List<Int> {
-  tips.filter(tip => tip.tag_in_force == :yellow).map(tip => tip.row)
-}
-
-fn only_row(rows: [Int]) -> Int? {
-  first = try rows.first()
-  if rows.all(row => row == first) { first } else { none }
 }
 
 fn retag(edit pieces: [Piece], colors: [Color?]) {
@@ -285,8 +241,8 @@ fn lead_in(earlier: Page, later: Page) -> Step? {
   slashes.give_patterns(edit drawn)
   before = drawn[drawn.partition_point(step => step.to < later.from())]
   first = later.steps[0]
-  ends = match_ends(ends_out(before), ends_in(first), later.line - earlier.line)
-  pieces = ends.flat_map(((left, right)) => {
+  pairs = contacts.between(before, first, later.line - earlier.line)
+  pieces = pairs.flat_map(((left, right)) => {
     tag = first.pieces[first.count_above(right.row)].tag
     before.arriving(left.row).map(at => {
       piece = before.pieces[at]
@@ -295,86 +251,4 @@ fn lead_in(earlier: Page, later: Page) -> Step? {
   })
 
   Step { ..before, pieces }
-}
-
-// Where a line meets the seam, on one page. Lines that fork or merge there have one between them.
-data Contact { row: Int, form: Form }
-
-// A slash has no pattern yet. Only a tip has its tag here, since any other is on a piece of the
-// road.
-type Form = line(Pattern?) | tip(Color?)
-
-fn Contact.tip_tag(self) -> Color? {
-  if @form is :tip(tag) { tag } else { none }
-}
-
-// A tip is too short to show a pattern, so it only looks like another tip.
-fn Contact.looks_like(self, other: Contact) -> Bool {
-  (@form, other.form) is (:tip(_), :tip(_)) or @form == other.form
-}
-
-spec fn has_row(ends: [Contact], row: Int) -> Bool {
-  any end in ends { end.row == row }
-}
-
-fn ends_in(step: Step) -> List<Contact> {
-  claim every piece in step.pieces { has_row(result, piece.row_in) }
-
-  var ends = step.pieces.map(piece => Contact { row: piece.row_in, form: :line(piece.pattern()) })
-  ends.dedup_by(end => end.row)
-  ends
-}
-
-fn ends_out(step: Step) -> List<Contact> {
-  claim every piece in step.pieces { has_row(result, piece.row_out) }
-
-  var ends = step.pieces.map(piece => Contact { row: piece.row_out, form: :line(piece.pattern()) })
-  ends.dedup_by(end => end.row)
-  ends
-}
-
-fn with_tips(ends: [Contact], tips: [Tip]) -> List<Contact> {
-  claim every end in ends { has_row(result, end.row) }
-  claim every tip in tips { has_row(result, tip.row) }
-
-  (ends + tips.map(tip => Contact { row: tip.row, form: :tip(tip.tag) })).sorted_by(end => end.row)
-}
-
-// Pairs the lines of two pages. If they have as many as each other, the pages' spacing doesn't
-// matter. If not, the later page is slid up or down to where it fits best.
-fn match_ends(left: [Contact], right: [Contact], page_offset: Int) -> List<(Contact, Contact)> {
-  if left.size == right.size {
-    return List.filled_by(left.size, at => (left[at], right[at]))
-  }
-
-  offset = best_offset(left, right, page_offset) else return []
-  row_for_row(left, right, offset)
-}
-
-fn row_for_row(left: [Contact], right: [Contact], offset: Int) -> List<(Contact, Contact)> {
-  claim every end in left {
-    if has_row(right, end.row + offset) {
-      any pair in result { pair.0.row == end.row and pair.1.row == end.row + offset }
-    }
-  }
-
-  by_row = Map.of(right, end => (end.row, end))
-  left.filter_map(end => by_row.get(end.row + offset).map(partner => (end, partner)))
-}
-
-data Fit { lines: Int = 0, patterns: Int = 0 }
-
-// The best fit joins the most lines, then keeps the most patterns, and then slides the least.
-fn best_offset(left: [Contact], right: [Contact], page_offset: Int) -> Int? {
-  var fits = Map<Int, Fit>()
-  for a in left {
-    for b in right {
-      edit fit = fits.get_or_insert(b.row - a.row, Fit {})
-      fit.lines += 1
-      if a.looks_like(b) { fit.patterns += 1 }
-    }
-  }
-
-  entries = fits.entry_list()
-  entries.max_by(fit => (fit.value.lines, fit.value.patterns, -(fit.key - page_offset).abs()))?.key
 }
