@@ -3,11 +3,10 @@ import ./contacts { Contact }
 import ./distance { Distance }
 import ./mistake { Mistake }
 import ./page { Page }
-import ./pattern { Color, Pattern }
+import ./pattern { Pattern }
 import ./repeats { Disagreement }
-import ./slashes
+import ./seam_tags
 import ./step { Piece, Step, count_lines, drawn_over, has_no_guides, has_same_inks, is_unbroken }
-import ./tags
 
 pub data Joined { steps: List<Step>, disagreements: List<Disagreement> }
 
@@ -112,12 +111,13 @@ fn continuation(earlier: Page, later: Page) -> List<Step> {
   first_new =
     later.steps.find_where(step => step.to > seam) else panic("the later page goes further")
   var rest = copy later.steps[first_new..]
+  pairs = contacts.at_seam(earlier, later, first_new)
   if later.from() < seam {
-    retag(edit rest[0].pieces, tags_at_seam(earlier, later, first_new))
+    seam_tags.move_from_repeat(edit rest[0].pieces, earlier, later, first_new)
+  } else {
+    seam_tags.move_from_tips(edit rest[0].pieces, pairs)
   }
 
-  pairs = contacts.at_seam(earlier, later, first_new)
-  carry_tags_from_tips(edit rest[0].pieces, pairs)
   rest[0].from = seam
   rest[0].arrows.retain(placed => placed.at >= seam)
   prove every at: Distance, pattern: Pattern? {
@@ -190,65 +190,4 @@ proof fn cut_at_seam(
       count_lines(rest[i].pieces, pattern) == count_lines(steps[first + i].pieces, pattern)
     }
   }
-}
-
-// A line that starts at the seam may be tagged only at its tip on the earlier page.
-fn carry_tags_from_tips(edit pieces: [Piece], pairs: [(Contact, Contact)]) {
-  claim has_same_inks(pieces, old pieces)
-
-  by_row = Map.of(pairs, ((left, right)) => (right.row, left.tip_tag()))
-  for edit piece in pieces {
-    if piece.tag is none and by_row.get(piece.row_in) is some(tag) { piece.tag = tag }
-  }
-}
-
-fn retag(edit pieces: [Piece], colors: [Color?]) {
-  claim has_same_inks(pieces, old pieces)
-
-  for at, edit piece in pieces { piece.tag = colors[at] }
-}
-
-// A tag in the margin is in the repeated stretch, so it has to be moved along before that's
-// dropped. Returns the tag of each piece of the later page's first new step.
-fn tags_at_seam(earlier: Page, later: Page, first_new: Int) -> List<Color?> {
-  lead = lead_in(earlier, later) else return tags.moved_to(copy later.steps, first_new)
-
-  // The lead has taken over the margin's tags, and it knows better what a lone mark is.
-  var steps = List.filled(1, lead) + later.steps
-  for index, step in later.steps.first_items(2) {
-    before = if index == 0 { lead } else { later.steps[0] }
-    for at, piece in step.pieces {
-      if piece.sources(before).all(source => before.pieces[source].tag != piece.tag) { continue }
-
-      edit led = steps[index + 1].pieces[at]
-      led.tag = none
-      if index == 0 and step.leaving(piece.row_in).size == 1 { led.set_ink(:unknown) }
-    }
-  }
-
-  tags.moved_to(steps, first_new + 1)
-}
-
-// A page that starts at a taper can't show which line its slashes belong to, or which side of a
-// fork its margin's tag is for. For such a page, this returns the earlier one's step that leads
-// into it, with the later page's rows and tags.
-fn lead_in(earlier: Page, later: Page) -> Step? {
-  has_slash =
-    later.steps.first_items(2).any(step => step.pieces.any(piece => piece.ink() == :unknown))
-  if not has_slash or earlier.from() == later.from() { return none }
-
-  var drawn = copy earlier.steps
-  slashes.give_patterns(edit drawn)
-  before = drawn[drawn.partition_point(step => step.to < later.from())]
-  first = later.steps[0]
-  pairs = contacts.between(before, first, later.line - earlier.line)
-  pieces = pairs.flat_map(((left, right)) => {
-    tag = first.pieces[first.count_above(right.row)].tag
-    before.arriving(left.row).map(at => {
-      piece = before.pieces[at]
-      Piece { row_in: right.row - piece.drop(), row_out: right.row, kind: piece.kind, tag }
-    })
-  })
-
-  Step { ..before, pieces }
 }

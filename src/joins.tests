@@ -1,6 +1,7 @@
 import ./helpers { passes_of, read_sketch, road_of }
 import ./made_up { Few, letter }
 import ./passes { trace }
+import ./pattern { Color }
 import ./strokes { Stroke, View, last_column, line, slashes }
 import ./tagged { Band, LeadIn, first_page }
 
