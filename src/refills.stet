@@ -1,4 +1,10 @@
 // Finds where the truck has to fill its tanks. Paint is measured by the length that it covers.
+//
+// `add` drives each run in turn, and `drive_run` tops up first if the job calls for it. `drive`
+// then cuts a stretch wherever the truck runs dry, and starts the rest of it with a refill. The
+// terms that the claims use, and the lemmas, are in refills_spec.stet.
+part refills_spec
+
 import ./arrows { Way }
 import ./distance { Distance }
 import ./job { Job, Length, Volume }
@@ -7,206 +13,6 @@ import ./parts { Line }
 import ./passes { Leg }
 import ./pattern { Color }
 import ./runs { Run, Stretch, is_one_drive, runs_over, stretches_over }
-
-// The least that a tank may paint, in feet or meters.
-const shortest_fill = 100_00
-
-pub fn is_big_enough(tank: Volume, coverage: Length) -> Bool {
-  paint.volume(shortest_fill, coverage) <= tank
-}
-
-proof fn dashes_only_grow(shorter: Int, longer: Int, job: Job) {
-  require shorter <= longer
-  claim under_dashes(shorter, job.dash, job.gap) <= under_dashes(longer, job.dash, job.gap)
-  decreases longer - shorter
-
-  if shorter < longer { dashes_only_grow(shorter, longer - 1, job) }
-}
-
-spec fn side_needs(side: Line?, stretch: Stretch, color: Color, job: Job) -> Int {
-  claim result >= 0
-
-  line = side else return 0
-  if line.color != color { return 0 }
-
-  from = min(stretch.start, stretch.end)
-  to = max(stretch.start, stretch.end)
-  first = line.first_dash else from
-  proof dashes_only_grow(from - first, to - first, job)
-  whole = to - from
-  dashes =
-    under_dashes(to - first, job.dash, job.gap) - under_dashes(from - first, job.dash, job.gap)
-  match line.pattern {
-    :solid => whole
-    :broken => dashes
-    :double_solid => 2 * whole
-    :double_broken => 2 * dashes
-    :solid_over_broken | :broken_over_solid => whole + dashes
-  }
-}
-
-spec fn needs(stretch: Stretch, color: Color, job: Job) -> Int {
-  side_needs(stretch.left, stretch, color, job) + side_needs(stretch.right, stretch, color, job)
-}
-
-proof fn cut_keeps_needs(whole: Stretch, first: Stretch, second: Stretch, job: Job) {
-  require first == Stretch { ..whole, end: first.end }
-  require second == Stretch { ..whole, start: first.end, starts_with_refill: true }
-  require whole.start < first.end < whole.end or whole.end < first.end < whole.start
-  claim every color: Color {
-    needs(first, color, job) + needs(second, color, job) == needs(whole, color, job)
-  }
-}
-
-proof fn refill_keeps_needs(stretch: Stretch, starts_with_refill: Bool, job: Job) {
-  claim every color: Color {
-    needs(Stretch { ..stretch, starts_with_refill }, color, job) == needs(stretch, color, job)
-  }
-}
-
-// What's been needed since the last fill, after some stretches, if it was `carried` before them.
-spec fn since_fill(carried: Int, stretches: [Stretch], color: Color, job: Job) -> Int {
-  last = stretches.last() else return carried
-  before = since_fill(carried, stretches[..stretches.size - 1], color, job)
-  (if last.starts_with_refill { 0 } else { before }) + needs(last, color, job)
-}
-
-// True if that's no more than the tank holds, at the end of each of the stretches.
-spec fn lasts(carried: Int, stretches: [Stretch], color: Color, tank: Volume, job: Job) -> Bool {
-  stretches.size == 0
-    or (since_fill(carried, stretches, color, job) * 100 <= tank * job.coverage
-      and lasts(carried, stretches[..stretches.size - 1], color, tank, job))
-}
-
-spec fn carried_over(route: [Run], color: Color, job: Job) -> Int {
-  last = route.last() else return 0
-  since_fill(carried_over(route[..route.size - 1], color, job), last.stretches, color, job)
-}
-
-// True if, between fills, the truck never needs more of a color than its tank holds.
-pub spec fn never_runs_out(route: [Run], color: Color, tank: Volume, job: Job) -> Bool {
-  last = route.last() else return true
-  earlier = route[..route.size - 1]
-  never_runs_out(earlier, color, tank, job)
-    and lasts(carried_over(earlier, color, job), last.stretches, color, tank, job)
-}
-
-spec fn all_need(stretches: [Stretch], color: Color, job: Job) -> Int {
-  stretches.sum(stretch => needs(stretch, color, job))
-}
-
-proof fn needs_no_more(stretches: [Stretch], done: Int, color: Color, job: Job) {
-  require 0 <= done < stretches.size
-  claim all_need(stretches[..done], color, job) + needs(stretches[done], color, job)
-    <= all_need(stretches, color, job)
-}
-
-spec fn has_no_refill(stretches: [Stretch]) -> Bool {
-  every stretch in stretches { not stretch.starts_with_refill }
-}
-
-// True if what's left after the `earlier` runs is enough for all of the stretches.
-spec fn is_enough_left(earlier: [Run], stretches: [Stretch], tank: Volume, job: Job) -> Bool {
-  every color: Color {
-    (carried_over(earlier, color, job) + all_need(stretches, color, job)) * 100
-      <= tank * job.coverage
-  }
-}
-
-spec fn is_one_tankful(stretches: [Stretch], tank: Volume, job: Job) -> Bool {
-  every color: Color { all_need(stretches, color, job) * 100 <= tank * job.coverage }
-}
-
-// True if a run has no refill when there's enough left for it, and none past its start when a full
-// tank is enough.
-pub spec fn refills_only_as_needed(route: [Run], tank: Volume, job: Job) -> Bool {
-  last = route.last() else return true
-  earlier = route[..route.size - 1]
-  refills_only_as_needed(earlier, tank, job)
-    and (if is_enough_left(earlier, last.stretches, tank, job) { has_no_refill(last.stretches) })
-    and (if is_one_tankful(last.stretches, tank, job) { has_no_refill(last.stretches[1..]) })
-}
-
-// The paint that's been used since the last fill.
-data Used { white: Int = 0, yellow: Int = 0 }
-
-spec fn Used.of_color(self, color: Color) -> Int {
-  if color == :white { @white } else { @yellow }
-}
-
-// True if the truck gets from `before` to this by driving the stretches, and never runs out.
-spec fn Used.follows(self, before: Used, stretches: [Stretch], tank: Volume, job: Job) -> Bool {
-  every color: Color {
-    @of_color(color) == since_fill(before.of_color(color), stretches, color, job)
-      and lasts(before.of_color(color), stretches, color, tank, job)
-  }
-}
-
-spec fn Used.has_paint_for_all(self, stretches: [Stretch], tank: Volume, job: Job) -> Bool {
-  every color: Color {
-    (@of_color(color) + all_need(stretches, color, job)) * 100 <= tank * job.coverage
-  }
-}
-
-spec fn Used.has_paint_for(self, stretch: Stretch, tank: Volume, job: Job) -> Bool {
-  every color: Color {
-    ((if stretch.starts_with_refill { 0 } else { @of_color(color) }) + needs(stretch, color, job))
-        * 100
-      <= tank * job.coverage
-  }
-}
-
-fn Used.can_paint(self, stretch: Stretch, tank: Volume, job: Job) -> Bool {
-  claim result == @has_paint_for(stretch, tank, job)
-
-  @after(stretch, job).fits(tank, job)
-}
-
-fn Used.fits(self, tank: Volume, job: Job) -> Bool {
-  paint.volume(max(@white, @yellow), job.coverage) <= tank
-}
-
-// A full truck has nothing to top up, even for a run that needs more than it holds.
-fn Used.needs_top_up(self, stretches: [Stretch], tank: Volume, job: Job) -> Bool {
-  claim result == (self != Used {} and not @has_paint_for_all(stretches, tank, job))
-
-  var at_stop = self
-  for done, stretch in stretches {
-    invariant every color: Color {
-      at_stop.of_color(color) == @of_color(color) + all_need(stretches[..done], color, job)
-    }
-
-    at_stop.white += paint_for(stretch, :white, job)
-    at_stop.yellow += paint_for(stretch, :yellow, job)
-  }
-
-  self != Used {} and not at_stop.fits(tank, job)
-}
-
-fn Used.after(self, stretch: Stretch, job: Job) -> Used {
-  before = if stretch.starts_with_refill { Used {} } else { self }
-  Used {
-    white: before.white + paint_for(stretch, :white, job),
-    yellow: before.yellow + paint_for(stretch, :yellow, job),
-  }
-}
-
-fn paint_for(stretch: Stretch, color: Color, job: Job) -> Int {
-  claim result == needs(stretch, color, job)
-
-  from = min(stretch.start, stretch.end)
-  to = max(stretch.start, stretch.end)
-  side_paint(stretch.left, from, to, color, job) + side_paint(stretch.right, from, to, color, job)
-}
-
-fn side_paint(side: Line?, from: Distance, to: Distance, color: Color, job: Job) -> Int {
-  line = side else return 0
-  if line.color != color { return 0 }
-
-  first = line.first_dash else from
-  paint.leg_length(Leg { from: first, to, pattern: line.pattern }, job)
-    - paint.leg_length(Leg { from: first, to: from, pattern: line.pattern }, job)
-}
 
 // The truck starts full, and what's left carries over between runs.
 pub fn add(edit route: [Run], tank: Volume, job: Job) {
@@ -396,4 +202,66 @@ fn Used.runs_out_at(self, stretch: Stretch, tank: Volume, job: Job) -> Distance 
   }
 
   reached
+}
+
+// The paint that's been used since the last fill.
+data Used { white: Int = 0, yellow: Int = 0 }
+
+// A full truck has nothing to top up, even for a run that needs more than it holds.
+fn Used.needs_top_up(self, stretches: [Stretch], tank: Volume, job: Job) -> Bool {
+  claim result == (self != Used {} and not @has_paint_for_all(stretches, tank, job))
+
+  var at_stop = self
+  for done, stretch in stretches {
+    invariant every color: Color {
+      at_stop.of_color(color) == @of_color(color) + all_need(stretches[..done], color, job)
+    }
+
+    at_stop.white += paint_for(stretch, :white, job)
+    at_stop.yellow += paint_for(stretch, :yellow, job)
+  }
+
+  self != Used {} and not at_stop.fits(tank, job)
+}
+
+fn Used.can_paint(self, stretch: Stretch, tank: Volume, job: Job) -> Bool {
+  claim result == @has_paint_for(stretch, tank, job)
+
+  @after(stretch, job).fits(tank, job)
+}
+
+fn Used.fits(self, tank: Volume, job: Job) -> Bool {
+  paint.volume(max(@white, @yellow), job.coverage) <= tank
+}
+
+fn Used.after(self, stretch: Stretch, job: Job) -> Used {
+  before = if stretch.starts_with_refill { Used {} } else { self }
+  Used {
+    white: before.white + paint_for(stretch, :white, job),
+    yellow: before.yellow + paint_for(stretch, :yellow, job),
+  }
+}
+
+fn paint_for(stretch: Stretch, color: Color, job: Job) -> Int {
+  claim result == needs(stretch, color, job)
+
+  from = min(stretch.start, stretch.end)
+  to = max(stretch.start, stretch.end)
+  side_paint(stretch.left, from, to, color, job) + side_paint(stretch.right, from, to, color, job)
+}
+
+fn side_paint(side: Line?, from: Distance, to: Distance, color: Color, job: Job) -> Int {
+  line = side else return 0
+  if line.color != color { return 0 }
+
+  first = line.first_dash else from
+  paint.leg_length(Leg { from: first, to, pattern: line.pattern }, job)
+    - paint.leg_length(Leg { from: first, to: from, pattern: line.pattern }, job)
+}
+
+// The least that a tank may paint, in feet or meters.
+const shortest_fill = 100_00
+
+pub fn is_big_enough(tank: Volume, coverage: Length) -> Bool {
+  paint.volume(shortest_fill, coverage) <= tank
 }
