@@ -21,24 +21,8 @@ pub fn add(edit route: [Run], tank: Volume, job: Job) {
     runs_over(route, line, at) == runs_over(old route, line, at)
   }
 
-  claim route.size == (old route).size and every i, run in route {
-    before = (old route)[i]
-    run.lane == before.lane
-      and run.way == before.way
-      and if is_one_drive(before.stretches, run.way) { is_one_drive(run.stretches, run.way) }
-  }
-
-  // Each run still starts and stops where it did, and paints what it did.
-  claim every i, run in route {
-    before = (old route)[i]
-    run.number == before.number
-      and run.start() == before.start()
-      and run.end() == before.end()
-      and every line: Line, at: Distance {
-        stretches_over(run.stretches, line, at) == stretches_over(before.stretches, line, at)
-      }
-  }
-
+  claim route.size == (old route).size and every i, run in route { goes_as(run, (old route)[i]) }
+  claim every i, run in route { paints_as(run, (old route)[i]) }
   claim every color: Color { never_runs_out(route, color, tank, job) }
   claim if job.tops_up { refills_only_as_needed(route, tank, job) }
 
@@ -56,10 +40,7 @@ pub fn add(edit route: [Run], tank: Volume, job: Job) {
 }
 
 fn drive_run(stretches: [Stretch], edit used: Used, tank: Volume, job: Job) -> List<Stretch> {
-  claim every line: Line, at: Distance {
-    stretches_over(result, line, at) == stretches_over(stretches, line, at)
-  }
-
+  claim has_same_paint(result, stretches)
   claim every way: Way {
     if is_one_drive(stretches, way) { is_one_drive(result, way) }
   }
@@ -85,25 +66,11 @@ fn drive_run(stretches: [Stretch], edit used: Used, tank: Volume, job: Job) -> L
 
     // If the truck sets off with enough, no stretch is cut.
     invariant if at_start.has_paint_for_all(stretches, tank, job) {
-      driven.size == done
-        and (every i, one in driven { one.starts_with_refill == (tops_up and i == 0) })
-        and every color: Color {
-          used.of_color(color)
-            == if done == 0 {
-              (old used).of_color(color)
-            } else {
-              at_start.of_color(color) + all_need(stretches[..done], color, job)
-            }
-        }
+      is_uncut(driven, done, tops_up)
+        and if done == 0 { used == old used } else { used.is_sum(at_start, stretches[..done], job) }
     }
 
-    prove every color: Color {
-      all_need(stretches[..done], color, job) + needs(stretch, color, job)
-        <= all_need(stretches, color, job)
-    } by {
-      needs_no_more(stretches, done, color, job)
-    }
-
+    proof needs_no_more(stretches, done, job)
     proof refill_keeps_needs(stretch, tops_up and done == 0, job)
     next = Stretch { ..stretch, starts_with_refill: tops_up and done == 0 }
     drive(edit driven, edit used, next, tank, job)
@@ -127,11 +94,7 @@ fn drive(edit driven: List<Stretch>, edit used: Used, stretch: Stretch, tank: Vo
   }
 
   claim if (old used).has_paint_for(stretch, tank, job) {
-    driven == old driven + [stretch] and every color: Color {
-      used.of_color(color)
-        == (if stretch.starts_with_refill { 0 } else { (old used).of_color(color) })
-          + needs(stretch, color, job)
-    }
+    driven == old driven + [stretch] and used.is_after(old used, stretch, job)
   }
 
   claim every way: Way {
@@ -161,12 +124,7 @@ fn drive(edit driven: List<Stretch>, edit used: Used, stretch: Stretch, tank: Vo
     place = used.runs_out_at(rest, tank, job)
     if place != rest.start {
       painted = Stretch { ..rest, end: place }
-      proof cut_keeps_needs(
-        rest,
-        painted,
-        Stretch { ..rest, start: place, starts_with_refill: true },
-        job,
-      )
+      proof cut_keeps_needs(rest, place, job)
       driven.push(painted)
       used = used.after(painted, job)
     }
@@ -213,9 +171,7 @@ fn Used.needs_top_up(self, stretches: [Stretch], tank: Volume, job: Job) -> Bool
 
   var at_stop = self
   for done, stretch in stretches {
-    invariant every color: Color {
-      at_stop.of_color(color) == @of_color(color) + all_need(stretches[..done], color, job)
-    }
+    invariant at_stop.is_sum(self, stretches[..done], job)
 
     at_stop.white += paint_for(stretch, :white, job)
     at_stop.yellow += paint_for(stretch, :yellow, job)

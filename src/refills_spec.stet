@@ -20,6 +20,30 @@ pub spec fn refills_only_as_needed(route: [Run], tank: Volume, job: Job) -> Bool
     and (if is_one_tankful(last.stretches, tank, job) { has_no_refill(last.stretches[1..]) })
 }
 
+// True if a run has the lane and the way that it had `before`, and is still one drive.
+spec fn goes_as(run: Run, before: Run) -> Bool {
+  run.lane == before.lane
+    and run.way == before.way
+    and if is_one_drive(before.stretches, run.way) { is_one_drive(run.stretches, run.way) }
+}
+
+// True if a run has its turn, its start, its stop and its paint from `before`.
+spec fn paints_as(run: Run, before: Run) -> Bool {
+  run.number == before.number
+    and run.start() == before.start()
+    and run.end() == before.end()
+    and has_same_paint(run.stretches, before.stretches)
+}
+
+spec fn has_same_paint(a: [Stretch], b: [Stretch]) -> Bool {
+  every line: Line, at: Distance { stretches_over(a, line, at) == stretches_over(b, line, at) }
+}
+
+// True if there are just `count` stretches, and the only refill is any top-up at their start.
+spec fn is_uncut(driven: [Stretch], count: Int, tops_up: Bool) -> Bool {
+  driven.size == count and every i, one in driven { one.starts_with_refill == (tops_up and i == 0) }
+}
+
 spec fn carried_over(route: [Run], color: Color, job: Job) -> Int {
   last = route.last() else return 0
   since_fill(carried_over(route[..route.size - 1], color, job), last.stretches, color, job)
@@ -97,6 +121,23 @@ spec fn Used.follows(self, before: Used, stretches: [Stretch], tank: Volume, job
   }
 }
 
+// True if this is what was used `before`, and all that the stretches need.
+spec fn Used.is_sum(self, before: Used, stretches: [Stretch], job: Job) -> Bool {
+  every color: Color {
+    @of_color(color) == before.of_color(color) + all_need(stretches, color, job)
+  }
+}
+
+// True if the truck gets from `before` to this by driving one stretch, with any refill at its
+// start.
+spec fn Used.is_after(self, before: Used, stretch: Stretch, job: Job) -> Bool {
+  every color: Color {
+    @of_color(color)
+      == (if stretch.starts_with_refill { 0 } else { before.of_color(color) })
+        + needs(stretch, color, job)
+  }
+}
+
 spec fn Used.has_paint_for_all(self, stretches: [Stretch], tank: Volume, job: Job) -> Bool {
   every color: Color {
     (@of_color(color) + all_need(stretches, color, job)) * 100 <= tank * job.coverage
@@ -119,12 +160,12 @@ proof fn dashes_only_grow(shorter: Int, longer: Int, job: Job) {
   if shorter < longer { dashes_only_grow(shorter, longer - 1, job) }
 }
 
-proof fn cut_keeps_needs(whole: Stretch, first: Stretch, second: Stretch, job: Job) {
-  require first == Stretch { ..whole, end: first.end }
-  require second == Stretch { ..whole, start: first.end, starts_with_refill: true }
-  require whole.start < first.end < whole.end or whole.end < first.end < whole.start
+proof fn cut_keeps_needs(whole: Stretch, place: Distance, job: Job) {
+  require whole.start < place < whole.end or whole.end < place < whole.start
   claim every color: Color {
-    needs(first, color, job) + needs(second, color, job) == needs(whole, color, job)
+    needs(Stretch { ..whole, end: place }, color, job)
+        + needs(Stretch { ..whole, start: place, starts_with_refill: true }, color, job)
+      == needs(whole, color, job)
   }
 }
 
@@ -134,8 +175,10 @@ proof fn refill_keeps_needs(stretch: Stretch, starts_with_refill: Bool, job: Job
   }
 }
 
-proof fn needs_no_more(stretches: [Stretch], done: Int, color: Color, job: Job) {
+proof fn needs_no_more(stretches: [Stretch], done: Int, job: Job) {
   require 0 <= done < stretches.size
-  claim all_need(stretches[..done], color, job) + needs(stretches[done], color, job)
-    <= all_need(stretches, color, job)
+  claim every color: Color {
+    all_need(stretches[..done], color, job) + needs(stretches[done], color, job)
+      <= all_need(stretches, color, job)
+  }
 }
