@@ -1,5 +1,6 @@
 import ./helpers { passes_of, read_sketch, road_of }
 import ./made_up { Few, letter }
+import ./paper
 import ./passes { trace }
 import ./pattern { Color }
 import ./strokes { Stroke, View, last_column, line, slashes }
@@ -108,25 +109,25 @@ test "the later page's arrows count just from the seam on, at any scale" (from: 
   column = each(0..=10)
   to = from + 10 * feet
   line = "-".repeat(11)
-  later = "{"|{from}".pad_end(10)}|{to}\n{line}\n{" ".repeat(column)}>\n{line}"
+  later = "{paper.markers(from, to, 10)}{line}\n{" ".repeat(column)}>\n{line}"
   [lane] = read_sketch("|0        |100\n{line}\n\n{line}\n{later}").lanes else panic("there's one")
   expect lane.arrows.has(:forward) == (to > 100 and from + column * feet >= 100)
 }
 
 type LineCount = Int where 1 <= it <= 3
-type Cut = Int where 10 <= it <= 15
+type GapColumn = Int where 10 <= it <= 15
 
 // Every line is missing from column 9 to column 15.
 fn crossroads(count: LineCount, from: Int, to: Int, padding: Few) -> Text {
   line = "-".repeat(10) + " ".repeat(5) + "-".repeat(10)
-  tag = if from == 0 { "Y" } else { " " }
-  rows = "{tag} {line[from..to + 1]}\n\n".repeat(count)
-  "  {"|{from * 10}".pad_end(to - from)}|{to * 10}\n{"\n".repeat(padding)}{rows}"
+  tag: Color? = if from == 0 { :yellow } else { none }
+  rows = List.filled_by<Text>(2 * count, row => if row % 2 == 0 { line } else { "" })
+  paper.page(rows, from, to, padding, rows.map(row => if row.is_empty() { none } else { tag }))
 }
 
 test "passes and lanes go on across a crossroads, if the pages show how their rows line up" (
   count: LineCount,
-  cut: Cut,
+  cut: GapColumn,
   paddings: (Few, Few),
 ) {
   // The second page repeats some of the lines, unless the first has their tips.

@@ -1,5 +1,6 @@
 import ./helpers { read_sketch }
 import ./made_up { Few, Marking }
+import ./paper
 import ./strokes { Stroke, View, last_column, line, slashes }
 
 // Returns a line for each lane, such as "plan edge 0-150 taper".
@@ -316,26 +317,10 @@ test "an arrow in a lane's last column is that lane's, and doesn't excuse its ne
   expect lanes_of(sketch) == ["plan edge 0-150 NO TAPER", "plan edge 0-100 turn"]
 }
 
-type Cut = Int where 5 <= it <= 19
-
-// Draws the rows on two pages that meet at `cut`, or on one, at 10 ft a column.
-fn on_pages(rows: [Text], cut: Cut?) -> Text {
-  spans: List<(Int, Int)> = if cut is some(column) {
-    [(0, column), (column, 24)]
-  } else {
-    [(0, 24)]
-  }
-
-  pages = spans.map(((from, to)) => {
-    markers = "|{from * 10}".pad_end(to - from) + "|{to * 10}\n"
-    markers + rows.map(row => "{row.pad_end(25)[from..to + 1]}\n").join("")
-  })
-
-  pages.join("")
-}
+type SeamColumn = Int where 5 <= it <= 19
 
 test "an arrow goes to the short lane just if it's drawn in it, in whichever column" (
-  cut: Cut?,
+  seam: SeamColumn?,
   is_line_outside: Bool,
   is_upside_down: Bool,
 ) {
@@ -351,7 +336,14 @@ test "an arrow goes to the short lane just if it's drawn in it, in whichever col
 
   if is_upside_down { rows.reverse() }
 
-  [through, short] = read_sketch(on_pages(rows, cut)).lanes else panic("there are two")
+  rows = rows.map(row => row.pad_end(25))
+  sketch = if seam is some(at) {
+    paper.page(rows, 0, at) + paper.page(rows, at, 24)
+  } else {
+    paper.page(rows, 0, 24)
+  }
+
+  [through, short] = read_sketch(sketch).lanes else panic("there are two")
   is_inside = 8 <= column <= 16
   expect (short.start.at, short.end.at) == (80_00, 160_00)
   expect short.arrows.has(:forward) == is_inside
@@ -411,7 +403,7 @@ fn taper_page(from: Int, to: Int, scale: Scale, is_opening: Bool) -> Text {
     }
   }
 
-  "|{from}".pad_end(columns) + "|{to}\n{rows.join("\n")}\n"
+  "{paper.markers(from, to, columns)}{rows.join("\n")}\n"
 }
 
 test "a taper isn't flagged, wherever it's cut and whatever each page's scale" {

@@ -1,5 +1,6 @@
 import ./helpers { pages_of, read_sketch, road_of }
 import ./made_up { Few, letter }
+import ./paper
 import ./pattern { Color }
 import ./report
 import ./tagged { Band, first_page }
@@ -51,7 +52,7 @@ test "a flag names two pages that differ at its place, and the first to draw it"
     from = min(furthest.0 + 10 * sheet.advance, furthest.1)
     to = from + 10 * (sheet.length + 1)
     line = if sheet.is_double { "=" } else { "-" }
-    sketch.add("{"|{from}".pad_end(10)}|{to}\n{line.repeat(11)}\n")
+    sketch.add("{paper.markers(from, to, 10)}{line.repeat(11)}\n")
     drawn.push((from, to, sheet.is_double))
     if to > furthest.1 { furthest = (from, to) }
   }
@@ -78,7 +79,7 @@ test "pages disagree just if both tag a repeated line and differ, however it got
   lines: List<Repeat> = [first] + others.filter_map(line => line)
   columns = each(10, 20, 40)
   var sketch = first_page(lines.map(line => some(line.band)))
-  sketch.add("  {"|200".pad_end(columns)}|400\n")
+  sketch.add("  {paper.markers(200, 400, columns)}")
   for line in lines {
     sketch.add("{letter(line.tag)} {"-".repeat(columns + 1)}\n{"\n".repeat(spacing + 1)}")
   }

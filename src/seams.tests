@@ -1,6 +1,7 @@
 // These tests cut a drawing into two pages, and expect what one page would give.
 import ./helpers { passes_of, read_sketch }
 import ./made_up { Few, Marking }
+import ./paper
 import ./pattern { Color, Pattern }
 
 test "a gap that falls on a seam is painted, and the line keeps its color" {
@@ -62,14 +63,10 @@ fn Strip.bands(self) -> List<List<Text>> {
   bands
 }
 
-fn Strip.page(self, from: Int, to: Int, padding: Few, spacing: Few) -> Text {
-  var page = "|{from * 10}".pad_end(to - from) + "|{to * 10}\n" + "\n".repeat(padding)
-  for band in @bands() {
-    for row in band { page.add("{row.pad_end(last_column + 1)[from..to + 1]}\n") }
-    page.add("\n".repeat(spacing + 1))
-  }
-
-  page
+fn Strip.rows(self, spacing: Few) -> List<Text> {
+  @bands().flat_map(band => {
+    band.map(row => row.pad_end(last_column + 1)) + List.filled<Text>(spacing + 1, "")
+  })
 }
 
 // Returns each pass's color and its pattern in every column. Those in `blurred` only show whether
@@ -93,8 +90,9 @@ test "a strip reads the same when it's cut beside a change or a shift, however i
   spacing: Few,
 ) {
   cut = each(9..17)
-  whole = strip.page(0, last_column, 0, 0)
-  pages = strip.page(0, cut, 0, 0) + strip.page(cut - overlap, last_column, padding, spacing)
+  whole = paper.page(strip.rows(0), 0, last_column)
+  pages = paper.page(strip.rows(0), 0, cut)
+    + paper.page(strip.rows(spacing), cut - overlap, last_column, padding)
 
   // A page that has just a mark or two of a pattern can't tell which it is (README.md).
   blurred: List<Int> = if strip.event is :change(_) { [cut - 2, cut - 1, cut, cut + 1] } else { [] }

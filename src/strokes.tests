@@ -1,6 +1,7 @@
 // Draws a road from a list of strokes, from either end, either way up, and on one page or two.
 // Nothing here calls the program.
 import ./made_up { letter }
+import ./paper
 import ./pattern { Color }
 
 // A column is 10 ft, so the tests' reach is ten of them.
@@ -72,22 +73,25 @@ fn View.turn(self, take stroke: Stroke, bottom: Int) -> Stroke {
 
 fn swapped(text: Str, a: Str, b: Str) -> Text { text.replace(a, "x").replace(b, a).replace("x", b) }
 
+// Only the strokes that are on a page write their tags there.
 fn page(strokes: [Stroke], bottom: Int, first: Int, last: Int) -> Text {
-  var rows = List.filled<Text>(bottom + 1, " ".repeat(last - first + 3))
+  var rows = List.filled<Text>(bottom + 1, " ".repeat(last_column + 1))
+  var tags = List.filled<Color?>(bottom + 1, none)
   for stroke in strokes {
-    from = max(stroke.from, first)
-    to = min(stroke.to(), last)
-    if from > to { continue }
+    if max(stroke.from, first) > min(stroke.to(), last) { continue }
 
-    edit row = rows[stroke.row]
-    write(edit row, from - first + 2, stroke.marks[from - stroke.from..to - stroke.from + 1])
-    if stroke.from <= first { write(edit row, 0, letter(stroke.margin_tag)) }
-    if stroke.tag is not none {
-      write(edit row, if from <= first + 2 { 0 } else { from - first + 1 }, letter(stroke.tag))
+    write(edit rows[stroke.row], stroke.from, stroke.marks)
+    if stroke.from <= first { tags[stroke.row] = stroke.margin_tag }
+    if stroke.tag is none { continue }
+
+    if stroke.from <= first + 2 {
+      tags[stroke.row] = stroke.tag
+    } else {
+      write(edit rows[stroke.row], stroke.from - 1, letter(stroke.tag))
     }
   }
 
-  "  {"|{first * 10}".pad_end(last - first)}|{last * 10}\n{rows.join("\n")}\n"
+  paper.page(rows, first, last, tags: tags)
 }
 
 fn write(edit row: Text, at: Int, text: Str) { row = "{row[..at]}{text}{row[at + text.size..]}" }

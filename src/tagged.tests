@@ -1,6 +1,7 @@
 // Draws a page whose lines come to its end in many ways, and says which tag each has there.
 // Nothing here calls the program.
 import ./made_up { letter }
+import ./paper
 import ./pattern { Color }
 
 // Two rows, whose lower one goes on as a solid line. T is the line's tag, and U is the other color.
@@ -25,7 +26,7 @@ pub fn Band.tag_at_end(self) -> Color? {
 
 // Each band takes three rows, and its line ends on the second. The page runs from 0 to 300 ft.
 pub fn first_page(bands: [Band?]) -> Text {
-  var page = "  {"|0".pad_end(30)}|300\n"
+  var page = "  {paper.markers(0, 300, 30)}"
   for slot in bands {
     band = slot else {
       page.add("\n\n\n")

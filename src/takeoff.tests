@@ -5,6 +5,7 @@ import ./job { Job }
 import ./lanes { Ending }
 import ./made_up { Few, Marking }
 import ./paint
+import ./paper
 import ./pattern { Pattern }
 import ./report
 import ./route_model { expect_model_route }
@@ -127,26 +128,23 @@ table tile(has_extra_lane: Bool, event: Event) -> [Str; 3] {
 }
 
 type PageColumns = Int where 8 <= it <= 40
-data Cut { columns: PageColumns, repeats: Few, padding: Few }
+
+// A page has `columns` that are new. The next `repeats` some of them, and has `padding` at its top.
+data PageBreak { columns: PageColumns, repeats: Few, padding: Few }
 
 // Cuts rows of equal length into pages, at 10 ft a column.
-fn cut_into_pages(rows: [Text], cuts: [Cut]) -> Text {
+fn cut_into_pages(rows: [Text], cuts: [PageBreak]) -> Text {
   last = rows[0].size - 1
   var sketch = "", from = 0, reached = 0, padding = 0
   for cut in cuts {
     if reached + cut.columns > last - 8 { break }
     reached += cut.columns
-    sketch.add(page_of(rows, from, reached, padding))
+    sketch.add(paper.page(rows, from, reached, padding))
     from = reached - cut.repeats
     padding = cut.padding
   }
 
-  sketch + page_of(rows, from, last, padding)
-}
-
-fn page_of(rows: [Text], from: Int, to: Int, padding: Int) -> Text {
-  ruler = "|{from * 10}".pad_end(to - from) + "|{to * 10}\n"
-  ruler + "\n".repeat(padding) + rows.map(row => "{row[from..to + 1]}\n").join("")
+  sketch + paper.page(rows, from, last, padding)
 }
 
 fn upside_down(rows: [Text]) -> List<Text> {
@@ -155,7 +153,7 @@ fn upside_down(rows: [Text]) -> List<Text> {
 
 test "every lane is found, and flagged just if it has no taper, wherever the pages are cut" (
   events: List<Event>,
-  cuts: List<Cut>,
+  cuts: List<PageBreak>,
   is_upside_down: Bool,
 ) {
   var rows: List<Text> = ["", "", "", "", ""]
@@ -194,7 +192,7 @@ test "the route matches a model where lanes open and close, wherever the pages a
   events: List<(Event, Traffic)>,
   through: Traffic,
   top: Marking,
-  cuts: List<Cut>,
+  cuts: List<PageBreak>,
   is_upside_down: Bool,
 ) {
   var rows: List<Text> = ["", "", "", "", ""], has_extra_lane = false
@@ -219,7 +217,7 @@ test "the route matches a model where lanes open and close, wherever the pages a
 data Strip { marking: Marking, from: Few, to: Few, traffic: Traffic }
 
 fn draw_strips(strips: [Strip]) -> Text {
-  var sketch = "|0".pad_end(24) + "|120\n"
+  var sketch = paper.markers(0, 120, 24)
   for strip in strips {
     glyphs = strip.marking.glyphs
     line = glyphs.repeat(3 * (strip.to - strip.from).abs() + 3) + glyphs[..1]
@@ -265,7 +263,7 @@ table Scrawl | text: Str {
 test "any scrawl is either refused or reported on" (pages: List<List<List<Scrawl>>>, overlap: Few) {
   var sketch = ""
   for index, rows in pages.first_items(3) {
-    sketch.add("|{index * 100}".pad_end(11) + "|{index * 100 + 100 + overlap * 7}\n")
+    sketch.add(paper.markers(index * 100, index * 100 + 100 + overlap * 7, 11))
     for row in rows.first_items(5) {
       sketch.add("{row.map(part => part.text).join("").first_bytes(12)}\n")
     }
