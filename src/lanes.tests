@@ -284,25 +284,13 @@ test "of two opposed lanes that become one, the one that can't go on is the one 
   rows.push("===========     {onward}")
   rows.append(lane_rows(widths.1, "  {lower}   {if does_upper_go_on { " " } else { turn }}"))
   rows.push(edge)
-  if is_mirrored { rows = rows.map(row => mirrored(row.pad_end(21))) }
+  if is_mirrored { rows = rows.map(row => paper.mirrored(row.pad_end(21))) }
 
   lanes = read_sketch("|0        |100      |200\n{rows.join("\n")}").lanes
   [whole, short] = lanes.sorted_by(lane => lane.start.at - lane.end.at) else panic("there are two")
   ending = if is_mirrored { short.start.ending } else { short.end.ending }
   expect ending == if onward == "<" { :vanishes } else { :entry }
   expect whole.arrows.has(:forward) != whole.arrows.has(:backward)
-}
-
-// Returns the row as it looks from the other end of the road.
-fn mirrored(row: Str) -> Text {
-  row.char_list()
-    .reversed()
-    .map(glyph => match glyph {
-      '<' => ">"
-      '>' => "<"
-      else => "{glyph}"
-    })
-    .join("")
 }
 
 test "an arrow in a lane's last column is that lane's, and doesn't excuse its neighbor" {
@@ -334,7 +322,7 @@ test "an arrow goes to the short lane just if it's drawn in it, in whichever col
     [edge, "", "", short_line, arrow, edge]
   }
 
-  if is_upside_down { rows.reverse() }
+  if is_upside_down { rows = paper.upside_down(rows) }
 
   rows = rows.map(row => row.pad_end(25))
   sketch = if seam is some(at) {
@@ -427,7 +415,7 @@ test "a lane that stops short is flagged, unless that's by one column and within
   // The drawing may stop before the page does.
   line = "-".repeat(each(9, 11))
   var rows: List<Text> = [line, "", line, "", "{line[short_by..]}"]
-  if is_mirrored { rows = rows.map(row => mirrored(row.pad_end(11))) }
+  if is_mirrored { rows = rows.map(row => paper.mirrored(row.pad_end(11))) }
 
   found = read_sketch("|0        |{10 * feet}\n{rows.join("\n")}")
   expect found.has_flags() == (short_by > 1 or short_by * feet > 100)

@@ -1,4 +1,4 @@
-// Puts the rows of a drawing on pages. Nothing here calls the program.
+// Puts the rows of a drawing on pages, and turns them around. Nothing here calls the program.
 import ./made_up { letter }
 import ./pattern { Color }
 
@@ -17,3 +17,15 @@ pub fn page(rows: [Text], first: Int, last: Int, padding: Int = 0, tags: [Color?
 
   text
 }
+
+// Returns a row as it looks from the other end of the road.
+pub fn mirrored(row: Str) -> Text {
+  swapped(flipped(row), "<", ">").char_list().reversed().map(glyph => "{glyph}").join("")
+}
+
+// Returns a row as it's drawn when the whole drawing is upside down.
+pub fn flipped(row: Str) -> Text { swapped(row, "/", `\`) }
+
+pub fn upside_down(rows: [Text]) -> List<Text> { rows.reversed().map(row => flipped(row)) }
+
+fn swapped(text: Str, a: Str, b: Str) -> Text { text.replace(a, "x").replace(b, a).replace("x", b) }

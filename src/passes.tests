@@ -1,6 +1,7 @@
 import ./helpers { passes_of, read_sketch }
 import ./made_up { Marking }
 import ./mistake { Mistake }
+import ./paper
 import ./strokes { Cut, View, last_column, line }
 
 test "a stripe is one pass, through its changes of pattern and of scale" {
@@ -157,7 +158,7 @@ test "a broken line that shifts is one pass, wherever its gaps fall and whatever
   rows.append(shifted(shift, each("- ", " -"), each("- ", " -")))
   rows.push(each(beside))
   solids = rows.count(row => row == beside[1])
-  if is_upside_down { rows = rows.reversed().map(row => row.replace(`\`, "/")) }
+  if is_upside_down { rows = paper.upside_down(rows) }
 
   legs = passes_of("|0        |100      |200\n{rows.join("\n")}")
     .map(pass => "{pass.cut(':').1 else ""}")

@@ -55,7 +55,7 @@ fn Strip.bands(self) -> List<List<Text>> {
     :lower_slash => [before, indent + `\` + after]
   }
 
-  if @is_upside_down { middle = middle.reversed().map(row => row.replace(`\`, "/")) }
+  if @is_upside_down { middle = paper.upside_down(middle) }
 
   var bands: List<List<Text>> = [middle]
   if @above is some(marking) { bands.insert(0, [stroke(marking, false, last_column + 1)]) }

@@ -61,17 +61,18 @@ pub fn View.draw(self, strokes: [Stroke]) -> Text {
 }
 
 fn View.turn(self, take stroke: Stroke, bottom: Int) -> Stroke {
-  if @is_upside_down { stroke.row = bottom - stroke.row }
-  if @is_mirrored != @is_upside_down { stroke.marks = swapped(stroke.marks, "/", `\`) }
+  if @is_upside_down {
+    stroke.row = bottom - stroke.row
+    stroke.marks = paper.flipped(stroke.marks)
+  }
+
   if @is_mirrored {
     stroke.from = last_column - stroke.to()
-    stroke.marks = swapped(stroke.marks, "<", ">").char_list().reversed().map(c => "{c}").join("")
+    stroke.marks = paper.mirrored(stroke.marks)
   }
 
   stroke
 }
-
-fn swapped(text: Str, a: Str, b: Str) -> Text { text.replace(a, "x").replace(b, a).replace("x", b) }
 
 // Only the strokes that are on a page write their tags there.
 fn page(strokes: [Stroke], bottom: Int, first: Int, last: Int) -> Text {

@@ -147,10 +147,6 @@ fn cut_into_pages(rows: [Text], cuts: [PageBreak]) -> Text {
   sketch + paper.page(rows, from, last, padding)
 }
 
-fn upside_down(rows: [Text]) -> List<Text> {
-  rows.reversed().map(row => row.replace("/", "x").replace(`\`, "/").replace("x", `\`))
-}
-
 test "every lane is found, and flagged just if it has no taper, wherever the pages are cut" (
   events: List<Event>,
   cuts: List<PageBreak>,
@@ -172,7 +168,7 @@ test "every lane is found, and flagged just if it has no taper, wherever the pag
 
   road_end = (rows[0].size - 1) * 10_00
   if has_extra_lane { expected.push((road_end, :plan_edge)) }
-  if is_upside_down { rows = upside_down(rows) }
+  if is_upside_down { rows = paper.upside_down(rows) }
 
   found = read_sketch(cut_into_pages(rows, cuts))
   ends = found.lanes.flat_map(lane => [lane.start, lane.end].map(end => (Int(end.at), end.ending)))
@@ -204,7 +200,7 @@ test "the route matches a model where lanes open and close, wherever the pages a
     if has_extra_lane { rows[3] = "{rows[3][..rows[3].size - 4]}{traffic.glyphs}  " }
   }
 
-  if is_upside_down { rows = upside_down(rows) }
+  if is_upside_down { rows = paper.upside_down(rows) }
 
   var found = read_sketch(cut_into_pages(rows, cuts))
   found.job.shows_route = true
