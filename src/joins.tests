@@ -1,5 +1,5 @@
 import ./helpers { passes_of, read_sketch, road_of }
-import ./made_up { Few, letter }
+import ./made_up { Few, Marking, letter }
 import ./paper
 import ./passes { trace }
 import ./pattern { Color }
@@ -248,20 +248,16 @@ test "a fork that runs off its page doesn't slide the next, whichever side keeps
   expect links_of(touching(earlier, each([plain, yellow], [yellow, plain]))) == [(2, 8), (6, 9)]
 }
 
-table Plain | glyphs: Str {
-  solid     | "-"
-  broken    | "- "
-  double    | "="
-}
+type MergeMarking = Marking where it is :solid | :broken | :double_solid
 
-fn Plain.shifted(self, columns: Int) -> Text { @glyphs.repeat(3)[columns % 2..][..2] }
+fn shifted(marking: Marking, columns: Int) -> Text { marking.glyphs.repeat(2)[columns % 2..][..2] }
 
 // A line tapers into a straight one at column 20, and one line goes on. From the other end, that's
 // a fork.
 data Merge {
-  tapering: Plain,
-  straight: Plain,
-  onward: Plain,
+  tapering: MergeMarking,
+  straight: MergeMarking,
+  onward: MergeMarking,
   depth: Depth,
   has_gaps_at_taper: Bool,
 }
@@ -276,10 +272,10 @@ fn Merge.strokes(self, long: Color?, short: Color?) -> List<Stroke> {
   // A broken line that's straight has a dash beside the taper, or it would stop short of it.
   gap = Int(@has_gaps_at_taper)
   start = 20 - @depth
-  tapering = List.filled(1, line(0, 0, start - 1, @tapering.shifted(start + 1 + gap)))
+  tapering = List.filled(1, line(0, 0, start - 1, shifted(@tapering, start + 1 + gap)))
     + slashes(0, start, @depth, 1)
-  straight = [line(@depth, 0, 19, @straight.shifted(1))]
-  onward = slashes(@depth, 20, 1, 1) + [line(@depth, 21, last_column, @onward.shifted(gap))]
+  straight = [line(@depth, 0, 19, shifted(@straight, 1))]
+  onward = slashes(@depth, 20, 1, 1) + [line(@depth, 21, last_column, shifted(@onward, gap))]
   (goes_on, stops) = if @does_taper_go_on() {
     (tapering, straight[..])
   } else {
@@ -300,7 +296,7 @@ test "each stripe keeps its color through a fork or a merge, wherever the pages 
 
   // A branch has no room for a tag where it starts.
   branch = if merge.does_taper_go_on() { merge.straight } else { merge.tapering }
-  untagged: Color = if branch == :double { :yellow } else { :white }
+  untagged: Color = if branch.is_doubled() { :yellow } else { :white }
   strokes = merge.strokes(tags.0, if view.is_mirrored { none } else { tags.1 })
 
   passes = read_sketch(view.draw(strokes)).passes
