@@ -1,13 +1,18 @@
 # stripes
 
-Reads a text sketch of a road's lane markings, and prints a sheet for the striping crew: where the
-truck starts, stops and changes pattern, the lanes between the stripes, the paint to load, and any
-lane that vanishes without a taper. It can also plan the truck's runs and refills.
+`stripes` is a command for a road striping company. It reads a plan of a road's lane markings that's
+sketched in plain text, and prints a sheet for the crew. The sheet says where the truck starts,
+stops and changes pattern, which lanes lie between the stripes, and how much paint to load. It flags
+any lane that vanishes without a taper, and it can also plan the truck's runs and refills.
+
+## Making a sheet
+From the top of this project, build the program and give it a sketch:
 
     stet build
     tmp/main examples/mill-road.txt
 
-That sketch is
+That sketch shows 1,300 ft of road on two pages. Each page starts with a line of distance markers,
+on which `2+00` means 200 ft. The stripes run from left to right below them.
 
 ```text
 # Mill Road, sheet 1
@@ -31,7 +36,7 @@ That sketch is
                   \--------------
 ```
 
-and its sheet is
+The program prints this sheet. It exits with 1, because the last lane stops with no taper.
 
 ```text
 From 0+00 to 13+00: 1,300 ft on 2 pages
@@ -71,11 +76,72 @@ FLAGS
 Lane 4 vanishes without a taper at 12+00 (line 18).
 ```
 
-"Line" is a line of the sketch's file. "Painted" leaves out the gaps between dashes, and gives a
-double line's upper half first. Lane 2 has pass 2 above it, and passes 3, 4 and 5 in turn below it.
+- **PASSES** follows each stripe along the road. "Line" is the line of the sketch's file on which
+  the stripe starts. "Painted" leaves out the gaps between dashes, and gives a double line's upper
+  half first.
+- **LANES** says how each lane starts and ends. Lane 2 has pass 2 above it, and passes 3, 4 and 5 in
+  turn below it.
+- **PAINT** gives the length and the volume of each color.
+- **FLAGS** lists what someone should check before the crew goes out.
+
+## Drawing a sketch
+Each line of markers starts a page. A marker is a bar and a distance, such as `|250`, `|2+50` or
+`|1+250.5`, and they may be spaced in any way. Everything is drawn between a page's first and last
+bars. A line runs from the column of its first character to the column of its last.
+
+| Draw this | For this |
+|-|-|
+| `-----` or `_____` | a solid line |
+| `- - -` | a broken line |
+| `=====` and `= = =` | a double solid line, and a double broken one |
+| `=-=-=` | a double line whose upper half is solid and lower half broken |
+| `=_=_=` | a double line whose lower half is solid and upper half broken |
+| `/` and `\` | a shift of one row. A line may fork or merge by one |
+| `Y` or `W`, in the margin or before a line starts | yellow or white. Otherwise a stripe is yellow if it's doubled anywhere, and white if not |
+| `>` `<` `-->` `<--` `→` `←` | the way that a lane's traffic goes |
+| `^` `v` `↑` `↓` | a turn lane |
+| `[words]`, or `#` to the end of the line | a note. One that touches a line on both sides, as in `--[Elm]--`, is refused |
+
+Leave at least one row between two lines to make a lane, and put its arrows there. An arrow that's
+on a line, as in `--->---` or `- - > - -`, is refused.
+
+A gap in a line is taken for a side road, and the lane goes on across it, if it's no longer than the
+*reach*. That's 500 ft unless you set it with `--reach`. A turn lane needs no taper at an end that's
+within the reach of its turn arrow.
+
+Each page starts where the one before it ends, or earlier. Pages that repeat a stretch are flagged
+if its lines differ, or if both tag a line and the tags differ. Where pages only touch, and each has
+just one line there that it tags `Y`, those two are one stripe. A single mark in a page's first or
+last column is a *tip*. It shows where a line of the neighboring page starts or stops at the join.
+
+A yellow line that stops, and comes back within the reach in another pattern, may be either color
+from there. So it's refused, unless it's tagged `Y` or `W` again or is doubled somewhere.
+
+## Options
+The sketch comes from the file that you name, or from standard input.
+
+| Option | Sets | Default | With `--metric` |
+|-|-|-|-|
+| `--metric` | the units of the markers, the options and the sheet | feet, US gallons | meters, liters |
+| `--dash N` | the length of a dash | 10 | 3 |
+| `--gap N` | the space between dashes | 30 | 9 |
+| `--coverage N` | the length of line that a gallon or a liter paints | 320 | 26 |
+| `--reach N` | how far a lane is followed where its line is missing, and how near its end a turn arrow or the plan's edge has to be | 500 | 150 |
+| `--route` | whether the sheet has the truck's runs | off | off |
+| `--tank N` | the paint that the truck holds of each color, which has to cover at least 100 ft or m. It turns on `--route` | no refills | no refills |
+| `--top-up` | whether the truck fills before a run that it hasn't the paint for. It needs `--tank` | off | off |
+
+The program exits with 0 if nothing is flagged, 1 if something is, 2 if the sketch or an option is
+refused, and 3 if the sheet couldn't be written. A closed pipe, as with `| head`, ends it quietly
+with 141.
 
 ## Planning the route
-`--route` adds this between PAINT and FLAGS:
+A run is one drive of the truck, which can paint a line on each side. To plan the runs, add
+`--route`:
+
+    tmp/main --route examples/mill-road.txt
+
+The sheet then has this section between PAINT and FLAGS:
 
 ```text
 ROUTE
@@ -120,100 +186,102 @@ Driven: 3,800 ft
   run 2. A run that needs more than a full tank still has refills on the way, wherever the truck
   runs dry. It gets a top-up first, unless the truck is already full.
 
-## Drawing a sketch
-Each line of markers starts a page. A marker is a bar and a distance, such as `|250`, `|2+50` or
-`|1+250.5`, and they may be spaced in any way. Everything is drawn between a page's first and last
-bars. A line runs from the column of its first character to the column of its last.
-
-| Draw | For |
-|-|-|
-| `-----` or `_____` | a solid line |
-| `- - -` | a broken line |
-| `=====` and `= = =` | a double solid line, and a double broken one |
-| `=-=-=` | a double line whose upper half is solid and lower half broken |
-| `=_=_=` | a double line whose lower half is solid and upper half broken |
-| `/` and `\` | a shift of one row. A line may fork or merge by one |
-| `Y` or `W`, in the margin or before a line starts | yellow or white. Otherwise a stripe is yellow if it's doubled anywhere, and white if not |
-| `>` `<` `-->` `<--` `→` `←` | the way that a lane's traffic goes |
-| `^` `v` `↑` `↓` | a turn lane |
-| `[words]`, or `#` to the end of the line | a note. One that touches a line on both sides, as in `--[Elm]--`, is refused |
-
-Leave at least one row between two lines to make a lane, and put its arrows there. One that's on a
-line, as in `--->---` or `- - > - -`, is refused.
-
-Each page starts where the one before it ends, or earlier. Pages that repeat a stretch are flagged
-if its lines differ, or if both tag a line and the tags differ. Where pages only touch, and each has
-just one line there that it tags `Y`, those two are one stripe.
-
-A yellow line that stops, and comes back within the reach in another pattern, may be either color
-from there. So it's refused, unless it's tagged `Y` or `W` again or is doubled somewhere.
-
 ## Limits
-These can be misread, so draw around them.
-- **Lines that start and stop just at a join, with no `Y` on both pages to line them up.** If one
-  stops where another starts, the stripes may be crossed. Tag the center line `Y` on both pages, and
-  space their rows alike. Or draw each such line's tip, a single mark at the edge of the page that
-  doesn't have the line, or repeat a stretch that has the change. A lone `Y` on each page outranks
-  the tips, so if those are different lines, tag one's tip `Y` too.
-- **A side road across a join where the rows are spaced anew.** The missing line isn't found again,
-  so its lanes are flagged, and it starts a new pass, which is white unless it's doubled or tagged.
-  Space the next page's rows in the same way, as you should if a line starts or stops within a
-  column of the join. Or cut the pages clear of the side road.
-- **A change of pattern within two columns of a page's edge.** One or two marks can't always show
-  their pattern, so those columns may be painted in the wrong one. At a fork or a merge, that can
-  send the wrong stripe on, with its color. Cut the page at least three columns from the change.
-- **A broken line that stops one long column short of a page's edge.** That column is taken for a
-  gap between dashes, however long it is. So the line is painted up to the edge, and its lane isn't
-  flagged there. Add a column, so that the line stops at least two short of the edge.
-- **A lone mark at a join that's slid.** A lone mark, or a gap of one column, is read before the
-  later page is slid to its `Y` line, so it can take its pattern from the wrong line. Have each line
-  reach the edge with at least three columns drawn, or put it on the same row of both pages.
-- **A lane that's dropped and comes back within the reach.** It looks like a side road, and isn't
-  flagged. Draw its line on a row that it hasn't run along when it comes back, or give a `--reach`
+The program can misread the drawings below, and often doesn't flag them. Each comes with a way to
+draw around it.
+
+### Broken lines and notes
+- **Long dashes are painted as bits of solid line.** That's how `-----  -----  -----` is read, so
+  the paint comes out wrong. Draw a broken line as `- - -`, and set its dashes with `--dash` and
+  `--gap`.
+- **A `#` in a row drops the rest of that row.** It starts a comment, so no line after it is
+  painted. Put it in a note, as in `------ [#2 Rd] ------`.
+
+### Forks and merges
+- **A branch doesn't take the color of the line that it forks from.** It's white unless it's doubled
+  or tagged. Put `Y` before the branch where it levels out, on a row of its own, or draw it doubled.
+  Each side of a yellow median needs this.
+- **A color follows the stripe that goes on.** So a yellow edge that tapers into a straight white
+  solid line is white from there. Level the yellow line out on the row next to the white one, and
+  stop the white one there.
+- **A margin tag at a fork colors both sides, where pages only touch.** Leave the tag off the later
+  page, since the color carries over from the earlier one. Or cut the pages at least three columns
+  from the fork.
+
+### Side roads
+- **A lane that's dropped and comes back within the reach isn't flagged.** It looks like a side
+  road. Draw its line on a row that it hasn't run along when it comes back, or give a `--reach`
   that's shorter than the gap.
-- **A line that stops or starts with no taper, with no arrow or yellow line to go by.** The choice
-  of which lane goes on can then be wrong, and its run may go against the traffic. A yellow line
-  only helps if it's the nearest one painted on just one side of the lane before that place, and on
-  just the other side after it. So it doesn't if a white line runs on a little further, or if two
-  yellow ones overlap. Draw each lane's arrow on both sides of the change.
-- **A yellow line that comes back beyond the reach, which needs its own tag.** It's a new pass, and
-  white unless it's doubled or tagged. So is one that comes back on another row.
-- **A branch, which needs its own tag.** It doesn't take the color of the line that it forks from.
-  Put `Y` before the branch where it levels out, on a row of its own, or draw it doubled. Each side
-  of a yellow median needs this.
+- **A yellow line that comes back beyond the reach, or on another row, is a new pass.** It's white
+  unless it's doubled or tagged, so tag it `Y` again.
+- **A side road beside a shift of the whole road can give false flags.** The missing line isn't
+  found on its new row, so its lane seems to end and start again. Draw the shift clear of the side
+  road, where every line is there to shift.
 
-## Options
-The sketch comes from the file that you name, or from standard input.
+### Lanes that start or end
+- **Where a line stops or starts with no taper, the wrong lane may go on.** That happens if there's
+  no arrow or yellow line to go by, and the lane's run may then go against the traffic. A yellow
+  line only helps if it's the nearest one painted on just one side of the lane before that place,
+  and on just the other side after it. So it doesn't if a white line runs on a little further, or if
+  two yellow ones overlap. Draw each lane's arrow on both sides of the change.
+- **Where a center line ends for good, one lane takes the whole road.** Its run paints both edges,
+  with the road still open. Draw both `<` and `>` past the end of the center line. That lane then
+  isn't driven, and the road is `closed` for the lines that no other lane borders.
+- **Two lanes that meet head-on are one `< >` lane, with no flag.** So check any `< >` lane that you
+  didn't mean to draw. If they meet across a side road, a `--reach` that's shorter than the gap
+  keeps them apart and flags both.
 
-| Option | Sets | Default | With `--metric` |
-|-|-|-|-|
-| `--metric` | the units of the markers, the options and the sheet | feet, US gallons | meters, liters |
-| `--dash N` | the length of a dash | 10 | 3 |
-| `--gap N` | the space between dashes | 30 | 9 |
-| `--coverage N` | the length of line that a gallon or a liter paints | 320 | 26 |
-| `--reach N` | how far a lane is followed where its line is missing, and how near its end a turn arrow or the plan's edge has to be | 500 | 150 |
-| `--route` | whether the sheet has the truck's runs | off | off |
-| `--tank N` | the paint that the truck holds of each color, which has to cover at least 100 ft or m. It turns on `--route` | no refills | no refills |
-| `--top-up` | whether the truck fills before a run that it hasn't the paint for. It needs `--tank` | off | off |
+### The edge of a page
+- **A change of pattern within two columns of the edge may be painted in the wrong pattern.** One or
+  two marks can't always show which they have. At a fork or a merge, that can send the wrong stripe
+  on, with its color. Cut the page at least three columns from the change.
+- **A broken line that stops one column short of the edge is painted up to it.** That column is
+  taken for a gap between dashes, however long it is, and the line's lane isn't flagged there. Add a
+  column, so that the line stops at least two short of the edge.
 
-It exits with 0 if nothing is flagged, 1 if something is, 2 if the sketch or an option is refused,
-and 3 if the sheet couldn't be written. A closed pipe, as with `| head`, ends it quietly with 141.
+### Joins between pages
+- **Stripes may be crossed if one line stops at a join just where another starts.** That happens
+  when there's no `Y` on both pages to line them up. Tag the center line `Y` on both pages, and
+  space their rows alike. Or draw each such line's tip on the page that doesn't have the line, or
+  repeat a stretch that has the change. A lone `Y` on each page outranks the tips, so if those are
+  different lines, tag one's tip `Y` too.
+- **A line isn't followed across a side road at a join where the rows are spaced anew.** Its lanes
+  are flagged, and it starts a new pass, which is white unless it's doubled or tagged. Space the
+  next page's rows in the same way, as you should if a line starts or stops within a column of the
+  join. Or cut the pages clear of the side road.
+- **A lone mark at a join can take its pattern from the wrong line.** Such a mark, or a gap of one
+  column, is read before the later page is slid to its `Y` line. Have each line reach the edge with
+  at least three columns drawn, or put it on the same row of both pages.
+
+### Repeated stretches
+- **Pages that repeat only two columns aren't compared.** So they aren't flagged if they differ.
+  Repeat at least three columns of each page, with no slash or change of pattern among them.
+- **Arrows are never compared.** The later page's arrows in a repeated stretch are ignored. Draw
+  each lane's arrow past that stretch too. If the pages then differ, the lane is listed as `< >`,
+  and isn't driven.
+- **A later page's tag is lost if its line has a side road in the repeated stretch.** Tag the line
+  on the earlier page too.
 
 ## What's proved, and what's tested
+The compiler checks a proof for every possible input, while a test only tries some inputs. Run
+`stet prove` for the proofs, and `stet test --scripts` for the tests.
+
+### What's only tested
 The proofs are about the lines and lanes that the program finds in a sketch. Finding them is only
-tested. That covers:
-- Reading the drawing: a marker's number, notes, tags, which characters make a line, and in which
-  pattern, including a slash's and a mark's at a page's edge.
-- Following each stripe through joins, forks and merges to make a pass. That decides where its
+tested, and so is each of these parts of that job:
+- The program reads the markers' numbers, the notes and the tags. It works out which characters make
+  a line, and in which pattern, including a slash's and a mark's at a page's edge.
+- It follows each stripe through joins, forks and merges to make a pass. That decides where its
   dashes start.
-- Each pass's color. So it's proved that all of the paint is counted, but not that it's counted
-  under the right color.
-- Finding the lanes, with their tapers, their arrows and the lines that they border, and which one
-  goes on where a line stops or starts.
+- It gives each pass a color. So it's proved that all of the paint is counted, but not that it's
+  counted under the right color.
+- It finds the lanes, with their tapers, their arrows and the lines that they border, and chooses
+  which one goes on where a line stops or starts.
 
 Reading the options, comparing repeated stretches and printing the sheet's text are only tested too.
 
-Proved, for every input on which the program doesn't panic:
+### What's proved
+These rules are proved for every input on which the program doesn't stop with an internal error:
 - **Distances.** Each line of markers starts a page, and each bar in it is a marker. A column under
   a marker is at that marker's distance, and one between two is in proportion, rounded down to a
   hundredth. A page's lines are measured by its own markers, and so are its arrows as they're
@@ -221,7 +289,7 @@ Proved, for every input on which the program doesn't panic:
 - **Joins.** Joined pages cover the road from the first marker to the furthest, with no hole and no
   overlap. Pages that each start on the one before and go further are always joined. Where two
   pages only touch, and each has just one line there that it tags `Y`, those two are matched.
-  Matching any other lines is only tested.
+  Finding those two, and matching any other lines, are only tested.
 - **Passes.** Each place has one pass over it for each line that's there, on the first page to draw
   it. Those passes have the patterns that the lines show.
 - **Dashes and halves.** Over a stretch in one pattern, a solid line is charged for its length and a
@@ -248,28 +316,31 @@ Proved, for every input on which the program doesn't panic:
   refused gives 2, and no sheet. Which sketches are refused, and the place that's named, are only
   tested.
 
-Checked at run time: that the columns of each page follow on from one another, that every slash has
-been given a pattern, that a run has only one line at a time on each side, and the indexes and sums
-that the compiler couldn't prove safe.
+A few things are checked as the program runs, and it stops with such an error if one is wrong. It
+checks that the columns of each page follow on from one another, that every slash has been given a
+pattern, and that a run has only one line at a time on each side. It also checks the indexes and
+sums that the compiler couldn't prove safe.
 
-Besides examples, the tests draw made-up roads, and compare the passes, colors, paint, lanes and
-flags with a plain model:
-- Roads with side roads, tags and arrows, and any dash, gap, coverage and reach. Their lines start,
-  stop and change between markers, on pages that are cut, repeated, scaled and spaced at random.
-  Where a page is spaced anew inside a side road, only the lines over each place are compared, since
-  the program doesn't follow a missing line there (see Limits).
-- Roads with tapers, on pages that are cut and repeated at random, but all at one scale. A single
-  taper is also cut between pages of different scales.
-- A line that shifts or changes pattern, cut at each column nearby, against the same line on one
-  page. Within two columns of the cut, a change is only checked to be painted (see Limits).
-- Two pages with any tags, which come to the join through side roads, shifts and forks. Where they
-  touch, the lines that are matched are checked, and where they repeat a stretch, the flag is.
-- A center line that jumps across a lane, a lane that stops dead with a later line on a row inside
-  it, and a tagged fork or merge. Each is drawn from either end, either way up, and on pages of one
+### How it's tested
+The tests in src/command/ compare whole sheets with examples. Others draw made-up roads, and compare
+the passes, colors, paint, lanes and flags with a plain model:
+- Some roads have side roads, tags and arrows, and any dash, gap, coverage and reach. Their lines
+  start, stop and change between markers, on pages that are cut, repeated, scaled and spaced at
+  random. Where a page is spaced anew inside a side road, only the lines over each place are
+  compared, since the program doesn't follow a missing line there (see Limits).
+- Other roads have tapers, on pages that are cut and repeated at random, but all at one scale. A
+  single taper is also cut between pages of different scales.
+- A line that shifts or changes pattern is cut at each column nearby, and compared with the same
+  line on one page. Within two columns of the cut, a change is only checked to be painted (see
+  Limits).
+- Two pages with any tags come to their join through side roads, shifts and forks. Where they touch,
+  the lines that are matched are checked, and where they repeat a stretch, the flag is.
+- A center line jumps across a lane, a lane stops dead with a later line on a row inside it, or a
+  tagged line forks or merges. Each is drawn from either end, either way up, and on pages of one
   scale that are cut and repeated at random.
-- The route, on the roads with side roads or tapers and on ones where many lanes tie, against a
-  model that drives a foot at a time and uses up paint by the hundredth, with and without
-  `--top-up`.
+- The route is compared with a model that drives a foot at a time and uses up paint by the
+  hundredth, with and without `--top-up`. That's done on the roads with side roads or tapers, and on
+  ones where many lanes tie.
 
 A road of 20,000 pages takes about a second and 300 MB, with or without its route, and one of 80,000
 lanes about two seconds and 450 MB. Each million refills add about a second and 300 MB.
