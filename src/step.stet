@@ -148,8 +148,16 @@ pub fn predecessors(steps: [Step], index: Int) -> List<Int?> {
     for earlier in piece.sources(before) { pairs.push((earlier, later)) }
   }
 
-  pairs.sort_by(((earlier, later)) => difference(before.pieces[earlier], step.pieces[later]))
+  // Most steps have no fork or merge, and so no choice to make.
+  if not is_one_to_one(pairs) {
+    pairs.sort_by(((earlier, later)) => difference(before.pieces[earlier], step.pieces[later]))
+  }
+
   matching.greedy(pairs, step.pieces.size)
+}
+
+fn is_one_to_one(pairs: [(Int, Int)]) -> Bool {
+  every i in 1..pairs.size { pairs[i - 1].0 < pairs[i].0 and pairs[i - 1].1 < pairs[i].1 }
 }
 
 fn difference(a: Piece, b: Piece) -> (Bool, Bool, Bool) {
